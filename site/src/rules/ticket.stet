@@ -2,13 +2,16 @@
 import json { Json }
 import ./amounts { Weight }
 import ./grading { Grade, Limits, Tally }
-import ./lines { Line, Weighing, sorted_weight, tally_of }
+import ./lines { Line, Weighing, net_of, sorted_weight, tally_of }
 
 // The number of a route or a truck.
 pub type Code = Int where 1 <= it <= 999_999
 
 pub data Heading { route: Code, truck: Code, sample: Weight } where sample > 0
 pub data Release { grade: Grade, at: Moment }
+
+// A stamp that a correction took back, and when the driver was released on it, if at all.
+pub data Withdrawal { grade: Grade, released_at: Moment? }
 
 pub type Refusal =
   | heavier_than_pile(net: Weight, pile: Weight)
@@ -23,6 +26,9 @@ pub type Ticket {
   pub readonly heading: Heading,
   pub readonly limits: Limits,
   pub readonly lines: List<Line> = [],
+  pub readonly struck_headings: List<Heading> = [],
+  pub readonly struck_limits: List<Limits> = [],
+  pub readonly withdrawn: List<Withdrawal> = [],
   pub readonly release: Release? = none,
   pub readonly is_void: Bool = false,
   pub readonly is_example: Bool = false,
@@ -36,6 +42,7 @@ pub type Ticket {
 
 pub Heading is Json
 pub Release is Json
+pub Withdrawal is Json
 pub Ticket is Json
 
 pub fn Ticket.new(
@@ -79,6 +86,82 @@ pub fn Ticket.add(edit self, weighing: Weighing) {
   pile = @tally().unsorted
   if weighing.net() > pile { fail Refusal.heavier_than_pile(weighing.net(), pile) }
   @lines.push(Line { current: weighing })
+}
+
+// Strikes a line through, and writes `replacement` under it unless that's none.
+pub fn Ticket.correct(edit self, index: Size, replacement: Weighing?) {
+  require index < @lines.size
+  spec was = old @lines[index]
+  claim succeeds == (not @is_void and net_of(replacement) <= old @tally().unsorted + was.net())
+  claim if fails { identical(self, old self) } else { @lines[index].current == replacement }
+  claim if succeeds and was.current is some(wrong) and was.current != replacement {
+    @lines[index].struck == was.struck + [wrong]
+  }
+
+  claim @lines.size == old @lines.size and @heading == old @heading
+  claim every other in 0..@lines.size { other == index or @lines[other] == old @lines[other] }
+  claim accounts_for_stamp(old self, self)
+
+  if @is_void { fail Refusal.void }
+  pile = @tally().unsorted + @lines[index].net()
+  if net_of(replacement) > pile { fail Refusal.heavier_than_pile(net_of(replacement), pile) }
+  if replacement == @lines[index].current { return }
+  var lines = @lines
+  lines[index] = @lines[index].corrected(replacement)
+  @withdraw_unless(tally_of(@heading.sample, lines).verdict(@limits))
+  @lines = lines
+}
+
+// This also brings a void ticket back.
+pub fn Ticket.correct_heading(edit self, heading: Heading) {
+  claim succeeds == (heading.sample >= sorted_weight(@lines))
+  claim if fails { identical(self, old self) } else { @heading == heading and not @is_void }
+  claim if @heading != old @heading { @struck_headings == old @struck_headings + [old @heading] }
+  claim @lines == old @lines
+  claim accounts_for_stamp(old self, self)
+
+  sorted = @heading.sample - @tally().unsorted
+  if heading.sample < sorted { fail Refusal.lighter_than_sorted(sorted) }
+  @withdraw_unless(tally_of(heading.sample, @lines).verdict(@limits))
+  if heading != @heading { @struck_headings.push(@heading) }
+  @heading = heading
+  @is_void = false
+}
+
+pub fn Ticket.change_limits(edit self, limits: Limits) {
+  claim @limits == limits and @lines == old @lines and @heading == old @heading
+  claim accounts_for_stamp(old self, self)
+
+  if limits == @limits { return }
+  @withdraw_unless(@tally().verdict(limits))
+  @struck_limits.push(@limits)
+  @limits = limits
+}
+
+pub fn Ticket.make_void(edit self) {
+  claim @stamp() is none and @lines == old @lines
+  claim accounts_for_stamp(old self, self)
+
+  @withdraw_unless(none)
+  @is_void = true
+}
+
+// A stamp either stays, along with its release, or is listed as withdrawn. It never just vanishes.
+spec fn accounts_for_stamp(before: Ticket, after: Ticket) -> Bool {
+  if before.stamp() is some(grade) and after.stamp() != grade {
+    withdrawal = Withdrawal { grade, released_at: before.release?.at }
+    after.release is none and after.withdrawn == before.withdrawn + [withdrawal]
+  } else {
+    after.release == before.release and after.withdrawn == before.withdrawn
+  }
+}
+
+// Call this just before a change, with the stamp that the ticket will have after it.
+fn Ticket.withdraw_unless(edit self, next_stamp: Grade?) {
+  grade = @stamp() else return
+  if next_stamp == grade { return }
+  @withdrawn.push(Withdrawal { grade, released_at: @release?.at })
+  @release = none
 }
 
 pub fn Ticket.release_driver(edit self, now: Moment) {

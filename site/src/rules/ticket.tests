@@ -39,3 +39,54 @@ test "a saved ticket that doesn't add up isn't read" {
   expect json.try_decode<Ticket>(saved) is not none
   expect json.try_decode<Ticket>(saved.replace("6000", "1999")) is none
 }
+
+test "a correction may use the weight that its line gives back" {
+  var ticket = ticket_with([tub_of(:paper, 2000), tub_of(:cans, 3000)])
+  expect ticket.correct(0, tub_of(:paper, 3001)) fails Refusal.heavier_than_pile(3001, 3000)
+  ticket.correct(0, tub_of(:paper, 3000))
+  expect ticket.lines[0] == Line { current: tub_of(:paper, 3000), struck: [tub_of(:paper, 2000)] }
+}
+
+test "a correction that changes nothing strikes nothing" {
+  var ticket = ticket_with([tub_of(:paper, 2000)])
+  ticket.correct(0, tub_of(:paper, 2000))
+  ticket.correct_heading(heading)
+  ticket.change_limits(limits)
+  expect ticket == ticket_with([tub_of(:paper, 2000)])
+}
+
+test "a release outlasts a correction only if its stamp does" {
+  var ticket = ticket_with([tub_of(:food, 1500)])
+  ticket.release_driver(Clock.now())
+  ticket.correct(0, tub_of(:food, 1201))
+  expect ticket.release is not none and ticket.withdrawn.is_empty()
+  ticket.correct(0, tub_of(:food, 1200))
+  expect ticket.stamp() is none and ticket.is_waiting()
+  expect ticket.withdrawn == [Withdrawal { grade: :reject, released_at: Clock.now() }]
+}
+
+test "a correction can swap one stamp for another" {
+  var ticket = ticket_with([tub_of(:paper, 5500)])
+  ticket.correct(0, tub_of(:film, 5500))
+  expect ticket.stamp() == :reject and ticket.withdrawn.map(it => it.grade) == [Grade.accept]
+}
+
+test "a heavier sample reopens the result, and one lighter than what's sorted is refused" {
+  var ticket = ticket_with([tub_of(:paper, 5500)])
+  expect ticket.correct_heading(Heading {
+    ..heading,
+    sample: 5499,
+  }) fails Refusal.lighter_than_sorted(5500)
+
+  ticket.correct_heading(Heading { ..heading, sample: 7000 })
+  expect ticket.stamp() is none and ticket.struck_headings == [heading]
+}
+
+test "a void ticket takes nothing until its heading is written again" {
+  var ticket = ticket_with([tub_of(:paper, 5500)])
+  ticket.make_void()
+  expect ticket.add(tub_of(:cans, 1)) fails Refusal.void
+  expect ticket.release_driver(Clock.now()) fails Refusal.void
+  ticket.correct_heading(heading)
+  expect ticket.stamp() == :accept
+}
