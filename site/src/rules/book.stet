@@ -1,0 +1,40 @@
+// All of the plant's tickets, and the settings that new work is done under.
+import json { Json }
+import ./amounts { Weight }
+import ./grading { Limits }
+import ./lines { TubCode }
+import ./ticket { Ticket }
+
+pub data Tub { key code: TubCode, tare: Weight }
+
+const first_tubs: List<Tub> = [
+  Tub { code: 11, tare: 320 }, Tub { code: 12, tare: 315 }, Tub { code: 13, tare: 325 },
+  Tub { code: 21, tare: 140 }, Tub { code: 22, tare: 135 }, Tub { code: 23, tare: 145 },
+  Tub { code: 31, tare: 45 }, Tub { code: 32, tare: 50 }, Tub { code: 33, tare: 40 },
+]
+
+pub data Setup {
+  limits: Limits = Limits { accept: 100, downgrade: 200 },
+  tubs: List<Tub> = first_tubs,
+}
+
+pub Tub is Json
+pub Setup is Json
+
+pub fn Setup.tub(self, code: Int) -> Tub? { @tubs.first_where(tub => tub.code == code) }
+
+// The tickets are in the order of their numbers.
+pub data Book { tickets: List<Ticket>, setup: Setup }
+
+pub fn Book.ticket(self, number: Int?) -> Ticket? {
+  @tickets.last_where(ticket => ticket.number == number)
+}
+
+pub fn Book.next_number(self) -> Int {
+  // A new ticket never takes the place of an old one.
+  claim every ticket in @tickets { ticket.number < result }
+
+  (@tickets.map(ticket => ticket.number).max() else 0) + 1
+}
+
+pub fn Book.waiting(self) -> List<Ticket> { @tickets.filter(ticket => ticket.is_waiting()) }
