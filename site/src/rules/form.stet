@@ -1,0 +1,54 @@
+// The boxes that she types into. The cursor is a number here, and not the browser's focus, so the
+// next key goes to the right box even if the screen hasn't caught up.
+
+// A box is prefilled if the page wrote its text and she hasn't touched it.
+pub data Field { text: Text = "", is_prefilled: Bool = false }
+
+// What she typed herself.
+pub fn Field.typed(self) -> Str {
+  if @is_prefilled { "" } else { @text }
+}
+
+pub data Form { fields: List<Field>, at: Size = 0 } where at < fields.size
+
+pub fn Form.blank(count: Size) -> Form {
+  require count > 0
+
+  Form { fields: List.filled(count, Field {}) }
+}
+
+pub fn Form.prefilled(texts: [Text]) -> Form {
+  require texts.size > 0
+
+  Form { fields: texts.map(text => Field { text, is_prefilled: true }) }
+}
+
+pub fn Form.text(self, at: Size) -> Str { @fields[at].text }
+
+pub fn Form.is_blank(self) -> Bool { @fields.all(field => field.text.is_empty()) }
+
+pub fn Form.is_at_end(self) -> Bool { @at == @fields.size - 1 }
+
+// A box takes every key, however long or senseless its text gets. Dropping a second point would
+// turn 1.2.5 into a weight that she never read off the scale.
+pub fn Form.write(edit self, key: Char) {
+  claim @at == old @at and @fields.size == old @fields.size
+  claim @fields[@at].typed() == "{old @fields[@at].typed()}{key}"
+  claim every other in 0..@fields.size { other == @at or @fields[other] == old @fields[other] }
+
+  @fields[@at] = Field { text: "{@fields[@at].typed()}{key}" }
+}
+
+// Takes off the last key, or all of a prefilled text. In an empty box it steps back instead.
+pub fn Form.erase(edit self) {
+  if @text(@at).is_empty() { return @go_to(@at - 1) }
+  typed = @fields[@at].typed()
+  @fields[@at] = Field { text: typed.first_bytes(max(0, typed.size - 1)) }
+}
+
+// The cursor stays where it is if there's no such box.
+pub fn Form.go_to(edit self, at: Int) {
+  claim @fields == old @fields
+
+  if 0 <= at < @fields.size { @at = at }
+}
