@@ -1,0 +1,67 @@
+// Reads a filled-in form, or says which box is wrong and why.
+import ./amounts { Weight, kilos, max_weight, read_weight }
+import ./book { Setup, Tub }
+import ./form { Form }
+import ./lines { Weighing }
+import ./materials { material_for }
+import ./ticket { Code, Heading, Refusal }
+
+// Both a line and a heading end with their weight.
+pub const weight_box = 2
+
+pub data Mistake { box: Size, reason: Text }
+
+fn mistake(box: Size, reason: Str) -> Mistake { Mistake { box, reason } }
+
+pub fn tub_for(typed: Str, setup: Setup) -> Tub? { setup.tub(try typed.parse_digits(10)) }
+
+pub fn read_weighing(form: Form, setup: Setup) -> Weighing {
+  tub = tub_for(form.text(0), setup) else fail mistake(0, unknown("tub", form.text(0)))
+  material = material_for(form.text(1)) else fail mistake(1, unknown("material", form.text(1)))
+  gross = weight_in(form, weight_box)
+  if gross <= tub.tare {
+    fail mistake(
+      weight_box,
+      "Tub {tub.code} weighs {kilos(tub.tare)} kg empty, so the scale has to show more than that.",
+    )
+  }
+
+  Weighing { tub: tub.code, material, gross, tare: tub.tare }
+}
+
+pub fn read_heading(form: Form) -> Heading {
+  route = code_in(form, 0, "route")
+  truck = code_in(form, 1, "truck")
+  sample = weight_in(form, weight_box)
+  if sample == 0 { fail mistake(weight_box, "A sample has to weigh something.") }
+  Heading { route, truck, sample }
+}
+
+pub fn explained(refusal: Refusal) -> Mistake {
+  mistake(weight_box, match refusal {
+    :heavier_than_pile(net, pile) =>
+      "That's {kilos(net)} kg net, but only {kilos(pile)} kg of the sample is left for it."
+    :lighter_than_sorted(sorted) =>
+      "{kilos(sorted)} kg is already sorted, so the sample can't weigh less."
+    :not_stamped => "There's no stamp yet. The pile could still change the result."
+    :already_released => "The driver has already been released."
+    :void => "This ticket is void. Correct line 0 to bring it back."
+  })
+}
+
+fn unknown(noun: Str, typed: Str) -> Text {
+  if typed.is_empty() { "The {noun} is missing." } else { "There's no {noun} {typed}." }
+}
+
+fn code_in(form: Form, box: Size, noun: Str) -> Code {
+  if form.text(box).parse_digits(10) is some(number) and Code.of(number) is some(code) {
+    return code
+  }
+
+  fail mistake(box, "A {noun} is a whole number from 1 to 999999.")
+}
+
+fn weight_in(form: Form, box: Size) -> Weight {
+  read_weight(form.text(box))
+    else fail mistake(box, "A weight is up to {kilos(max_weight)} kg, with at most two decimals.")
+}
