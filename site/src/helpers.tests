@@ -1,0 +1,17 @@
+import test_tabs { BrowserTab, css }
+
+// Presses each key in turn. A space stands for Enter.
+pub fn key_in(tab: BrowserTab, keys: Str) {
+  for key in keys.chars {
+    tab.press(if key == ' ' { "enter" } else { "{key}" })
+  }
+}
+
+pub fn boxes(tab: BrowserTab) -> List<Text> { tab.texts(css("[role=textbox]")) }
+
+pub fn message(tab: BrowserTab) -> Text { tab.texts(css(".message")).join("") }
+
+pub fn lines(tab: BrowserTab) -> List<Text> { tab.texts(css(".lines tbody tr")) }
+
+// Clean, contaminants, unsorted and the sample.
+pub fn balance(tab: BrowserTab) -> Text { tab.texts(css(".balance dd")).join(", ") }

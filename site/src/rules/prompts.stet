@@ -1,0 +1,49 @@
+// The words round the boxes: what each is for, and what the page makes of what's in it so far.
+import ./amounts { kilos }
+import ./book { Book, Setup }
+import ./desk { Desk }
+import ./entries { read_weighing, tub_for }
+import ./form { Form }
+import ./materials { material_for }
+
+pub data Caption { label: Text, echo: Text = "", is_wrong: Bool = false }
+
+// There's a caption for each of the form's boxes.
+pub data Prompt { title: Text, help: Text, captions: List<Caption> = [] }
+
+pub fn prompt_for(desk: Desk, book: Book) -> Prompt {
+  line_count = book.ticket(desk.current)?.lines.size else 0
+  match desk.mode {
+    :opening => Prompt {
+      title: "New ticket",
+      help: "Weigh the whole sample, without its container. Press Enter after each box.",
+      captions: heading_captions(),
+    }
+    :weighing => Prompt {
+      title: "Line {line_count + 1}",
+      help: "Key the tub, the material and the scale reading, with Enter after each.",
+      captions: line_captions(desk.form, book.setup),
+    }
+  }
+}
+
+fn heading_captions() -> List<Caption> {
+  [Caption { label: "Route" }, Caption { label: "Truck" }, Caption { label: "Sample kg" }]
+}
+
+fn line_captions(form: Form, setup: Setup) -> List<Caption> {
+  tare = tub_for(form.text(0), setup).map(tub => "{kilos(tub.tare)} kg empty")
+  material = material_for(form.text(1)).map(it => "{it.label}")
+  net = ("{kilos(read_weighing(form, setup).net())} kg net") catch _ { "" }
+  [
+    looked_up("Tub", tare, is_finished: form.at > 0),
+    looked_up("Material", material, is_finished: form.at > 1),
+    Caption { label: "Scale kg", echo: net },
+  ]
+}
+
+// A code isn't called wrong while she may still be in the middle of it.
+fn looked_up(label: Str, found: Text?, is_finished: Bool = false) -> Caption {
+  if found is some(echo) { return Caption { label, echo } }
+  Caption { label, echo: if is_finished { "Not listed" } else { "" }, is_wrong: is_finished }
+}

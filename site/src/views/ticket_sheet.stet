@@ -1,0 +1,30 @@
+// The yellow copy, which she works on.
+import ../rules/amounts { Weight, kilos }
+import ../rules/grading { Tally }
+import ../rules/ticket { Ticket }
+import ./line_table { LineTable }
+import ./masthead { Masthead, Particulars }
+
+pub view TicketSheet(ticket: Ticket) {
+  <article class="sheet-body">
+    <Masthead title="Load sample ticket" copy_name="Yellow copy · checker">
+      "No. {ticket.number.zero_pad(4)}"
+    </Masthead>
+    <Particulars ticket={ticket}/>
+    <LineTable ticket={ticket}/>
+    <Balance tally={ticket.tally()}/>
+  </article>
+}
+
+pub view Balance(tally: Tally) {
+  <dl class="balance">
+    <Term label="Clean" weight={tally.clean}/>
+    <Term label="+ Contaminants" weight={tally.dirty}/>
+    <Term label="+ Unsorted" weight={tally.unsorted}/>
+    <Term label="= Sample" weight={tally.sample}/>
+  </dl>
+}
+
+view Term(label: Str, weight: Weight) {
+  <div><dt class="printed">{label}</dt><dd class="carbon">"{kilos(weight)} kg"</dd></div>
+}
