@@ -10,6 +10,9 @@
   --accept: #17683b;
   --downgrade: #9a5200;
   --reject: #b3202a;
+  --accept-tint: #2fa35c47;
+  --downgrade-tint: #f0931e52;
+  --reject-tint: #dc3b3b3d;
   --yellow: #fbf0b4;
   --pink: #f9dbdc;
   --bench: #22312e;
@@ -49,10 +52,16 @@
 .printed { color: var(--print); font: 700 0.75rem/1.3 var(--font-form); letter-spacing: 0.08em; text-transform: uppercase; }
 .carbon, .ruled td { color: var(--carbon); font-family: var(--font-typed); font-weight: 700; text-shadow: 0 0 1.5px #2c319240; }
 
+.grade-accept { --grade: var(--accept); --grade-tint: var(--accept-tint); }
+.grade-downgrade { --grade: var(--downgrade); --grade-tint: var(--downgrade-tint); }
+.grade-reject { --grade: var(--reject); --grade-tint: var(--reject-tint); }
+
 del { color: #6b6880; font-weight: 400; text-decoration: line-through 2px var(--reject); }
 
 /* extra/data_table, as the ruled lines of a paper form. */
 .ruled { flex: 1; min-height: 5rem; border: 0; border-radius: 0; background: none; scrollbar-width: thin; }
+.ruled table { min-width: 0 !important; table-layout: auto; }
+.ruled .range-cell { width: 28%; padding-right: 0; }
 .ruled tr { --row-background: transparent; }
 .ruled :is(th, td) { height: 1.65rem; padding: 0 0.55rem; border-color: #4a3f2a2e; }
 .ruled td { font-size: 1rem; }

@@ -1,6 +1,6 @@
 // The page opens on example ticket 8, which has 11.85 kg of its 60 kg left to sort.
 import test_tabs { css, open_tab }
-import ./helpers { balance, boxes, key_in, lines, message }
+import ./helpers { balance, boxes, key_in, lines, message, range, stamp }
 
 with test_tabs
 
@@ -35,4 +35,47 @@ test "a held Enter moves on by one box, and the browser keeps its own shortcuts"
   tab.key_repeat("enter")
   tab.key_up("enter")
   expect boxes(tab) == ["22", "3", "2"] and lines(tab).size == 5
+}
+
+test "the stamp lands on the very tub that settles the load" {
+  (almost, settling, grade, figure) = each(
+    ("11 1 12.29 ", "31 3 .46 ", "Accept", "5.5% to 10.0%"),
+    ("21 3 4.5 21 5 4.15 ", "31 5 .46 ", "Downgrade", "10.1% to 20.0%"),
+    ("21 7 10.15 ", "31 8 .46 ", "Reject", "20.1% to 25.2%"),
+  )
+  tab = open_tab("/")
+  expect range(tab) == "5.5% to 25.2%"
+  key_in(tab, almost)
+  expect stamp(tab) == "" and tab.is_visible("Too early to call")
+  key_in(tab, settling)
+  expect stamp(tab) == grade and range(tab) == figure
+}
+
+test "each grade says what it still needs" {
+  tab = open_tab("/")
+  expect tab.texts(css(".outlook")) == [
+    "needs 9.10 kg more clean",
+    "needs 3.10 kg clean + 2.76 kg dirty",
+    "needs 8.76 kg more dirty",
+  ]
+  key_in(tab, "11 1 12.3 ")
+  expect tab.texts(css(".outlook")) == ["whatever is left", "ruled out", "ruled out"]
+}
+
+test "the bar is drawn over the bands that the range reaches into" {
+  tab = open_tab("/")
+  bar = tab.bounding_box(css(".gauge .span"))
+  [accept, _, reject] = tab.bounding_boxes(css(".bands li")) else panic("there are three bands")
+  expect (bar.x - (accept.x + accept.width * 5.5 / 10.0)).abs() < 1.0
+  expect (bar.x + bar.width - (reject.x + reject.width * 5.2 / 80.0)).abs() < 1.0
+  expect tab.name_of(css("#line-1-0 .span")) == "From 0.0% to 59.0%"
+  expect tab.name_of(css("#line-3-0 .span")) == "From 3.2% to 40.7%"
+}
+
+test "the newest line of a long ticket is in view" {
+  set_time_limit(120s)
+  tab = open_tab("/")
+  key_in(tab, "31 3 .5 ".repeat(55))
+  (table, newest) = (tab.bounding_box(css(".lines")), tab.bounding_box(css("#line-60-0")))
+  expect table.y < newest.y and newest.y + newest.height <= table.y + table.height + 1.0
 }

@@ -13,5 +13,9 @@ pub fn message(tab: BrowserTab) -> Text { tab.texts(css(".message")).join("") }
 
 pub fn lines(tab: BrowserTab) -> List<Text> { tab.texts(css(".lines tbody tr")) }
 
+pub fn range(tab: BrowserTab) -> Text { tab.texts(css("main .range b")).join(" to ") }
+
+pub fn stamp(tab: BrowserTab) -> Text { tab.texts(css("main .stamp strong")).join("") }
+
 // Clean, contaminants, unsorted and the sample.
 pub fn balance(tab: BrowserTab) -> Text { tab.texts(css(".balance dd")).join(", ") }

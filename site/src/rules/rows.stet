@@ -1,9 +1,10 @@
 // A ticket's lines as they're listed: one row for each thing that a line has ever said.
 import fields
-import ./amounts { kilos }
+import ./amounts { Share, kilos }
 import ./lines { Weighing }
 import ./ticket { Ticket }
 
+// `best` and `worst` are the range as it stood after this line. A struck row has none.
 pub data LineRow {
   id: Text,
   line: Int,
@@ -14,6 +15,8 @@ pub data LineRow {
   net: Text,
   is_contaminant: Bool,
   is_struck: Bool = false,
+  best: Share? = none,
+  worst: Share? = none,
 }
 
 pub LineRow is fields.Fields
@@ -26,7 +29,9 @@ pub fn line_rows(ticket: Ticket) -> List<LineRow> {
     }
 
     weighing = line.current else continue
-    rows.push(row_for(at + 1, line.struck.size, weighing))
+    so_far = ticket.tally_after(at + 1)
+    row = row_for(at + 1, line.struck.size, weighing)
+    rows.push(LineRow { ..row, best: so_far.best(), worst: so_far.worst() })
   }
 
   rows

@@ -64,6 +64,9 @@ pub fn Ticket.tally(self) -> Tally {
   tally_of(@heading.sample, @lines)
 }
 
+// The tally of just the first `count` lines.
+pub fn Ticket.tally_after(self, count: Size) -> Tally { tally_of(@heading.sample, @lines[..count]) }
+
 // The stamp is worked out and never stored, so it can't outlast the figures that earned it.
 pub fn Ticket.stamp(self) -> Grade? {
   claim if @is_void { result is none } else { result == @tally().verdict(@limits) }

@@ -2,8 +2,10 @@
 import ../rules/amounts { Weight, kilos }
 import ../rules/grading { Tally }
 import ../rules/ticket { Ticket }
+import ./gauge { Gauge }
 import ./line_table { LineTable }
 import ./masthead { Masthead, Particulars }
+import ./result { Result }
 
 pub view TicketSheet(ticket: Ticket) {
   <article class="sheet-body">
@@ -11,6 +13,8 @@ pub view TicketSheet(ticket: Ticket) {
       "No. {ticket.number.zero_pad(4)}"
     </Masthead>
     <Particulars ticket={ticket}/>
+    <Result ticket={ticket}/>
+    <Gauge tally={ticket.tally()} limits={ticket.limits}/>
     <LineTable ticket={ticket}/>
     <Balance tally={ticket.tally()}/>
   </article>

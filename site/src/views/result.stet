@@ -1,0 +1,34 @@
+// The main figure, and the stamp beside it.
+import locale
+import ../rules/amounts { percent }
+import ../rules/grading { Tally }
+import ../rules/ticket { Ticket }
+
+pub view Result(ticket: Ticket) {
+  <div class="result">
+    <Range tally={ticket.tally()}/>
+    <div class="stamp-place">
+      if ticket.stamp() is some(grade) {
+        <div class="stamp grade-{grade.name}" key={grade}>
+          <strong>{grade.label}</strong>
+          if ticket.release is some(release) {
+            <span>"Driver released {locale.moment_time(release.at)}"</span>
+          } else {
+            <span>"Driver may go"</span>
+          }
+        </div>
+      } else {
+        <p class="unstamped printed">"Too early to call"</p>
+      }
+    </div>
+  </div>
+}
+
+view Range(tally: Tally) {
+  <section class="range" aria-label="Contamination">
+    <h2 class="printed">"Contamination"</h2>
+    <p><b class="carbon">{percent(tally.best())}<small>"%"</small></b>"if the rest is clean"</p>
+    <span class="to carbon">"to"</span>
+    <p><b class="carbon">{percent(tally.worst())}<small>"%"</small></b>"if the rest is dirty"</p>
+  </section>
+}
