@@ -62,7 +62,8 @@ del { color: #6b6880; font-weight: 400; text-decoration: line-through 2px var(--
 .ruled { flex: 1; min-height: 5rem; border: 0; border-radius: 0; background: none; scrollbar-width: thin; }
 .ruled table { min-width: 0 !important; table-layout: auto; }
 .ruled .range-cell { width: 28%; padding-right: 0; }
-.ruled tr { --row-background: transparent; }
+.ruled tr { --row-background: transparent; scroll-margin-top: 1.8rem; }
+.ruled tr.marked { --row-background: #d5d7f5; }
 .ruled :is(th, td) { height: 1.65rem; padding: 0 0.55rem; border-color: #4a3f2a2e; }
 .ruled td { font-size: 1rem; }
 .ruled th { color: var(--print); background: var(--paper); box-shadow: 0 1px var(--print); font: 700 0.75rem var(--font-form); letter-spacing: 0.08em; text-transform: uppercase; }

@@ -17,7 +17,9 @@ view Page() {
   // The outermost element hears keys wherever the focus is, or if there's none.
   <div class="bench light" on.keydown={hear(event)}>
     <main class="paper">
-      if station.ticket is some(ticket) { <TicketSheet ticket={ticket}/> }
+      if station.ticket is some(ticket) {
+        <TicketSheet ticket={ticket} marked_line={station.desk.marked_line()}/>
+      }
       <EntryStrip/>
     </main>
   </div>

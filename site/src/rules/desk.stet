@@ -1,17 +1,21 @@
 // What's in front of her, and what each key does to it. A key is dealt with whole, before the next
 // one is looked at, and nothing here waits.
 import ./book { Book }
-import ./entries { Mistake, explained }
+import ./corrections { asks_to_strike }
+import ./entries { Mistake, explained, mistake }
 import ./form { Form }
 import ./keys { Key }
-import ./modes { Effect, Mode, Notice, Step, submit }
+import ./modes { Effect, Mode, Notice, Step, errand }
+import ./submit { submit }
 import ./ticket { Refusal }
 
-// `current` is the number of the ticket that's out, or none for a blank one.
+// `current` is the number of the ticket that's out, or none for a blank one. `drafts` has the
+// half-typed lines that she has turned away from, by their tickets.
 pub data Desk {
   current: Int? = none,
   mode: Mode = :opening,
   form: Form = Form.blank(3),
+  drafts: Map<Int?, Form> = Map(),
   notice: Notice? = none,
 }
 
@@ -31,7 +35,8 @@ pub fn Desk.press(edit self, key: Key, book: Book, now: Moment) -> Outcome {
     :previous => @form.go_to(@form.at - 1)
     :next => @form.go_to(@form.at + 1)
     :cancel => @bring_out(@current)
-    :correct | :park | :menu => {}
+    :correct => return @toggle_correction(book)
+    :park | :menu => {}
   }
 
   :typed
@@ -40,14 +45,14 @@ pub fn Desk.press(edit self, key: Key, book: Book, now: Moment) -> Outcome {
 fn Desk.enter(edit self, book: Book, now: Moment) -> Outcome {
   // An empty box holds the cursor, so a doubled Enter can't shift the next line along by a box.
   if @form.text(@form.at).is_empty() { return :typed }
-  if not @form.is_at_end() {
+  if not @form.is_at_end() and not (@mode.is_correction() and asks_to_strike(@form)) {
     @form.go_to(@form.at + 1)
     return :typed
   }
 
   step = submit(@mode, @form, @current, book, now) catch problem {
     return @refuse(match problem {
-      Mistake(mistake) => mistake
+      Mistake(found) => found
       Refusal(refusal) => explained(refusal)
     })
   }
@@ -55,24 +60,46 @@ fn Desk.enter(edit self, book: Book, now: Moment) -> Outcome {
   @follow(step)
 }
 
-fn Desk.refuse(edit self, mistake: Mistake) -> Outcome {
-  @form.go_to(mistake.box)
-  @notice = Notice { tone: :refused, text: mistake.reason }
+fn Desk.toggle_correction(edit self, book: Book) -> Outcome {
+  if @mode is :picking_line or @mode.is_correction() {
+    return @follow(Step { to: :ticket(@current) })
+  }
+
+  ticket = book.ticket(@current) else return @refuse(mistake(@form.at, "Open a ticket first."))
+  @follow(errand(:picking_line, form: Form.prefilled(["{ticket.lines.size}"])))
+}
+
+fn Desk.refuse(edit self, found: Mistake) -> Outcome {
+  @form.go_to(found.box)
+  @notice = Notice { tone: :refused, text: found.reason }
   :refused
 }
 
 fn Desk.follow(edit self, step: Step) -> Outcome {
   match step.to {
     :ticket(number) => @bring_out(number)
+    :errand(mode, form) => {
+      if @mode.is_main_work() { @drafts[@current] = @form }
+      (@mode, @form) = (mode, form)
+    }
   }
 
   @notice = step.notice
   :done(step.effect)
 }
 
+// The line that she's choosing or correcting.
+pub fn Desk.marked_line(self) -> Int? {
+  match @mode {
+    :picking_line => @form.text(0).parse_digits(10)
+    :correcting_line(index) => index + 1
+    else => none
+  }
+}
+
 pub fn Desk.bring_out(edit self, number: Int?) {
   @current = number
   @mode = if number is none { :opening } else { :weighing }
-  @form = Form.blank(3)
+  @form = @drafts.swap_remove(number) else Form.blank(3)
   @notice = none
 }

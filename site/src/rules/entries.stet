@@ -1,17 +1,21 @@
 // Reads a filled-in form, or says which box is wrong and why.
 import ./amounts { Weight, kilos, max_weight, read_weight }
-import ./book { Setup, Tub }
+import ./book { Book, Setup, Tub }
 import ./form { Form }
 import ./lines { Weighing }
 import ./materials { material_for }
-import ./ticket { Code, Heading, Refusal }
+import ./ticket { Code, Heading, Refusal, Ticket }
 
 // Both a line and a heading end with their weight.
 pub const weight_box = 2
 
 pub data Mistake { box: Size, reason: Text }
 
-fn mistake(box: Size, reason: Str) -> Mistake { Mistake { box, reason } }
+pub fn mistake(box: Size, reason: Str) -> Mistake { Mistake { box, reason } }
+
+pub fn ticket_out(current: Int?, book: Book) -> Ticket {
+  book.ticket(current) else fail mistake(0, "Open a ticket first.")
+}
 
 pub fn tub_for(typed: Str, setup: Setup) -> Tub? { setup.tub(try typed.parse_digits(10)) }
 

@@ -1,6 +1,7 @@
 // The words round the boxes: what each is for, and what the page makes of what's in it so far.
 import ./amounts { kilos }
 import ./book { Book, Setup }
+import ./corrections { setup_for }
 import ./desk { Desk }
 import ./entries { read_weighing, tub_for }
 import ./form { Form }
@@ -12,7 +13,7 @@ pub data Caption { label: Text, echo: Text = "", is_wrong: Bool = false }
 pub data Prompt { title: Text, help: Text, captions: List<Caption> = [] }
 
 pub fn prompt_for(desk: Desk, book: Book) -> Prompt {
-  line_count = book.ticket(desk.current)?.lines.size else 0
+  lines = book.ticket(desk.current)?.lines else []
   match desk.mode {
     :opening => Prompt {
       title: "New ticket",
@@ -20,9 +21,24 @@ pub fn prompt_for(desk: Desk, book: Book) -> Prompt {
       captions: heading_captions(),
     }
     :weighing => Prompt {
-      title: "Line {line_count + 1}",
+      title: "Line {lines.size + 1}",
       help: "Key the tub, the material and the scale reading, with Enter after each.",
       captions: line_captions(desk.form, book.setup),
+    }
+    :picking_line => Prompt {
+      title: "Correct",
+      help: "Key a line's number, or 0 for the route, truck and sample. * goes back.",
+      captions: [Caption { label: "Line" }],
+    }
+    :correcting_line(index) => Prompt {
+      title: "Correct line {index + 1}",
+      help: "Type over what's wrong, and Enter keeps the rest. Tub 0 strikes the line out. * goes back.",
+      captions: line_captions(desk.form, setup_for(lines[index], book.setup)),
+    }
+    :correcting_heading => Prompt {
+      title: "Correct heading",
+      help: "Type over what's wrong, and Enter keeps the rest. Route 0 voids the ticket. * goes back.",
+      captions: heading_captions(),
     }
   }
 }

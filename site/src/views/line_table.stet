@@ -1,9 +1,10 @@
 import extra/data_table { column }
-import ../rules/rows { line_rows }
+import ../rules/grading { Limits }
+import ../rules/rows { LineRow, line_rows }
 import ../rules/ticket { Ticket }
 import ./gauge { RowGauge }
 
-pub view LineTable(ticket: Ticket) {
+pub view LineTable(ticket: Ticket, marked_line: Int?) {
   live columns = [
     column("line", "Line", sortable: false),
     column("tub", "Tub", sortable: false),
@@ -15,11 +16,12 @@ pub view LineTable(ticket: Ticket) {
   ]
   live table = data_table.table(line_rows(ticket), row => row.id, @columns, is_paged: false)
 
-  // She has no hand free to scroll with, so the newest line comes to her.
+  // She has no hand free to scroll with, so the line that she's working on comes to her.
   task follow_work {
-    restart on ticket.lines
+    restart on ticket.lines, marked_line
 
-    row = @table.records.last() else return
+    rows = @table.records
+    row = rows.last_where(it => it.line == marked_line) else (rows.last() else return)
     Window.scroll_into_view("line-{row.id}")
   }
 
@@ -30,26 +32,41 @@ pub view LineTable(ticket: Ticket) {
     cards={false}
     class="ruled lines"
   >
-    view row(index, row) {
-      <data_table.TableRow
-        table={@table}
-        index={index}
-        row={row}
-        id="line-{row.id}"
-        class.contaminant={row.record.is_contaminant}
-      >
-        view cell(line, field) {
-          if field == "range" {
-            if line.best is some(best) and line.worst is some(worst) {
-              <RowGauge best={best} worst={worst} limits={ticket.limits}/>
+    // The usual body draws only the rows in view, which would leave nothing to scroll to.
+    view body() {
+      <tbody>
+        for index in 0..@table.records.size {
+          row = @table.row_at(index) else continue
+          <data_table.TableRow
+            table={@table}
+            index={index}
+            row={row}
+            id="line-{row.id}"
+            class.contaminant={row.record.is_contaminant}
+            class.marked={row.record.line == marked_line}
+          >
+            view cell(line, field) {
+              <LineCell
+                line={line}
+                field={field}
+                text={@table.cell_text(line, field)}
+                limits={ticket.limits}
+              />
             }
-          } else if line.is_struck {
-            <del>{@table.cell_text(line, field)}</del>
-          } else {
-            "{@table.cell_text(line, field)}"
-          }
+          </data_table.TableRow>
         }
-      </data_table.TableRow>
+      </tbody>
     }
   </data_table.Table>
+}
+
+view LineCell(line: LineRow, field: Str, text: Str, limits: Limits) {
+  if field == "range" {
+    (some(best), some(worst)) = (line.best, line.worst) else return
+    <RowGauge best={best} worst={worst} limits={limits}/>
+  } else if line.is_struck {
+    <del>{text}</del>
+  } else {
+    "{text}"
+  }
 }

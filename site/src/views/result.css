@@ -29,6 +29,10 @@
 .stamp strong { font-size: 3.2rem; font-weight: 700; line-height: 1; letter-spacing: 0.06em; }
 .grade-downgrade strong { font-size: 2.5rem; line-height: 1.2; letter-spacing: 0.02em; }
 
+.amendments { display: flex; flex-wrap: wrap; gap: 0.2rem 1.4rem; margin: 0; padding: 0; font-size: 0.9rem; list-style: none; }
+.amendments li { margin: 0; }
+.old-stamp { display: inline-block; padding: 0 0.4rem; border: 2px solid; border-radius: 0.25rem; font: 700 1rem var(--font-form); letter-spacing: 0.08em; text-transform: uppercase; rotate: -4deg; }
+
 @keyframes land {
   from { opacity: 0; rotate: -16deg; scale: 2.4; }
   85% { opacity: 1; scale: 0.95; }

@@ -17,11 +17,26 @@ pub view Result(ticket: Ticket) {
             <span>"Driver may go"</span>
           }
         </div>
+      } else if ticket.is_void {
+        <div class="stamp"><strong>"Void"</strong></div>
       } else {
         <p class="unstamped printed">"Too early to call"</p>
       }
     </div>
   </div>
+}
+
+pub view Amendments(ticket: Ticket) {
+  if ticket.withdrawn.is_empty() { return }
+  <ul class="amendments carbon" aria-label="Amendments">
+    for at, withdrawal in ticket.withdrawn key at {
+      <li>
+        <del class="old-stamp">{withdrawal.grade.label}</del>
+        " withdrawn"
+        if withdrawal.released_at is some(time) { " (driver released {locale.moment_time(time)})" }
+      </li>
+    }
+  </ul>
 }
 
 view Range(tally: Tally) {

@@ -5,9 +5,9 @@ import ../rules/ticket { Ticket }
 import ./gauge { Gauge }
 import ./line_table { LineTable }
 import ./masthead { Masthead, Particulars }
-import ./result { Result }
+import ./result { Amendments, Result }
 
-pub view TicketSheet(ticket: Ticket) {
+pub view TicketSheet(ticket: Ticket, marked_line: Int?) {
   <article class="sheet-body">
     <Masthead title="Load sample ticket" copy_name="Yellow copy · checker">
       "No. {ticket.number.zero_pad(4)}"
@@ -15,7 +15,8 @@ pub view TicketSheet(ticket: Ticket) {
     <Particulars ticket={ticket}/>
     <Result ticket={ticket}/>
     <Gauge tally={ticket.tally()} limits={ticket.limits}/>
-    <LineTable ticket={ticket}/>
+    <Amendments ticket={ticket}/>
+    <LineTable ticket={ticket} marked_line={marked_line}/>
     <Balance tally={ticket.tally()}/>
   </article>
 }

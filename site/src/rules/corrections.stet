@@ -1,0 +1,61 @@
+// Correcting a line. The heading is line 0.
+import ./amounts { kilos }
+import ./book { Setup, Tub }
+import ./entries { mistake, read_heading, read_weighing }
+import ./form { Form }
+import ./lines { Line, Weighing }
+import ./modes { Step, errand, written }
+import ./ticket { Ticket }
+
+// No tub or route is numbered 0, so a 0 in the first box stands for "nothing".
+pub fn asks_to_strike(form: Form) -> Bool { form.at == 0 and form.text(0) == "0" }
+
+pub fn pick(typed: Str, ticket: Ticket) -> Step {
+  unknown = mistake(0, "There's no line {typed} on this ticket.")
+  number = typed.parse_digits(10) else fail unknown
+  if number == 0 {
+    heading = ticket.heading
+    form = Form.prefilled(["{heading.route}", "{heading.truck}", kilos(heading.sample)])
+    return errand(:correcting_heading, form)
+  }
+
+  was = latest(ticket.lines.get(number - 1) else fail unknown) else fail unknown
+  form = Form.prefilled(["{was.tub}", "{was.material.digit}", kilos(was.gross)])
+  errand(:correcting_line(number - 1), form)
+}
+
+// While a line keeps its tub, it keeps the empty weight that the tub had when it was weighed.
+pub fn setup_for(line: Line, setup: Setup) -> Setup {
+  was = latest(line) else return setup
+  Setup { ..setup, tubs: [Tub { code: was.tub, tare: was.tare }] + setup.tubs }
+}
+
+fn latest(line: Line) -> Weighing? {
+  if line.current is not none { line.current } else { line.struck.last() }
+}
+
+pub fn correct_line(index: Size, form: Form, before: Ticket, setup: Setup) -> Step {
+  var ticket = before
+  if asks_to_strike(form) {
+    ticket.correct(index, none)
+    return written(before, ticket, "Line {index + 1} is struck out.")
+  }
+
+  ticket.correct(index, read_weighing(form, setup_for(before.lines[index], setup)))
+  written(before, ticket, "Line {index + 1} is {outcome(before, ticket)}.")
+}
+
+pub fn correct_heading(form: Form, before: Ticket) -> Step {
+  var ticket = before
+  if asks_to_strike(form) {
+    ticket.make_void()
+    return written(before, ticket, "Ticket {ticket.number} is void.")
+  }
+
+  ticket.correct_heading(read_heading(form))
+  written(before, ticket, "The heading is {outcome(before, ticket)}.")
+}
+
+fn outcome(before: Ticket, after: Ticket) -> Text {
+  if before == after { "unchanged" } else { "corrected" }
+}

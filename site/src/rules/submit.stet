@@ -1,0 +1,33 @@
+// What the last Enter does in each mode. These only read, so a refusal can't leave work half done.
+import ./amounts { kilos }
+import ./book { Book }
+import ./corrections
+import ./entries { read_heading, read_weighing, ticket_out }
+import ./form { Form }
+import ./modes { Mode, Step, written }
+import ./ticket { Ticket }
+
+pub fn submit(mode: Mode, form: Form, current: Int?, book: Book, now: Moment) -> Step {
+  match mode {
+    :opening => open_ticket(form, book, now)
+    :weighing => add_line(form, ticket_out(current, book), book)
+    :picking_line => corrections.pick(form.text(0), ticket_out(current, book))
+    :correcting_line(index) =>
+      corrections.correct_line(index, form, ticket_out(current, book), book.setup)
+    :correcting_heading => corrections.correct_heading(form, ticket_out(current, book))
+  }
+}
+
+fn open_ticket(form: Form, book: Book, now: Moment) -> Step {
+  ticket = Ticket(book.next_number(), now, read_heading(form), book.setup.limits)
+  report = "Ticket {ticket.number} is open, with {kilos(ticket.heading.sample)} kg to sort."
+  written(ticket, ticket, report)
+}
+
+fn add_line(form: Form, before: Ticket, book: Book) -> Step {
+  weighing = read_weighing(form, book.setup)
+  var ticket = before
+  ticket.add(weighing)
+  report = "Line {ticket.lines.size}: {weighing.material.label}, {kilos(weighing.net())} kg net."
+  written(before, ticket, report)
+}

@@ -1,0 +1,53 @@
+// Corrections, on example ticket 8.
+import test_tabs { css, open_tab }
+import ../helpers { balance, boxes, key_in, lines, message, range, stamp }
+
+with test_tabs
+
+test "a corrected line stays, struck through, above its replacement" {
+  tab = open_tab("/")
+  key_in(tab, "*3 ")
+  expect boxes(tab) == ["31", "4", "2.35"]
+  expect tab.texts(css("tr.marked")) == ["3 31 Film, bags 2.35 0.45 1.90"]
+  key_in(tab, "  3.25 ")
+  expect lines(tab)[2..4] == ["3 31 Film, bags 2.35 0.45 1.90", "3 31 Film, bags 3.25 0.45 2.80"]
+  expect tab.texts(css(".lines del")).join(" ") == "3 31 Film, bags 2.35 0.45 1.90"
+  expect balance(tab) == "44.90 kg, 4.15 kg, 10.95 kg, 60.00 kg"
+}
+
+test "striking a line out withdraws the stamp, and writing it again brings that back" {
+  tab = open_tab("/")
+  key_in(tab, "11 1 12.5 * 0 ")
+  expect message(tab) == "Line 6 is struck out. The accept stamp is withdrawn."
+  expect stamp(tab) == "" and range(tab) == "5.5% to 25.2%"
+  expect tab.texts(css(".amendments li")) == ["Accept withdrawn"]
+  key_in(tab, "*    ")
+  expect stamp(tab) == "Accept" and lines(tab).size == 7
+}
+
+test "an impossible correction is refused, and dropping it brings back the half-typed line" {
+  tab = open_tab("/")
+  key_in(tab, "22 6 1.*1   99 ")
+  expect boxes(tab) == ["11", "1", "99"] and message(tab).contains("only 36.50 kg")
+  key_in(tab, "*5")
+  expect boxes(tab) == ["22", "6", "1.5"] and lines(tab).size == 5
+  expect balance(tab) == "44.90 kg, 3.25 kg, 11.85 kg, 60.00 kg"
+}
+
+test "the sample's weight is line 0, and can't go below what's sorted" {
+  tab = open_tab("/")
+  key_in(tab, "*0   48 ")
+  expect message(tab) == "Refused. 48.15 kg is already sorted, so the sample can't weigh less."
+  key_in(tab, "--50 ")
+  expect tab.texts(css(".particulars dd"))[..3] == ["14", "207", "60.00 50.00"]
+  expect tab.texts(css(".particulars del")) == ["60.00"]
+  expect range(tab) == "6.5% to 10.2%"
+}
+
+test "a void ticket takes no lines until it's brought back" {
+  tab = open_tab("/")
+  key_in(tab, "*0 0 22 6 2 ")
+  expect stamp(tab) == "Void" and message(tab).starts_with("Refused. This ticket is void.")
+  key_in(tab, "*0     ")
+  expect stamp(tab) == "" and lines(tab).last() == "6 22 Textiles 2.00 1.35 0.65"
+}
