@@ -29,14 +29,17 @@
 
 .bench { display: grid; max-width: 64rem; height: 100dvh; margin: auto; padding: 0.8rem 1.5rem 1.2rem; background: none; }
 
+main { display: flex; flex-direction: column; min-width: 0; min-height: 0; }
+
 .paper {
   --paper: var(--yellow);
   --margin: 1.5rem;
   display: flex;
   flex-direction: column;
-  min-width: 0;
+  flex: 1;
   min-height: 0;
-  padding-left: 1.7rem;
+  margin: 0;
+  padding: 0 0 0 1.7rem;
   color: var(--print);
   /* The holes and the perforation down the left edge. */
   background:

@@ -1,7 +1,9 @@
+import widgets/tabs
 import ./rules/keys { key_for }
 import ./station
 import ./views/entry_strip { EntryStrip }
-import ./views/ticket_sheet { TicketSheet }
+import ./views/stubs { Stubs }
+import ./views/ticket_sheet { BlankSheet, TicketSheet }
 
 fn hear(event: KeyEvent) {
   if event.ctrl or event.meta or event.alt { return }
@@ -16,11 +18,20 @@ fn hear(event: KeyEvent) {
 view Page() {
   // The outermost element hears keys wherever the focus is, or if there's none.
   <div class="bench light" on.keydown={hear(event)}>
-    <main class="paper">
-      if station.ticket is some(ticket) {
-        <TicketSheet ticket={ticket} marked_line={station.desk.marked_line()}/>
-      }
-      <EntryStrip/>
+    <main>
+      <Stubs/>
+      <tabs.Panel id="stubs" class="paper">
+        <Sheet/>
+        <EntryStrip/>
+      </tabs.Panel>
     </main>
   </div>
+}
+
+view Sheet() {
+  if station.ticket is some(ticket) {
+    <TicketSheet key={ticket.number} ticket={ticket} marked_line={station.desk.marked_line()}/>
+  } else {
+    <BlankSheet number={station.book.next_number()}/>
+  }
 }

@@ -1,6 +1,6 @@
-// The page's state. Every key and every click comes through `press`.
+// The page's state. The rules decide what a key does, and this carries it out.
 import ./rules/book { Book, Setup }
-import ./rules/desk { Desk }
+import ./rules/desk { Desk, Outcome }
 import ./rules/examples { example_tickets }
 import ./rules/keys { Key }
 import ./rules/modes { Effect }
@@ -8,10 +8,18 @@ import ./rules/modes { Effect }
 pub var book = Book { tickets: example_tickets(Clock.now()), setup: Setup {} }
 pub var desk = Desk { current: 8, mode: :weighing }
 
-pub live ticket = @book.ticket(@desk.current)
+pub live current = @desk.current
+pub live ticket = @book.ticket(@current)
 
-pub fn press(key: Key) {
-  if @desk.press(key, @book, Clock.now()) is :done(some(effect)) { carry_out(effect) }
+pub fn press(key: Key) { conclude(@desk.press(key, @book, Clock.now())) }
+
+pub fn turn_to(number: Int?) { conclude(@desk.turn_to(number)) }
+
+fn conclude(outcome: Outcome) {
+  if outcome is :done(some(effect)) { carry_out(effect) }
+
+  // No key depends on the focus. This is so that a screen reader follows the cursor.
+  Window.focus("entry")
 }
 
 fn carry_out(effect: Effect) {

@@ -37,4 +37,9 @@ pub fn Book.next_number(self) -> Int {
   (@tickets.map(ticket => ticket.number).max() else 0) + 1
 }
 
-pub fn Book.waiting(self) -> List<Ticket> { @tickets.filter(ticket => ticket.is_waiting()) }
+// The next ticket whose driver is still waiting, going round to the first after the last.
+pub fn Book.waiting_after(self, current: Int?) -> Int? {
+  waiting = @tickets.filter(ticket => ticket.is_waiting()).map(ticket => ticket.number)
+  first = waiting.first() else return current
+  waiting.first_where(number => number > (current else 0)) else first
+}

@@ -36,7 +36,9 @@ pub fn Desk.press(edit self, key: Key, book: Book, now: Moment) -> Outcome {
     :next => @form.go_to(@form.at + 1)
     :cancel => @bring_out(@current)
     :correct => return @toggle_correction(book)
-    :park | :menu => {}
+    :park if @mode is :parking => return @turn_to(book.waiting_after(@current))
+    :park => return @leave_for(errand(:parking))
+    :menu => {}
   }
 
   :typed
@@ -44,7 +46,7 @@ pub fn Desk.press(edit self, key: Key, book: Book, now: Moment) -> Outcome {
 
 fn Desk.enter(edit self, book: Book, now: Moment) -> Outcome {
   // An empty box holds the cursor, so a doubled Enter can't shift the next line along by a box.
-  if @form.text(@form.at).is_empty() { return :typed }
+  if @form.text(@form.at).is_empty() and not @mode.takes_blank() { return :typed }
   if not @form.is_at_end() and not (@mode.is_correction() and asks_to_strike(@form)) {
     @form.go_to(@form.at + 1)
     return :typed
@@ -66,7 +68,19 @@ fn Desk.toggle_correction(edit self, book: Book) -> Outcome {
   }
 
   ticket = book.ticket(@current) else return @refuse(mistake(@form.at, "Open a ticket first."))
-  @follow(errand(:picking_line, form: Form.prefilled(["{ticket.lines.size}"])))
+  @leave_for(errand(:picking_line, form: Form.prefilled(["{ticket.lines.size}"])))
+}
+
+pub fn Desk.turn_to(edit self, number: Int?) -> Outcome { @leave_for(Step { to: :ticket(number) }) }
+
+// Turns away from what she's typing, without losing it.
+fn Desk.leave_for(edit self, step: Step) -> Outcome {
+  if @mode.is_correction() {
+    return @refuse(mistake(@form.at, "Finish this correction with Enter, or drop it with *."))
+  }
+
+  if @mode.is_main_work() and not @form.is_blank() { @drafts[@current] = @form }
+  @follow(step)
 }
 
 fn Desk.refuse(edit self, found: Mistake) -> Outcome {
@@ -78,10 +92,7 @@ fn Desk.refuse(edit self, found: Mistake) -> Outcome {
 fn Desk.follow(edit self, step: Step) -> Outcome {
   match step.to {
     :ticket(number) => @bring_out(number)
-    :errand(mode, form) => {
-      if @mode.is_main_work() { @drafts[@current] = @form }
-      (@mode, @form) = (mode, form)
-    }
+    :errand(mode, form) => (@mode, @form) = (mode, form)
   }
 
   @notice = step.notice

@@ -8,11 +8,15 @@ pub type Mode =
   | picking_line
   | correcting_line(index: Size)
   | correcting_heading
+  | parking
 
 // Every other mode is an errand, after which she finds her half-typed line as she left it.
 pub fn Mode.is_main_work(self) -> Bool { self is :opening | :weighing }
 
 pub fn Mode.is_correction(self) -> Bool { self is :correcting_line(_) | :correcting_heading }
+
+// Whether Enter means something here even when the box is empty.
+pub fn Mode.takes_blank(self) -> Bool { self is :parking }
 
 pub type Tone = done | stamped | withdrawn | refused
 

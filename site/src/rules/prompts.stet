@@ -40,11 +40,21 @@ pub fn prompt_for(desk: Desk, book: Book) -> Prompt {
       help: "Type over what's wrong, and Enter keeps the rest. Route 0 voids the ticket. * goes back.",
       captions: heading_captions(),
     }
+    :parking => Prompt {
+      title: "Park",
+      help: "Enter starts a new truck. + goes to the next one waiting. Or key any ticket's number.",
+      captions: [ticket_caption(desk.form, book)],
+    }
   }
 }
 
 fn heading_captions() -> List<Caption> {
   [Caption { label: "Route" }, Caption { label: "Truck" }, Caption { label: "Sample kg" }]
+}
+
+fn ticket_caption(form: Form, book: Book) -> Caption {
+  ticket = book.ticket(form.text(0).parse_digits(10))
+  looked_up("Ticket", ticket.map(it => "Truck {it.heading.truck}"))
 }
 
 fn line_captions(form: Form, setup: Setup) -> List<Caption> {

@@ -2,7 +2,7 @@
 import ./amounts { kilos }
 import ./book { Book }
 import ./corrections
-import ./entries { read_heading, read_weighing, ticket_out }
+import ./entries { mistake, read_heading, read_weighing, ticket_out }
 import ./form { Form }
 import ./modes { Mode, Step, written }
 import ./ticket { Ticket }
@@ -15,7 +15,13 @@ pub fn submit(mode: Mode, form: Form, current: Int?, book: Book, now: Moment) ->
     :correcting_line(index) =>
       corrections.correct_line(index, form, ticket_out(current, book), book.setup)
     :correcting_heading => corrections.correct_heading(form, ticket_out(current, book))
+    :parking => if form.is_blank() { Step { to: :ticket(none) } } else { fetch(form.text(0), book) }
   }
+}
+
+fn fetch(typed: Str, book: Book) -> Step {
+  ticket = book.ticket(typed.parse_digits(10)) else fail mistake(0, "There's no ticket {typed}.")
+  Step { to: :ticket(ticket.number) }
 }
 
 fn open_ticket(form: Form, book: Book, now: Moment) -> Step {

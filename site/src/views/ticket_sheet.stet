@@ -21,6 +21,25 @@ pub view TicketSheet(ticket: Ticket, marked_line: Int?) {
   </article>
 }
 
+pub view BlankSheet(number: Int) {
+  <article class="sheet-body">
+    <Masthead title="Load sample ticket" copy_name="Yellow copy · checker">
+      "No. {number.zero_pad(4)}"
+    </Masthead>
+    <ol class="instructions">
+      <li><b>"Weigh the sample"</b>"Key the route, the truck and the sample's weight below."</li>
+      <li>
+        <b>"Sort it into tubs"</b>
+        "Key each tub's code, its material and the scale reading. The empty tub comes off by itself."
+      </li>
+      <li>
+        <b>"Stop at the stamp"</b>
+        "It lands as soon as the rest of the pile can't change the result, and the driver can go."
+      </li>
+    </ol>
+  </article>
+}
+
 pub view Balance(tally: Tally) {
   <dl class="balance">
     <Term label="Clean" weight={tally.clean}/>
