@@ -27,7 +27,18 @@
   body { background: radial-gradient(circle at 35% 0, #354a45, var(--bench) 70%) fixed var(--bench); }
 }
 
-.bench { display: grid; max-width: 64rem; height: 100dvh; margin: auto; padding: 0.8rem 1.5rem 1.2rem; background: none; }
+.bench {
+  display: grid;
+  grid-template: minmax(0, 1fr) / minmax(0, 1fr) 19rem;
+  gap: 0 1.9rem;
+  max-width: 86rem;
+  height: 100dvh;
+  min-height: 44rem;
+  margin: auto;
+  padding: 0.8rem 1.4rem 1.2rem;
+  overflow-x: clip;
+  background: none;
+}
 
 main { display: flex; flex-direction: column; min-width: 0; min-height: 0; }
 
@@ -71,6 +82,19 @@ del { color: #6b6880; font-weight: 400; text-decoration: line-through 2px var(--
 .ruled td { font-size: 1rem; }
 .ruled th { color: var(--print); background: var(--paper); box-shadow: 0 1px var(--print); font: 700 0.75rem var(--font-form); letter-spacing: 0.08em; text-transform: uppercase; }
 .ruled .contaminant td:is(:nth-child(3), :nth-child(6)) { color: var(--reject); }
+
+/* On a narrow screen, the pad goes under the sheet and the whole page scrolls. */
+@media (max-width: 58rem) {
+  .bench { grid-template: auto auto / minmax(0, 1fr); height: auto; padding-inline: 0.5rem 0.9rem; }
+  .ruled { flex: none; max-height: 16rem; }
+}
+
+@media (max-width: 44rem) {
+  .paper { --margin: 0.7rem; padding: 0; background: var(--paper); }
+  .ruled :is(th, td) { padding: 0 0.25rem; }
+  .ruled td { font-size: 0.85rem; }
+  .lines :is(th, td):last-child { display: none; }
+}
 
 @media (prefers-reduced-motion: reduce) {
   * { animation: none !important; transition: none !important; }

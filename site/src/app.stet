@@ -1,18 +1,29 @@
 import widgets/tabs
-import ./rules/keys { key_for }
+import ./rules/keys { Key, key_for }
 import ./station
 import ./views/entry_strip { EntryStrip }
+import ./views/sidebar { Sidebar }
 import ./views/stubs { Stubs }
 import ./views/ticket_sheet { BlankSheet, TicketSheet }
 
 fn hear(event: KeyEvent) {
   if event.ctrl or event.meta or event.alt { return }
-  key = key_for(event.key, event.code) else return
+  key = meaning_of(event) else return
   event.prevent_default()
 
   // A thumb resting on Enter mustn't run through the boxes.
   if event.repeat and key is not :character(_) | :erase { return }
   station.press(key)
+}
+
+fn meaning_of(event: KeyEvent) -> Key? {
+  if event.key != "Tab" { return key_for(event.key, event.code) }
+
+  // Past either end of the boxes, Tab is left to the browser, so that the focus isn't trapped.
+  form = station.desk.form
+  if event.shift and form.at > 0 { return :previous }
+  if not event.shift and not form.is_at_end() { return :next }
+  none
 }
 
 view Page() {
@@ -25,6 +36,7 @@ view Page() {
         <EntryStrip/>
       </tabs.Panel>
     </main>
+    <Sidebar/>
   </div>
 }
 

@@ -1,8 +1,9 @@
 // What's in front of her, and what each key does to it. A key is dealt with whole, before the next
 // one is looked at, and nothing here waits.
 import ./book { Book }
+import ./commands { Command, command_for }
 import ./corrections { asks_to_strike }
-import ./entries { Mistake, explained, mistake }
+import ./entries { Mistake, explained }
 import ./form { Form }
 import ./keys { Key }
 import ./modes { Effect, Mode, Notice, Step, errand }
@@ -16,6 +17,7 @@ pub data Desk {
   mode: Mode = :opening,
   form: Form = Form.blank(3),
   drafts: Map<Int?, Form> = Map(),
+  is_menu_open: Bool = false,
   notice: Notice? = none,
 }
 
@@ -28,6 +30,10 @@ pub fn Desk.press(edit self, key: Key, book: Book, now: Moment) -> Outcome {
     @form.fields == old @form.fields and @mode == old @mode and @current == old @current
   }
 
+  if replace(edit @is_menu_open, false) and key is not :correct | :park {
+    return @choose(key, book, now)
+  }
+
   match key {
     :character(character) => @form.write(character)
     :enter => return @enter(book, now)
@@ -38,7 +44,7 @@ pub fn Desk.press(edit self, key: Key, book: Book, now: Moment) -> Outcome {
     :correct => return @toggle_correction(book)
     :park if @mode is :parking => return @turn_to(book.waiting_after(@current))
     :park => return @leave_for(errand(:parking))
-    :menu => {}
+    :menu => (@is_menu_open, @notice) = (true, none)
   }
 
   :typed
@@ -62,12 +68,31 @@ fn Desk.enter(edit self, book: Book, now: Moment) -> Outcome {
   @follow(step)
 }
 
+// Deals with the key after /. Any but a digit just closes the menu.
+fn Desk.choose(edit self, key: Key, book: Book, now: Moment) -> Outcome {
+  :character(digit) = key else return :typed
+  command = command_for(digit) else return @decline("There's no {digit} on the menu.")
+  @run(command, book, now)
+}
+
+pub fn Desk.run(edit self, command: Command, book: Book, now: Moment) -> Outcome {
+  @is_menu_open = false
+  step = command.step(@current, book, now) catch problem {
+    return @decline(match problem {
+      Mistake(found) => found.reason
+      Refusal(refusal) => explained(refusal).reason
+    })
+  }
+
+  @leave_for(step)
+}
+
 fn Desk.toggle_correction(edit self, book: Book) -> Outcome {
   if @mode is :picking_line or @mode.is_correction() {
     return @follow(Step { to: :ticket(@current) })
   }
 
-  ticket = book.ticket(@current) else return @refuse(mistake(@form.at, "Open a ticket first."))
+  ticket = book.ticket(@current) else return @decline("Open a ticket first.")
   @leave_for(errand(:picking_line, form: Form.prefilled(["{ticket.lines.size}"])))
 }
 
@@ -76,7 +101,7 @@ pub fn Desk.turn_to(edit self, number: Int?) -> Outcome { @leave_for(Step { to: 
 // Turns away from what she's typing, without losing it.
 fn Desk.leave_for(edit self, step: Step) -> Outcome {
   if @mode.is_correction() {
-    return @refuse(mistake(@form.at, "Finish this correction with Enter, or drop it with *."))
+    return @decline("Finish this correction with Enter, or drop it with *.")
   }
 
   if @mode.is_main_work() and not @form.is_blank() { @drafts[@current] = @form }
@@ -85,7 +110,11 @@ fn Desk.leave_for(edit self, step: Step) -> Outcome {
 
 fn Desk.refuse(edit self, found: Mistake) -> Outcome {
   @form.go_to(found.box)
-  @notice = Notice { tone: :refused, text: found.reason }
+  @decline(found.reason)
+}
+
+fn Desk.decline(edit self, reason: Str) -> Outcome {
+  @notice = Notice { tone: :refused, text: reason }
   :refused
 }
 
@@ -112,5 +141,6 @@ pub fn Desk.bring_out(edit self, number: Int?) {
   @current = number
   @mode = if number is none { :opening } else { :weighing }
   @form = @drafts.swap_remove(number) else Form.blank(3)
+  @is_menu_open = false
   @notice = none
 }

@@ -40,7 +40,10 @@ pub fn written(before: Ticket, after: Ticket, report: Str) -> Step {
       if before.release is not none { notice.text.add(" The driver was already released on it.") }
     }
 
-    if after.stamp() is some(grade) { notice.text.add(" The load is {grade.past}.") }
+    if after.stamp() is some(grade) {
+      notice.text.add(" The load is {grade.past}. Press / then 1 to release the driver.")
+    }
+
     notice.tone = if before.stamp() is none { :stamped } else { :withdrawn }
   }
 

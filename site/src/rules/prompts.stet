@@ -13,6 +13,10 @@ pub data Caption { label: Text, echo: Text = "", is_wrong: Bool = false }
 pub data Prompt { title: Text, help: Text, captions: List<Caption> = [] }
 
 pub fn prompt_for(desk: Desk, book: Book) -> Prompt {
+  if desk.is_menu_open {
+    return Prompt { title: "Menu", help: "Press the number of what you want. / goes back." }
+  }
+
   lines = book.ticket(desk.current)?.lines else []
   match desk.mode {
     :opening => Prompt {

@@ -41,7 +41,13 @@ view EntryBox(at: Int, caption: Caption, field: Field, has_cursor: Bool) {
   <div class="box" class.has-cursor={has_cursor} class.wrong={caption.is_wrong}>
     <span class="printed">{caption.label}</span>
     <span class="echo">{caption.echo}</span>
-    <div id="box-{at}" class="carbon" role="textbox" aria-label={caption.label}>
+    <div
+      id="box-{at}"
+      class="carbon"
+      role="textbox"
+      aria-label={caption.label}
+      on.click={station.go_to_box(at)}
+    >
       <span class.prefilled={field.is_prefilled}>{field.text}</span>
     </div>
   </div>

@@ -34,28 +34,26 @@ pub view LineTable(ticket: Ticket, marked_line: Int?) {
   >
     // The usual body draws only the rows in view, which would leave nothing to scroll to.
     view body() {
-      <tbody>
-        for index in 0..@table.records.size {
-          row = @table.row_at(index) else continue
-          <data_table.TableRow
-            table={@table}
-            index={index}
-            row={row}
-            id="line-{row.id}"
-            class.contaminant={row.record.is_contaminant}
-            class.marked={row.record.line == marked_line}
-          >
-            view cell(line, field) {
-              <LineCell
-                line={line}
-                field={field}
-                text={@table.cell_text(line, field)}
-                limits={ticket.limits}
-              />
-            }
-          </data_table.TableRow>
-        }
-      </tbody>
+      for index in 0..@table.records.size {
+        row = @table.row_at(index) else continue
+        <data_table.TableRow
+          table={@table}
+          index={index}
+          row={row}
+          id="line-{row.id}"
+          class.contaminant={row.record.is_contaminant}
+          class.marked={row.record.line == marked_line}
+        >
+          view cell(line, field) {
+            <LineCell
+              line={line}
+              field={field}
+              text={@table.cell_text(line, field)}
+              limits={ticket.limits}
+            />
+          }
+        </data_table.TableRow>
+      }
     }
   </data_table.Table>
 }

@@ -51,3 +51,9 @@ test "a void ticket takes no lines until it's brought back" {
   key_in(tab, "*0     ")
   expect stamp(tab) == "" and lines(tab).last() == "6 22 Textiles 2.00 1.35 0.65"
 }
+
+test "each figure is under its heading" {
+  tab = open_tab("/")
+  expect tab.bounding_boxes(css(".lines th")).map(box => box.x)
+    == tab.bounding_boxes(css("#line-1-0 td")).map(box => box.x)
+}

@@ -1,0 +1,26 @@
+// What's beside the ticket: the pad, the menu and the list of tubs.
+import ../rules/amounts { kilos }
+import ../rules/commands { Command }
+import ../station
+import ./keypad { Keypad }
+
+pub view Sidebar() {
+  <aside>
+    <Keypad/>
+    <section class="commands" class.is-open={station.desk.is_menu_open} aria-label="Menu">
+      for command in Command.all {
+        <button type="button" class="plain" tabindex="-1" on.click={station.run(command)}>
+          <kbd>"/"</kbd><kbd>"{command.digit}"</kbd>" {command.label}"
+        </button>
+      }
+    </section>
+    <section aria-label="Tubs">
+      <h2 class="printed">"Tubs, kg empty"</h2>
+      <dl class="tubs">
+        for tub in station.book.setup.tubs {
+          <div><dt>"{tub.code}"</dt><dd>{kilos(tub.tare)}</dd></div>
+        }
+      </dl>
+    </section>
+  </aside>
+}

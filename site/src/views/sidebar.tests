@@ -1,0 +1,53 @@
+import test_tabs { css, open_tab, role }
+import ../helpers { boxes, key_in, lines, message, stamp }
+
+with test_tabs
+
+test "the driver is released only on a stamp, and the ticket then leaves the yard" {
+  tab = open_tab("/")
+  key_in(tab, "11 1 12/1")
+  expect message(tab).starts_with("Refused. There's no stamp yet.")
+  key_in(tab, ".5 /1")
+  expect tab.texts(css("main .stamp span")) == ["Driver released 9:00 AM"]
+  key_in(tab, "/1")
+  expect message(tab) == "Refused. The driver has already been released."
+  key_in(tab, "++")
+  expect tab.texts(role(:tab)) == ["No. 7 Truck 118 · 11.3–65.6%", "New truck"]
+}
+
+test "reopening a released ticket says that its driver has gone, and puts it back in the yard" {
+  tab = open_tab("/")
+  key_in(tab, "11 1 12.5 /1*   10 ")
+  expect message(tab).ends_with("The driver was already released on it.") and stamp(tab) == ""
+  expect tab.texts(css(".amendments li")) == ["Accept withdrawn (driver released 9:00 AM)"]
+  key_in(tab, "++")
+  expect tab.count(role(:tab)) == 3
+}
+
+test "the pad on the screen types as the real one does, and Enter doesn't press it again" {
+  tab = open_tab("/")
+  for key in ["2 Plastic bottles", "1 Paper, card", "Enter Next box", "5 Food waste"] {
+    tab.click(key)
+  }
+
+  key_in(tab, " 2 ")
+  expect lines(tab).last() == "6 21 Food waste 2.00 1.40 0.60"
+}
+
+test "the menu relabels the pad, and closes without touching her typing" {
+  tab = open_tab("/")
+  key_in(tab, "21/")
+  expect tab.texts(css(".pad-key.offered")).first() == "1 Release driver"
+  tab.press(each("/", "escape", "-", "enter", "0"))
+  expect boxes(tab) == ["21", "", ""] and tab.count(css(".pad-key.offered")) == 0
+}
+
+test "Tab and a click move among the boxes, and Escape clears them" {
+  tab = open_tab("/")
+  for key in ["2", "tab", "5", "shift+tab", "1"] { tab.press(key) }
+  tab.click(css("#box-2"))
+  key_in(tab, "3")
+  expect boxes(tab) == ["21", "5", "3"]
+  tab.press("escape")
+  expect boxes(tab) == ["", "", ""]
+}
