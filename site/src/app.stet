@@ -1,4 +1,5 @@
 import widgets/tabs
+import ./cabinet
 import ./rules/keys { Key, key_for }
 import ./station
 import ./views/entry_strip { EntryStrip }
@@ -29,14 +30,17 @@ fn meaning_of(event: KeyEvent) -> Key? {
 view Page() {
   // The outermost element hears keys wherever the focus is, or if there's none.
   <div class="bench light" on.keydown={hear(event)}>
-    <main>
-      <Stubs/>
-      <tabs.Panel id="stubs" class="paper">
-        <Sheet/>
-        <EntryStrip/>
-      </tabs.Panel>
-    </main>
-    <Sidebar/>
+    if station.is_ready {
+      <main>
+        if cabinet.trouble is some(trouble) { <p class="alert warning" role="alert">{trouble}</p> }
+        <Stubs/>
+        <tabs.Panel id="stubs" class="paper">
+          <Sheet/>
+          <EntryStrip/>
+        </tabs.Panel>
+      </main>
+      <Sidebar/>
+    }
   </div>
 }
 
@@ -44,6 +48,6 @@ view Sheet() {
   if station.ticket is some(ticket) {
     <TicketSheet key={ticket.number} ticket={ticket} marked_line={station.desk.marked_line()}/>
   } else {
-    <BlankSheet number={station.book.next_number()}/>
+    <BlankSheet number={cabinet.book.next_number()}/>
   }
 }

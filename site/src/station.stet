@@ -1,43 +1,57 @@
-// The page's state. The rules decide what a key does, and this carries it out.
-import ./rules/book { Book, Setup }
+// This tab's desk. The rules decide what a key does, and this carries it out.
+import storage
+import ./cabinet
 import ./rules/commands { Command }
 import ./rules/desk { Desk, Outcome }
-import ./rules/examples { example_tickets }
 import ./rules/keys { Key }
-import ./rules/modes { Effect }
 
-pub var book = Book { tickets: example_tickets(Clock.now()), setup: Setup {} }
-pub var desk = Desk { current: 8, mode: :weighing }
+pub var desk = Desk {}
+pub var is_ready = false
 pub var last_key: Key? = none
 pub var key_count = 0
 
-pub live current = @desk.current
-pub live ticket = @book.ticket(@current)
+// Keys that came while the tickets were still being read.
+var early_keys: List<Key> = []
 
-pub fn press(key: Key) {
-  @last_key = key
-  @key_count += 1
-  conclude(@desk.press(key, @book, Clock.now()))
+live desk_before_reload = storage.slot("desk", Desk {}, area: :tab)
+
+pub live current = @desk.current
+pub live ticket = cabinet.book.ticket(@current)
+
+task sit_down {
+  run while not cabinet.is_loading
+
+  cabinet.add_examples_if_new()
+  @desk = @desk_before_reload.found else Desk.at_newest(cabinet.book)
+  @desk.catch_up(cabinet.book)
+  @is_ready = true
+  for key in replace(edit @early_keys, []) { press(key) }
 }
 
-pub fn run(command: Command) { conclude(@desk.run(command, @book, Clock.now())) }
+task follow_other_tabs {
+  run while @is_ready
+  restart on @ticket, cabinet.book.tickets.size
 
-pub fn go_to_box(at: Int) { @desk.form.go_to(at) }
+  @desk.catch_up(cabinet.book)
+}
+
+pub fn press(key: Key) {
+  if not @is_ready { return @early_keys.push(key) }
+  @last_key = key
+  @key_count += 1
+  conclude(@desk.press(key, cabinet.book, Clock.now()))
+}
+
+pub fn run(command: Command) { conclude(@desk.run(command, cabinet.book, Clock.now())) }
 
 pub fn turn_to(number: Int?) { conclude(@desk.turn_to(number)) }
 
+pub fn go_to_box(at: Int) { @desk.form.go_to(at) }
+
 fn conclude(outcome: Outcome) {
-  if outcome is :done(some(effect)) { carry_out(effect) }
+  if outcome is :done(some(effect)) { cabinet.carry_out(effect) }
+  @desk_before_reload.set(@desk)
 
   // No key depends on the focus. This is so that a screen reader follows the cursor.
   Window.focus("entry")
-}
-
-fn carry_out(effect: Effect) {
-  match effect {
-    :write(changed) => {
-      @book.tickets.retain(other => other.number != changed.number)
-      @book.tickets.push(changed)
-    }
-  }
 }

@@ -23,8 +23,9 @@ pub Setup is Json
 
 pub fn Setup.tub(self, code: Int) -> Tub? { @tubs.first_where(tub => tub.code == code) }
 
-// The tickets are in the order of their numbers.
-pub data Book { tickets: List<Ticket>, setup: Setup }
+// The tickets are in the order of their numbers. `unreadable` has the numbers of any that are saved
+// but damaged.
+pub data Book { tickets: List<Ticket>, setup: Setup, unreadable: List<Int> = [] }
 
 pub fn Book.ticket(self, number: Int?) -> Ticket? {
   @tickets.last_where(ticket => ticket.number == number)
@@ -33,8 +34,9 @@ pub fn Book.ticket(self, number: Int?) -> Ticket? {
 pub fn Book.next_number(self) -> Int {
   // A new ticket never takes the place of an old one.
   claim every ticket in @tickets { ticket.number < result }
+  claim not @unreadable.has(result)
 
-  (@tickets.map(ticket => ticket.number).max() else 0) + 1
+  max(@tickets.map(ticket => ticket.number).max() else 0, @unreadable.max() else 0) + 1
 }
 
 // The next ticket whose driver is still waiting, going round to the first after the last.

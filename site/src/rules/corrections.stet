@@ -25,8 +25,8 @@ pub fn pick(typed: Str, ticket: Ticket) -> Step {
 }
 
 // While a line keeps its tub, it keeps the empty weight that the tub had when it was weighed.
-pub fn setup_for(line: Line, setup: Setup) -> Setup {
-  was = latest(line) else return setup
+pub fn setup_for(line: Line?, setup: Setup) -> Setup {
+  was = latest(line else return setup) else return setup
   Setup { ..setup, tubs: [Tub { code: was.tub, tare: was.tare }] + setup.tubs }
 }
 

@@ -1,5 +1,6 @@
 // What's in front of her, and what each key does to it. A key is dealt with whole, before the next
 // one is looked at, and nothing here waits.
+import json { Json }
 import ./book { Book }
 import ./commands { Command, command_for }
 import ./corrections { asks_to_strike }
@@ -19,6 +20,23 @@ pub data Desk {
   drafts: Map<Int?, Form> = Map(),
   is_menu_open: Bool = false,
   notice: Notice? = none,
+}
+
+pub Desk is Json { skip notice }
+
+// A desk that has the newest waiting truck's ticket out.
+pub fn Desk.at_newest(book: Book) -> Desk {
+  var desk = Desk {}
+  desk.bring_out(book.tickets.last_where(ticket => ticket.is_waiting())?.number)
+  desk
+}
+
+// Lets go of whatever is no longer in the book, which another tab may have changed.
+pub fn Desk.catch_up(edit self, book: Book) {
+  @drafts.retain((number, _) => number is none or book.ticket(number) is not none)
+  if @current is none { return }
+  ticket = book.ticket(@current) else return @bring_out(none)
+  if @mode is :correcting_line(index) and index >= ticket.lines.size { @bring_out(@current) }
 }
 
 // A refusal has no effect to carry, so it can't touch the totals.
@@ -137,7 +155,7 @@ pub fn Desk.marked_line(self) -> Int? {
   }
 }
 
-pub fn Desk.bring_out(edit self, number: Int?) {
+fn Desk.bring_out(edit self, number: Int?) {
   @current = number
   @mode = if number is none { :opening } else { :weighing }
   @form = @drafts.swap_remove(number) else Form.blank(3)

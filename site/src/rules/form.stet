@@ -1,5 +1,6 @@
 // The boxes that she types into. The cursor is a number here, and not the browser's focus, so the
 // next key goes to the right box even if the screen hasn't caught up.
+import json { Json }
 
 // A box is prefilled if the page wrote its text and she hasn't touched it.
 pub data Field { text: Text = "", is_prefilled: Bool = false }
@@ -10,6 +11,9 @@ pub fn Field.typed(self) -> Str {
 }
 
 pub data Form { fields: List<Field>, at: Size = 0 } where at < fields.size
+
+pub Field is Json
+pub Form is Json
 
 pub fn Form.blank(count: Size) -> Form {
   require count > 0

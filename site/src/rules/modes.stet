@@ -1,4 +1,5 @@
 // The things that she can be doing, and the step from one to the next.
+import json { Json }
 import ./form { Form }
 import ./ticket { Ticket }
 
@@ -21,6 +22,8 @@ pub fn Mode.takes_blank(self) -> Bool { self is :parking }
 pub type Tone = done | stamped | withdrawn | refused
 
 pub data Notice { tone: Tone, text: Text }
+
+pub Mode is Json
 
 // What a key asks the page to do. Nothing else changes the book.
 pub type Effect = write(Ticket)

@@ -37,7 +37,7 @@ pub fn prompt_for(desk: Desk, book: Book) -> Prompt {
     :correcting_line(index) => Prompt {
       title: "Correct line {index + 1}",
       help: "Type over what's wrong, and Enter keeps the rest. Tub 0 strikes the line out. * goes back.",
-      captions: line_captions(desk.form, setup_for(lines[index], book.setup)),
+      captions: line_captions(desk.form, setup_for(lines.get(index), book.setup)),
     }
     :correcting_heading => Prompt {
       title: "Correct heading",

@@ -1,10 +1,11 @@
 // The foot of the sheet, where the typing shows.
+import ../cabinet
 import ../rules/form { Field }
 import ../rules/prompts { Caption, prompt_for }
 import ../station
 
 pub view EntryStrip() {
-  live prompt = prompt_for(station.desk, station.book)
+  live prompt = prompt_for(station.desk, cabinet.book)
 
   form = station.desk.form
 

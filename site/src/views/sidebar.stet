@@ -1,4 +1,5 @@
 // What's beside the ticket: the pad, the menu and the list of tubs.
+import ../cabinet
 import ../rules/amounts { kilos }
 import ../rules/commands { Command }
 import ../station
@@ -17,7 +18,7 @@ pub view Sidebar() {
     <section aria-label="Tubs">
       <h2 class="printed">"Tubs, kg empty"</h2>
       <dl class="tubs">
-        for tub in station.book.setup.tubs {
+        for tub in cabinet.book.setup.tubs {
           <div><dt>"{tub.code}"</dt><dd>{kilos(tub.tare)}</dd></div>
         }
       </dl>

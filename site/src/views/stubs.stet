@@ -1,11 +1,12 @@
 // A stub for each truck that's waiting, sticking out above the sheet.
 import widgets/tabs
+import ../cabinet
 import ../rules/amounts { percent }
 import ../rules/ticket { Ticket }
 import ../station
 
 pub view Stubs() {
-  live shown = station.book.tickets.filter(it => it.is_waiting() or it.number == station.current)
+  live shown = cabinet.book.tickets.filter(it => it.is_waiting() or it.number == station.current)
   live numbers: List<Int?> = @shown.map(it => some(it.number)) + [none]
 
   <tabs.Tabs

@@ -1,0 +1,44 @@
+import test_tabs { css, open_tab, role }
+import ./helpers { balance, boxes, key_in, lines, stamp }
+
+with test_tabs
+
+test "a reload keeps the tickets, and what was half typed on each" {
+  tab = open_tab("/")
+  key_in(tab, "11 1 12.5 22 6++*2   5.")
+  tab.reload()
+  expect tab.is_visible("No. 0007") and boxes(tab) == ["23", "6", "5."]
+  key_in(tab, "*++")
+  expect stamp(tab) == "Accept" and boxes(tab) == ["22", "6", ""]
+}
+
+test "two tabs can't both sort the last of the pile" {
+  (first, second) = (open_tab("/"), open_tab("/"))
+  key_in(first, "11 1 12.5")
+  key_in(second, "21 5 11.4")
+  key_in(first, " ")
+  key_in(second, " ")
+  for tab in [first, second] {
+    expect balance(tab) == "54.20 kg, 3.25 kg, 2.55 kg, 60.00 kg" and lines(tab).size == 6
+  }
+
+  expect boxes(second) == ["21", "5", "11.4"]
+}
+
+test "two tabs that are each opening a ticket get different numbers" {
+  (first, second) = (open_tab("/"), open_tab("/"))
+  key_in(first, "+ 1 100 50")
+  key_in(second, "+ 2 200 50 ")
+  key_in(first, " ")
+  expect second.is_visible("No. 0009") and first.is_visible("No. 0010")
+}
+
+test "a ticket that can't be read is reported, and never written over" {
+  tab = open_tab("/")
+  tab.store_file("tickets/9", "damaged".bytes)
+  tab.reload()
+  expect tab.has_text(role(:alert), "can't be read, and are left out: 9.")
+  key_in(tab, "+ 1 100 50 ")
+  expect tab.texts(css("main .serial")) == ["No. 0010"]
+  expect tab.stored_file("tickets/9")?.text() == "damaged"
+}
