@@ -58,8 +58,10 @@ main { display: flex; flex-direction: column; min-width: 0; min-height: 0; }
     linear-gradient(var(--rule) 50%, transparent 0) 1.65rem 0 / 1px 6px repeat-y,
     var(--paper);
   /* The other copies, underneath. */
-  box-shadow: 1px 1px 1px #0004, 4px 4px 0 var(--pink), 5px 5px 1px #0004, 8px 8px 0 #f4f2ea, 10px 14px 24px #0008;
+  box-shadow: 1px 1px 1px #0004, 4px 4px 0 var(--next-copy, var(--pink)), 5px 5px 1px #0004, 8px 8px 0 #f4f2ea, 10px 14px 24px #0008;
 }
+
+.paper:has(> .pink) { --paper: var(--pink); --next-copy: var(--yellow); }
 
 .sheet-body { display: flex; flex: 1; flex-direction: column; gap: 0.55rem; min-height: 0; padding: 0.8rem var(--margin) 0.5rem; }
 
@@ -81,6 +83,7 @@ del { color: #6b6880; font-weight: 400; text-decoration: line-through 2px var(--
 .ruled :is(th, td) { height: 1.65rem; padding: 0 0.55rem; border-color: #4a3f2a2e; }
 .ruled td { font-size: 1rem; }
 .ruled th { color: var(--print); background: var(--paper); box-shadow: 0 1px var(--print); font: 700 0.75rem var(--font-form); letter-spacing: 0.08em; text-transform: uppercase; }
+.loads :is(td, .row-gauge) { --row-height: 2rem; }
 .ruled .contaminant td:is(:nth-child(3), :nth-child(6)) { color: var(--reject); }
 
 /* On a narrow screen, the pad goes under the sheet and the whole page scrolls. */

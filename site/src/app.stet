@@ -3,6 +3,7 @@ import ./cabinet
 import ./rules/keys { Key, key_for }
 import ./station
 import ./views/entry_strip { EntryStrip }
+import ./views/load_sheets { BookSheet, RouteSheet }
 import ./views/sidebar { Sidebar }
 import ./views/stubs { Stubs }
 import ./views/ticket_sheet { BlankSheet, TicketSheet }
@@ -45,9 +46,26 @@ view Page() {
 }
 
 view Sheet() {
-  if station.ticket is some(ticket) {
-    <TicketSheet key={ticket.number} ticket={ticket} marked_line={station.desk.marked_line()}/>
-  } else {
-    <BlankSheet number={cabinet.book.next_number()}/>
+  // These change less often than the desk does, so a digit doesn't redraw the sheet.
+  live mode = station.desk.mode
+  live marked_line = station.desk.marked_line()
+
+  match (@mode, station.ticket) {
+    (:browsing(turns), _) => <BookSheet
+      book={cabinet.book}
+      current={station.current}
+      turns={turns}
+    />
+    (:comparing(turns), some(ticket)) => <RouteSheet
+      ticket={ticket}
+      book={cabinet.book}
+      turns={turns}
+    />
+    (_, some(ticket)) => <TicketSheet
+      key={ticket.number}
+      ticket={ticket}
+      marked_line={@marked_line}
+    />
+    (_, none) => <BlankSheet number={cabinet.book.next_number()}/>
   }
 }

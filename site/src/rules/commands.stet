@@ -1,11 +1,13 @@
 // The menu: / and then a digit.
 import ./book { Book }
 import ./entries { ticket_out }
-import ./modes { Step, written }
+import ./modes { Step, errand, written }
 import ./ticket { Ticket }
 
 pub table Command | digit: Char | label: Str {
   release         | '1'         | "Release driver"
+  compare         | '3'         | "Earlier loads"
+  browse          | '4'         | "All tickets"
 }
 
 pub fn command_for(digit: Char) -> Command? { Command.all.first_where(it => it.digit == digit) }
@@ -13,6 +15,11 @@ pub fn command_for(digit: Char) -> Command? { Command.all.first_where(it => it.d
 pub fn Command.step(self, current: Int?, book: Book, now: Moment) -> Step {
   match self {
     :release => release(ticket_out(current, book), now)
+    :compare => {
+      _ = ticket_out(current, book)
+      errand(:comparing(0))
+    }
+    :browse => errand(:browsing(0))
   }
 }
 

@@ -55,6 +55,7 @@ pub fn Desk.press(edit self, key: Key, book: Book, now: Moment) -> Outcome {
   match key {
     :character(character) => @form.write(character)
     :enter => return @enter(book, now)
+    :erase if @form.is_blank() and not @mode.is_main_work() => @bring_out(@current)
     :erase => @form.erase()
     :previous => @form.go_to(@form.at - 1)
     :next => @form.go_to(@form.at + 1)

@@ -10,6 +10,8 @@ pub type Mode =
   | correcting_line(index: Size)
   | correcting_heading
   | parking
+  | comparing(page_turns: Size)
+  | browsing(page_turns: Size)
 
 // Every other mode is an errand, after which she finds her half-typed line as she left it.
 pub fn Mode.is_main_work(self) -> Bool { self is :opening | :weighing }
@@ -17,7 +19,7 @@ pub fn Mode.is_main_work(self) -> Bool { self is :opening | :weighing }
 pub fn Mode.is_correction(self) -> Bool { self is :correcting_line(_) | :correcting_heading }
 
 // Whether Enter means something here even when the box is empty.
-pub fn Mode.takes_blank(self) -> Bool { self is :parking }
+pub fn Mode.takes_blank(self) -> Bool { self is :parking | :comparing(_) | :browsing(_) }
 
 pub type Tone = done | stamped | withdrawn | refused
 

@@ -4,7 +4,7 @@ import ./book { Book }
 import ./corrections
 import ./entries { mistake, read_heading, read_weighing, ticket_out }
 import ./form { Form }
-import ./modes { Mode, Step, written }
+import ./modes { Mode, Step, errand, written }
 import ./ticket { Ticket }
 
 pub fn submit(mode: Mode, form: Form, current: Int?, book: Book, now: Moment) -> Step {
@@ -15,7 +15,10 @@ pub fn submit(mode: Mode, form: Form, current: Int?, book: Book, now: Moment) ->
     :correcting_line(index) =>
       corrections.correct_line(index, form, ticket_out(current, book), book.setup)
     :correcting_heading => corrections.correct_heading(form, ticket_out(current, book))
-    :parking => if form.is_blank() { Step { to: :ticket(none) } } else { fetch(form.text(0), book) }
+    :parking if form.is_blank() => Step { to: :ticket(none) }
+    :comparing(turns) if form.is_blank() => errand(:comparing(turns + 1))
+    :browsing(turns) if form.is_blank() => errand(:browsing(turns + 1))
+    :parking | :comparing(_) | :browsing(_) => fetch(form.text(0), book)
   }
 }
 

@@ -39,7 +39,7 @@
 
 .row-gauge {
   min-width: 6rem;
-  height: 1.65rem;
+  height: var(--row-height, 1.65rem);
   background: linear-gradient(90deg, var(--accept-tint) 33.33%, var(--downgrade-tint) 0 66.67%, var(--reject-tint) 0);
 }
 

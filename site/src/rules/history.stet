@@ -1,0 +1,82 @@
+// Lists of loads, and how a route's earlier ones went.
+import fields
+import ./amounts { Share, percent }
+import ./book { Book }
+import ./findings { contaminants, share_found }
+import ./grading { Grade }
+import ./materials { Material }
+import ./ticket { Ticket }
+
+const loads_per_page = 10
+
+// The newest comes first.
+pub fn earlier_loads(ticket: Ticket, book: Book) -> List<Ticket> {
+  book.tickets
+    .filter(
+      other => other.heading.route == ticket.heading.route
+        and other.number < ticket.number
+        and not other.is_void
+    )
+    .reversed()
+}
+
+pub fn track_record(loads: [Ticket]) -> Text {
+  if loads.is_empty() { return "This is the route's first load." }
+  var parts = List<Text>()
+  for grade in Grade.all {
+    count = loads.count(load => load.stamp() == grade)
+    if count > 0 { parts.push("{count} {grade.past}") }
+  }
+
+  uncalled = loads.count(load => load.stamp() is none)
+  if uncalled > 0 { parts.push("{uncalled} not called") }
+  "{loads.size.with_noun("earlier load", "earlier loads")}: {parts.join(", ")}."
+}
+
+pub fn average_share(loads: [Ticket], material: Material) -> Share {
+  require loads.size > 0
+
+  loads.sum(load => Int(share_found(load, material))).ceil_div(loads.size)
+}
+
+pub data LoadRow {
+  number: Int,
+  opened: Moment,
+  route: Int,
+  truck: Int,
+  best: Share,
+  worst: Share,
+  range: Text,
+  stamp: Grade?,
+  is_void: Bool,
+  main_contaminant: Text,
+}
+
+pub LoadRow is fields.Fields
+
+pub data LoadPage { rows: List<LoadRow>, number: Int, count: Int }
+
+// After the last page, turning goes round to the first.
+pub fn page_of(loads: [Ticket], turns: Size) -> LoadPage {
+  count = max(1, loads.size.ceil_div(loads_per_page))
+  index = turns % count
+  start = index * loads_per_page
+  rows = loads[start..min(start + loads_per_page, loads.size)].map(row_for)
+  LoadPage { rows, number: index + 1, count }
+}
+
+fn row_for(ticket: Ticket) -> LoadRow {
+  (best, worst) = (ticket.tally().best(), ticket.tally().worst())
+  LoadRow {
+    number: ticket.number,
+    opened: ticket.opened,
+    route: ticket.heading.route,
+    truck: ticket.heading.truck,
+    best,
+    worst,
+    range: "{percent(best)}–{percent(worst)}%",
+    stamp: ticket.stamp(),
+    is_void: ticket.is_void,
+    main_contaminant: contaminants(ticket).first()?.material.label else "None",
+  }
+}

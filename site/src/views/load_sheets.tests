@@ -1,0 +1,39 @@
+import test_tabs { css, open_tab }
+import ../helpers { boxes, key_in, stamp }
+
+with test_tabs
+
+test "a route's sheet has this load and its earlier ones, and no other route's" {
+  tab = open_tab("/")
+  key_in(tab, "/3")
+  expect tab.is_visible("4 earlier loads: 2 accepted, 1 downgraded, 1 rejected.")
+  expect tab.texts(css(".loads tbody tr")) == [
+    "8 Mar 1 14 207 Not called Film, bags 5.5–25.2%",
+    "6 Feb 22 14 211 Reject Film, bags 22.7–43.1%",
+    "4 Feb 15 14 207 Downgrade Film, bags 12.7–18.2%",
+    "2 Feb 8 14 211 Accept Film, bags 6.1–9.3%",
+    "1 Feb 1 14 207 Accept Film, bags 2.2–8.2%",
+  ]
+  expect tab.name_of(css(".loads .marked .span")) == "From 5.5% to 25.2%"
+  expect tab.texts(css(".comparison .bar.before")) == ["6.0", "3.3", "0.0", "1.8", "0.0", "0.0"]
+  expect tab.texts(css(".comparison .bar.now")) == ["3.2", "2.3", "0.0", "0.0", "0.0", "0.0"]
+}
+
+test "void and later loads aren't counted as earlier ones" {
+  tab = open_tab("/")
+  key_in(tab, "+2 *0 0 +4 /3")
+  expect tab.is_visible("1 earlier load: 1 accepted.")
+  key_in(tab, "1 /3")
+  expect tab.is_visible("This is the route's first load.")
+  key_in(tab, "/4")
+  expect tab.texts(css(".loads td:nth-child(5)"))
+    == ["Not called", "Not called", "Reject", "Downgrade", "Downgrade", "Accept", "Void", "Accept"]
+}
+
+test "a listed ticket is brought out by its number, and - goes back to her typing" {
+  tab = open_tab("/")
+  key_in(tab, "21 4/3 -")
+  expect boxes(tab) == ["21", "4", ""]
+  key_in(tab, "/46 ")
+  expect stamp(tab) == "Reject"
+}
