@@ -61,6 +61,7 @@ main { display: flex; flex-direction: column; min-width: 0; min-height: 0; }
   box-shadow: 1px 1px 1px #0004, 4px 4px 0 var(--next-copy, var(--pink)), 5px 5px 1px #0004, 8px 8px 0 #f4f2ea, 10px 14px 24px #0008;
 }
 
+.paper:has(> .white) { --paper: #fbfaf5; --next-copy: var(--yellow); }
 .paper:has(> .pink) { --paper: var(--pink); --next-copy: var(--yellow); }
 
 .sheet-body { display: flex; flex: 1; flex-direction: column; gap: 0.55rem; min-height: 0; padding: 0.8rem var(--margin) 0.5rem; }
@@ -97,6 +98,16 @@ del { color: #6b6880; font-weight: 400; text-decoration: line-through 2px var(--
   .ruled :is(th, td) { padding: 0 0.25rem; }
   .ruled td { font-size: 0.85rem; }
   .lines :is(th, td):last-child { display: none; }
+}
+
+.printout { display: none; }
+
+@media print {
+  :root { --print: black; --carbon: black; font-size: 10pt; }
+  .bench { display: block; height: auto; min-height: 0; padding: 0; }
+  .bench:has(.printout) > * { display: none; }
+  .bench:has(.printout) > .printout { --figure-size: 3.4rem; --margin: 1rem; display: block; color: black; }
+  .carbon { text-shadow: none; }
 }
 
 @media (prefers-reduced-motion: reduce) {

@@ -5,6 +5,7 @@ import ./station
 import ./views/entry_strip { EntryStrip }
 import ./views/load_sheets { BookSheet, RouteSheet }
 import ./views/sidebar { Sidebar }
+import ./views/slip { Slip }
 import ./views/stubs { Stubs }
 import ./views/ticket_sheet { BlankSheet, TicketSheet }
 
@@ -41,6 +42,8 @@ view Page() {
         </tabs.Panel>
       </main>
       <Sidebar/>
+      // This is always ready, so the browser's own Print gives the slip too.
+      if station.ticket is some(ticket) { <div class="printout"><Slip ticket={ticket}/></div> }
     }
   </div>
 }
@@ -61,6 +64,7 @@ view Sheet() {
       book={cabinet.book}
       turns={turns}
     />
+    (:printing, some(ticket)) => <Slip ticket={ticket}/>
     (_, some(ticket)) => <TicketSheet
       key={ticket.number}
       ticket={ticket}

@@ -3,7 +3,6 @@
 import storage
 import ./rules/book { Book, Setup }
 import ./rules/examples { example_tickets }
-import ./rules/modes { Effect }
 import ./rules/ticket { Ticket }
 
 live tickets = storage.records<Ticket>("tickets")
@@ -32,10 +31,4 @@ pub fn add_examples_if_new() {
   for ticket in example_tickets(Clock.now()) { file(ticket) }
 }
 
-pub fn carry_out(effect: Effect) {
-  match effect {
-    :write(ticket) => file(ticket)
-  }
-}
-
-fn file(ticket: Ticket) { @tickets.set("{ticket.number}", ticket) }
+pub fn file(ticket: Ticket) { @tickets.set("{ticket.number}", ticket) }

@@ -18,4 +18,4 @@ pub fn range(tab: BrowserTab) -> Text { tab.texts(css("main .range b")).join(" t
 pub fn stamp(tab: BrowserTab) -> Text { tab.texts(css("main .stamp strong")).join("") }
 
 // Clean, contaminants, unsorted and the sample.
-pub fn balance(tab: BrowserTab) -> Text { tab.texts(css(".balance dd")).join(", ") }
+pub fn balance(tab: BrowserTab) -> Text { tab.texts(css("main .balance dd")).join(", ") }

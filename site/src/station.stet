@@ -4,6 +4,7 @@ import ./cabinet
 import ./rules/commands { Command }
 import ./rules/desk { Desk, Outcome }
 import ./rules/keys { Key }
+import ./rules/modes { Effect }
 
 pub var desk = Desk {}
 pub var is_ready = false
@@ -49,9 +50,16 @@ pub fn turn_to(number: Int?) { conclude(@desk.turn_to(number)) }
 pub fn go_to_box(at: Int) { @desk.form.go_to(at) }
 
 fn conclude(outcome: Outcome) {
-  if outcome is :done(some(effect)) { cabinet.carry_out(effect) }
+  if outcome is :done(some(effect)) { carry_out(effect) }
   @desk_before_reload.set(@desk)
 
   // No key depends on the focus. This is so that a screen reader follows the cursor.
   Window.focus("entry")
+}
+
+fn carry_out(effect: Effect) {
+  match effect {
+    :write(changed) => cabinet.file(changed)
+    :print => Window.print()
+  }
 }

@@ -1,11 +1,12 @@
 // The menu: / and then a digit.
 import ./book { Book }
-import ./entries { ticket_out }
+import ./entries { no_ticket, ticket_out }
 import ./modes { Step, errand, written }
 import ./ticket { Ticket }
 
 pub table Command | digit: Char | label: Str {
   release         | '1'         | "Release driver"
+  print           | '2'         | "Print slip"
   compare         | '3'         | "Earlier loads"
   browse          | '4'         | "All tickets"
 }
@@ -15,10 +16,9 @@ pub fn command_for(digit: Char) -> Command? { Command.all.first_where(it => it.d
 pub fn Command.step(self, current: Int?, book: Book, now: Moment) -> Step {
   match self {
     :release => release(ticket_out(current, book), now)
-    :compare => {
-      _ = ticket_out(current, book)
-      errand(:comparing(0))
-    }
+    :print | :compare if book.ticket(current) is none => fail no_ticket
+    :print => errand(:printing)
+    :compare => errand(:comparing(0))
     :browse => errand(:browsing(0))
   }
 }

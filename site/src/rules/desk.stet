@@ -4,7 +4,7 @@ import json { Json }
 import ./book { Book }
 import ./commands { Command, command_for }
 import ./corrections { asks_to_strike }
-import ./entries { Mistake, explained }
+import ./entries { Mistake, explained, no_ticket }
 import ./form { Form }
 import ./keys { Key }
 import ./modes { Effect, Mode, Notice, Step, errand }
@@ -53,7 +53,11 @@ pub fn Desk.press(edit self, key: Key, book: Book, now: Moment) -> Outcome {
   }
 
   match key {
-    :character(character) => @form.write(character)
+    :character(character) => {
+      // A sheet that has no boxes gives way to the ticket, so that the key has somewhere to go.
+      if not @mode.has_boxes() { @bring_out(@current) }
+      @form.write(character)
+    }
     :enter => return @enter(book, now)
     :erase if @form.is_blank() and not @mode.is_main_work() => @bring_out(@current)
     :erase => @form.erase()
@@ -111,7 +115,7 @@ fn Desk.toggle_correction(edit self, book: Book) -> Outcome {
     return @follow(Step { to: :ticket(@current) })
   }
 
-  ticket = book.ticket(@current) else return @decline("Open a ticket first.")
+  ticket = book.ticket(@current) else return @decline(no_ticket.reason)
   @leave_for(errand(:picking_line, form: Form.prefilled(["{ticket.lines.size}"])))
 }
 

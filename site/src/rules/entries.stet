@@ -13,9 +13,9 @@ pub data Mistake { box: Size, reason: Text }
 
 pub fn mistake(box: Size, reason: Str) -> Mistake { Mistake { box, reason } }
 
-pub fn ticket_out(current: Int?, book: Book) -> Ticket {
-  book.ticket(current) else fail mistake(0, "Open a ticket first.")
-}
+pub const no_ticket = mistake(0, "Open a ticket first.")
+
+pub fn ticket_out(current: Int?, book: Book) -> Ticket { book.ticket(current) else fail no_ticket }
 
 pub fn tub_for(typed: Str, setup: Setup) -> Tub? { setup.tub(try typed.parse_digits(10)) }
 

@@ -10,6 +10,7 @@ pub type Mode =
   | correcting_line(index: Size)
   | correcting_heading
   | parking
+  | printing
   | comparing(page_turns: Size)
   | browsing(page_turns: Size)
 
@@ -18,8 +19,12 @@ pub fn Mode.is_main_work(self) -> Bool { self is :opening | :weighing }
 
 pub fn Mode.is_correction(self) -> Bool { self is :correcting_line(_) | :correcting_heading }
 
+pub fn Mode.has_boxes(self) -> Bool { self is not :printing }
+
 // Whether Enter means something here even when the box is empty.
-pub fn Mode.takes_blank(self) -> Bool { self is :parking | :comparing(_) | :browsing(_) }
+pub fn Mode.takes_blank(self) -> Bool {
+  not @has_boxes() or self is :parking | :comparing(_) | :browsing(_)
+}
 
 pub type Tone = done | stamped | withdrawn | refused
 
@@ -28,7 +33,7 @@ pub data Notice { tone: Tone, text: Text }
 pub Mode is Json
 
 // What a key asks the page to do. Nothing else changes the book.
-pub type Effect = write(Ticket)
+pub type Effect = write(Ticket) | print
 
 pub type Destination = ticket(Int?) | errand(Mode, Form)
 

@@ -49,6 +49,7 @@ pub fn prompt_for(desk: Desk, book: Book) -> Prompt {
       help: "Enter starts a new truck. + goes to the next one waiting. Or key any ticket's number.",
       captions: [ticket_caption(desk.form, book)],
     }
+    :printing => Prompt { title: "Print slip", help: "Enter prints it. − goes back." }
     :comparing(_) | :browsing(_) => Prompt {
       title: "Bring out",
       help: "Key a ticket's number to see it in full. − goes back.",

@@ -33,6 +33,8 @@
 .amendments li { margin: 0; }
 .old-stamp { display: inline-block; padding: 0 0.4rem; border: 2px solid; border-radius: 0.25rem; font: 700 1rem var(--font-form); letter-spacing: 0.08em; text-transform: uppercase; rotate: -4deg; }
 
+@media print { .stamp { mask: none; animation: none; } }
+
 @keyframes land {
   from { opacity: 0; rotate: -16deg; scale: 2.4; }
   85% { opacity: 1; scale: 0.95; }
