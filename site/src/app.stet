@@ -4,6 +4,7 @@ import ./rules/keys { Key, key_for }
 import ./station
 import ./views/entry_strip { EntryStrip }
 import ./views/load_sheets { BookSheet, RouteSheet }
+import ./views/setup_sheet { SetupSheet }
 import ./views/sidebar { Sidebar }
 import ./views/slip { Slip }
 import ./views/stubs { Stubs }
@@ -64,6 +65,7 @@ view Sheet() {
       book={cabinet.book}
       turns={turns}
     />
+    (:setting_limits | :setting_tubs, _) => <SetupSheet setup={cabinet.book.setup}/>
     (:printing, some(ticket)) => <Slip ticket={ticket}/>
     (_, some(ticket)) => <TicketSheet
       key={ticket.number}

@@ -31,4 +31,6 @@ pub fn add_examples_if_new() {
   for ticket in example_tickets(Clock.now()) { file(ticket) }
 }
 
+pub fn set_up(chosen: Setup) { @setup.set(chosen) }
+
 pub fn file(ticket: Ticket) { @tickets.set("{ticket.number}", ticket) }

@@ -60,6 +60,10 @@ fn conclude(outcome: Outcome) {
 fn carry_out(effect: Effect) {
   match effect {
     :write(changed) => cabinet.file(changed)
+    :set_up(setup, changed) => {
+      cabinet.set_up(setup)
+      for each in changed { cabinet.file(each) }
+    }
     :print => Window.print()
   }
 }

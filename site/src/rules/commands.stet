@@ -2,13 +2,17 @@
 import ./book { Book }
 import ./entries { no_ticket, ticket_out }
 import ./modes { Step, errand, written }
+import ./settings { limits_form }
 import ./ticket { Ticket }
+import ./form { Form }
 
 pub table Command | digit: Char | label: Str {
   release         | '1'         | "Release driver"
   print           | '2'         | "Print slip"
   compare         | '3'         | "Earlier loads"
   browse          | '4'         | "All tickets"
+  limits          | '5'         | "Limits"
+  tubs            | '6'         | "Tubs"
 }
 
 pub fn command_for(digit: Char) -> Command? { Command.all.first_where(it => it.digit == digit) }
@@ -20,6 +24,8 @@ pub fn Command.step(self, current: Int?, book: Book, now: Moment) -> Step {
     :print => errand(:printing)
     :compare => errand(:comparing(0))
     :browse => errand(:browsing(0))
+    :limits => errand(:setting_limits, form: limits_form(book.setup.limits))
+    :tubs => errand(:setting_tubs, form: Form.blank(2))
   }
 }
 

@@ -65,7 +65,7 @@ fn code_in(form: Form, box: Size, noun: Str) -> Code {
   fail mistake(box, "A {noun} is a whole number from 1 to 999999.")
 }
 
-fn weight_in(form: Form, box: Size) -> Weight {
+pub fn weight_in(form: Form, box: Size) -> Weight {
   read_weight(form.text(box))
     else fail mistake(box, "A weight is up to {kilos(max_weight)} kg, with at most two decimals.")
 }

@@ -1,5 +1,6 @@
 // The things that she can be doing, and the step from one to the next.
 import json { Json }
+import ./book { Setup }
 import ./form { Form }
 import ./ticket { Ticket }
 
@@ -13,6 +14,8 @@ pub type Mode =
   | printing
   | comparing(page_turns: Size)
   | browsing(page_turns: Size)
+  | setting_limits
+  | setting_tubs
 
 // Every other mode is an errand, after which she finds her half-typed line as she left it.
 pub fn Mode.is_main_work(self) -> Bool { self is :opening | :weighing }
@@ -33,7 +36,7 @@ pub data Notice { tone: Tone, text: Text }
 pub Mode is Json
 
 // What a key asks the page to do. Nothing else changes the book.
-pub type Effect = write(Ticket) | print
+pub type Effect = write(Ticket) | set_up(setup: Setup, changed: List<Ticket>) | print
 
 pub type Destination = ticket(Int?) | errand(Mode, Form)
 

@@ -55,6 +55,16 @@ pub fn prompt_for(desk: Desk, book: Book) -> Prompt {
       help: "Key a ticket's number to see it in full. − goes back.",
       captions: [ticket_caption(desk.form, book)],
     }
+    :setting_limits => Prompt {
+      title: "Limits",
+      help: "Type over a limit, or press Enter to keep it.",
+      captions: [Caption { label: "Accept up to %" }, Caption { label: "Downgrade up to %" }],
+    }
+    :setting_tubs => Prompt {
+      title: "Weigh a tub",
+      help: "Key a new or listed tub and its empty weight, or 0 to take it off the list. − goes back.",
+      captions: [Caption { label: "Tub" }, Caption { label: "Empty kg" }],
+    }
   }
 }
 

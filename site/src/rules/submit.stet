@@ -5,6 +5,7 @@ import ./corrections
 import ./entries { mistake, read_heading, read_weighing, ticket_out }
 import ./form { Form }
 import ./modes { Mode, Step, errand, written }
+import ./settings
 import ./ticket { Ticket }
 
 pub fn submit(mode: Mode, form: Form, current: Int?, book: Book, now: Moment) -> Step {
@@ -20,6 +21,8 @@ pub fn submit(mode: Mode, form: Form, current: Int?, book: Book, now: Moment) ->
     :comparing(turns) if form.is_blank() => errand(:comparing(turns + 1))
     :browsing(turns) if form.is_blank() => errand(:browsing(turns + 1))
     :parking | :comparing(_) | :browsing(_) => fetch(form.text(0), book)
+    :setting_limits => settings.change_limits(form, current, book)
+    :setting_tubs => settings.change_tub(form, book.setup)
   }
 }
 

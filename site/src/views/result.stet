@@ -27,7 +27,7 @@ pub view Result(ticket: Ticket) {
 }
 
 pub view Amendments(ticket: Ticket) {
-  if ticket.withdrawn.is_empty() { return }
+  if ticket.withdrawn.is_empty() and ticket.struck_limits.is_empty() { return }
   <ul class="amendments carbon" aria-label="Amendments">
     for at, withdrawal in ticket.withdrawn key at {
       <li>
@@ -35,6 +35,9 @@ pub view Amendments(ticket: Ticket) {
         " withdrawn"
         if withdrawal.released_at is some(time) { " (driver released {locale.moment_time(time)})" }
       </li>
+    }
+    for at, limits in ticket.struck_limits key at {
+      <li><del>"Limits {percent(limits.accept)}% and {percent(limits.downgrade)}%"</del></li>
     }
   </ul>
 }

@@ -1,0 +1,72 @@
+// Changing the limits and the tubs.
+import ./amounts { Share, kilos, percent, read_share, whole_share }
+import ./book { Book, Setup, Tub }
+import ./entries { mistake, weight_in }
+import ./form { Form }
+import ./grading { Limits }
+import ./lines { TubCode }
+import ./modes { Notice, Step }
+import ./ticket { Ticket }
+
+pub fn limits_form(limits: Limits) -> Form {
+  Form.prefilled([percent(limits.accept), percent(limits.downgrade)])
+}
+
+// Trucks that are still waiting get the new limits. One that has gone keeps those it was judged by.
+pub fn change_limits(form: Form, current: Int?, book: Book) -> Step {
+  (accept, downgrade) = (limit_in(form, 0), limit_in(form, 1))
+  if downgrade <= accept {
+    fail mistake(1, "The downgrade limit has to be above the accept limit.")
+  }
+
+  limits = Limits { accept, downgrade }
+
+  var notice = Notice {
+    tone: :done,
+    text: "The limits are {percent(accept)}% and {percent(downgrade)}%.",
+  }
+
+  var changed = List<Ticket>()
+  for before in book.tickets {
+    if not before.is_waiting() { continue }
+    var ticket = before
+    ticket.change_limits(limits)
+    if ticket.withdrawn != before.withdrawn {
+      notice.tone = :withdrawn
+      notice.text.add(" Ticket {ticket.number}'s stamp is withdrawn.")
+    }
+
+    changed.push(ticket)
+  }
+
+  Step { to: :ticket(current), effect: :set_up(Setup { ..book.setup, limits }, changed), notice }
+}
+
+fn limit_in(form: Form, box: Size) -> Share {
+  if read_share(form.text(box)) is some(share) and 0 < share < whole_share { return share }
+  fail mistake(box, "A limit is from 0.1% to 99.9%, with at most one decimal.")
+}
+
+// This stays on the list of tubs, since they're usually weighed several at a time.
+pub fn change_tub(form: Form, before: Setup) -> Step {
+  wrong_code = mistake(0, "A tub's code is a whole number from 1 to 99.")
+  code = TubCode.of(form.text(0).parse_digits(10) else fail wrong_code) else fail wrong_code
+  tare = weight_in(form, 1)
+
+  var setup = before
+  setup.tubs.retain(tub => tub.code != code)
+  if tare > 0 { setup.tubs.push(Tub { code, tare }) }
+  setup.tubs.sort_by(tub => tub.code)
+
+  text = if tare > 0 {
+    "Tub {code} weighs {kilos(tare)} kg empty."
+  } else {
+    "Tub {code} is off the list."
+  }
+
+  Step {
+    to: :errand(:setting_tubs, Form.blank(2)),
+    effect: :set_up(setup, []),
+    notice: Notice { tone: :done, text: "{text} Key another, or − to go back." },
+  }
+}

@@ -1,0 +1,41 @@
+import test_tabs { css, open_tab }
+import ../helpers { boxes, key_in, lines, message, stamp }
+
+with test_tabs
+
+test "tighter limits withdraw a waiting truck's stamp, and leave a released load alone" {
+  tab = open_tab("/")
+  key_in(tab, "11 1 12.5 /57.5 15 ")
+  expect message(tab) == "The limits are 7.5% and 15.0%. Ticket 8's stamp is withdrawn."
+  expect stamp(tab) == ""
+  expect tab.texts(css(".amendments li")) == ["Accept withdrawn", "Limits 10.0% and 20.0%"]
+  key_in(tab, "+2 ")
+  expect stamp(tab) == "Accept"
+  tab.reload()
+  key_in(tab, "+ 1 1 100 11 5 18.21 ")
+  expect stamp(tab) == "Reject"
+  key_in(tab, "/5")
+  expect tab.texts(css(".limits dd")) == ["up to 7.5%", "up to 15.0%", "over 15.0%"]
+}
+
+test "limits that make no sense are refused" {
+  tab = open_tab("/")
+  key_in(tab, "/5" + each("20  ", "0  ", " 100 ", "7.55  "))
+  expect message(tab).starts_with("Refused.")
+  expect tab.texts(css(".limits dd")) == ["up to 10.0%", "up to 20.0%", "over 20.0%"]
+}
+
+test "a reweighed tub counts for new lines, and not for a correction of an old one" {
+  tab = open_tab("/")
+  key_in(tab, "/631 .6 7 2 ")
+  expect tab.texts(css(".tub-list div")).first() == "Tub 7 2.00 kg"
+  key_in(tab, "-31 3 1 7 3 3 *3  6  ")
+  expect lines(tab)[3] == "3 31 Textiles 2.35 0.45 1.90"
+  expect lines(tab)[6..] == ["6 31 Cans 1.00 0.60 0.40", "7 7 Cans 3.00 2.00 1.00"]
+}
+
+test "a tub that's off the list is refused" {
+  tab = open_tab("/")
+  key_in(tab, "/631 0 -31 3 1 ")
+  expect message(tab) == "Refused. There's no tub 31." and boxes(tab) == ["31", "3", "1"]
+}
