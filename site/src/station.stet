@@ -5,6 +5,7 @@ import ./rules/commands { Command }
 import ./rules/desk { Desk, Outcome }
 import ./rules/keys { Key }
 import ./rules/modes { Effect }
+import ./sound
 
 pub var desk = Desk {}
 pub var is_ready = false
@@ -52,6 +53,9 @@ pub fn go_to_box(at: Int) { @desk.form.go_to(at) }
 fn conclude(outcome: Outcome) {
   if outcome is :done(some(effect)) { carry_out(effect) }
   @desk_before_reload.set(@desk)
+  if outcome is not :typed and cabinet.book.setup.has_sound and @desk.notice is some(notice) {
+    sound.play(notice.tone)
+  }
 
   // No key depends on the focus. This is so that a screen reader follows the cursor.
   Window.focus("entry")

@@ -42,3 +42,12 @@ test "a ticket that can't be read is reported, and never written over" {
   expect tab.texts(css("main .serial")) == ["No. 0010"]
   expect tab.stored_file("tickets/9")?.text() == "damaged"
 }
+
+test "the sound stays off once she has turned it off" {
+  tab = open_tab("/")
+  key_in(tab, "21/7")
+  expect tab.is_visible("Sound is off.") and boxes(tab) == ["21", "", ""]
+  tab.reload()
+  key_in(tab, "/7")
+  expect tab.is_visible("Sound is on.")
+}

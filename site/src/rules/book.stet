@@ -16,6 +16,7 @@ const first_tubs: List<Tub> = [
 pub data Setup {
   limits: Limits = Limits { accept: 100, downgrade: 200 },
   tubs: List<Tub> = first_tubs,
+  has_sound: Bool = true,
 }
 
 pub Tub is Json

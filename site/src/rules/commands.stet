@@ -2,7 +2,7 @@
 import ./book { Book }
 import ./entries { no_ticket, ticket_out }
 import ./modes { Step, errand, written }
-import ./settings { limits_form }
+import ./settings { limits_form, toggle_sound }
 import ./ticket { Ticket }
 import ./form { Form }
 
@@ -13,6 +13,7 @@ pub table Command | digit: Char | label: Str {
   browse          | '4'         | "All tickets"
   limits          | '5'         | "Limits"
   tubs            | '6'         | "Tubs"
+  sound | '7' | "Sound on or off"
 }
 
 pub fn command_for(digit: Char) -> Command? { Command.all.first_where(it => it.digit == digit) }
@@ -26,6 +27,7 @@ pub fn Command.step(self, current: Int?, book: Book, now: Moment) -> Step {
     :browse => errand(:browsing(0))
     :limits => errand(:setting_limits, form: limits_form(book.setup.limits))
     :tubs => errand(:setting_tubs, form: Form.blank(2))
+    :sound => toggle_sound(current, book.setup)
   }
 }
 

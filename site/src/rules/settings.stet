@@ -1,4 +1,4 @@
-// Changing the limits and the tubs.
+// Changing the limits, the tubs and the sound.
 import ./amounts { Share, kilos, percent, read_share, whole_share }
 import ./book { Book, Setup, Tub }
 import ./entries { mistake, weight_in }
@@ -69,4 +69,10 @@ pub fn change_tub(form: Form, before: Setup) -> Step {
     effect: :set_up(setup, []),
     notice: Notice { tone: :done, text: "{text} Key another, or − to go back." },
   }
+}
+
+pub fn toggle_sound(current: Int?, before: Setup) -> Step {
+  setup = Setup { ..before, has_sound: not before.has_sound }
+  text = if setup.has_sound { "Sound is on." } else { "Sound is off." }
+  Step { to: :ticket(current), effect: :set_up(setup, []), notice: Notice { tone: :done, text } }
 }
