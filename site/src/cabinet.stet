@@ -27,8 +27,14 @@ pub live trouble: Text? = if @tickets.is_unavailable {
 }
 
 pub fn add_examples_if_new() {
-  if @book.next_number() > 1 { return }
+  if @book.next_number() > 1 or not @book.setup.wants_examples { return }
   for ticket in example_tickets(Clock.now()) { file(ticket) }
+}
+
+pub fn remove_examples() {
+  @setup.change(it => it.wants_examples = false)
+  numbers = @book.tickets.filter(ticket => ticket.is_example).map(ticket => ticket.number)
+  for number in numbers { @tickets.remove("{number}") }
 }
 
 pub fn set_up(chosen: Setup) { @setup.set(chosen) }

@@ -68,6 +68,10 @@ fn carry_out(effect: Effect) {
       cabinet.set_up(setup)
       for each in changed { cabinet.file(each) }
     }
+    :remove_examples => {
+      cabinet.remove_examples()
+      @desk.catch_up(cabinet.book)
+    }
     :print => Window.print()
   }
 }

@@ -51,3 +51,24 @@ test "the sound stays off once she has turned it off" {
   key_in(tab, "/7")
   expect tab.is_visible("Sound is on.")
 }
+
+test "removing the examples asks first, and leaves her own tickets" {
+  tab = open_tab("/")
+  key_in(tab, "+ 1 100 50 21/8-")
+  expect tab.count(role(:tab)) == 4
+  key_in(tab, "/8 ")
+  expect boxes(tab) == ["21", "", ""]
+  key_in(tab, "/4")
+  expect tab.texts(css(".loads td:first-child")) == ["9"]
+}
+
+test "the examples stay gone, in every tab, along with what was half typed on them" {
+  (first, second) = (open_tab("/"), open_tab("/"))
+  key_in(second, "+1 33*5 ")
+  key_in(first, "/8 ")
+  first.reload()
+  key_in(first, "/4")
+  expect first.is_visible("There are no tickets yet.")
+  key_in(second, "1 100 50 ")
+  expect second.is_visible("No. 0001") and boxes(second) == ["", "", ""]
+}

@@ -17,6 +17,7 @@ pub data Setup {
   limits: Limits = Limits { accept: 100, downgrade: 200 },
   tubs: List<Tub> = first_tubs,
   has_sound: Bool = true,
+  wants_examples: Bool = true,
 }
 
 pub Tub is Json

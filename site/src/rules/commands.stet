@@ -14,9 +14,14 @@ pub table Command | digit: Char | label: Str {
   limits          | '5'         | "Limits"
   tubs            | '6'         | "Tubs"
   sound | '7' | "Sound on or off"
+  remove_examples | '8' | "Remove examples"
 }
 
-pub fn command_for(digit: Char) -> Command? { Command.all.first_where(it => it.digit == digit) }
+pub fn menu(book: Book) -> List<Command> {
+  Command.all.filter(command => command != :remove_examples or book.setup.wants_examples)
+}
+
+pub fn command_for(digit: Char, book: Book) -> Command? { menu(book).first_where(it => it.digit == digit) }
 
 pub fn Command.step(self, current: Int?, book: Book, now: Moment) -> Step {
   match self {
@@ -28,6 +33,7 @@ pub fn Command.step(self, current: Int?, book: Book, now: Moment) -> Step {
     :limits => errand(:setting_limits, form: limits_form(book.setup.limits))
     :tubs => errand(:setting_tubs, form: Form.blank(2))
     :sound => toggle_sound(current, book.setup)
+    :remove_examples => errand(:removing_examples)
   }
 }
 

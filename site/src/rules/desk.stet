@@ -94,7 +94,7 @@ fn Desk.enter(edit self, book: Book, now: Moment) -> Outcome {
 // Deals with the key after /. Any but a digit just closes the menu.
 fn Desk.choose(edit self, key: Key, book: Book, now: Moment) -> Outcome {
   :character(digit) = key else return :typed
-  command = command_for(digit) else return @decline("There's no {digit} on the menu.")
+  command = command_for(digit, book) else return @decline("There's no {digit} on the menu.")
   @run(command, book, now)
 }
 

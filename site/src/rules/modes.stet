@@ -16,13 +16,14 @@ pub type Mode =
   | browsing(page_turns: Size)
   | setting_limits
   | setting_tubs
+  | removing_examples
 
 // Every other mode is an errand, after which she finds her half-typed line as she left it.
 pub fn Mode.is_main_work(self) -> Bool { self is :opening | :weighing }
 
 pub fn Mode.is_correction(self) -> Bool { self is :correcting_line(_) | :correcting_heading }
 
-pub fn Mode.has_boxes(self) -> Bool { self is not :printing }
+pub fn Mode.has_boxes(self) -> Bool { self is not :printing | :removing_examples }
 
 // Whether Enter means something here even when the box is empty.
 pub fn Mode.takes_blank(self) -> Bool {
@@ -36,7 +37,7 @@ pub data Notice { tone: Tone, text: Text }
 pub Mode is Json
 
 // What a key asks the page to do. Nothing else changes the book.
-pub type Effect = write(Ticket) | set_up(setup: Setup, changed: List<Ticket>) | print
+pub type Effect = write(Ticket) | set_up(setup: Setup, changed: List<Ticket>) | remove_examples | print
 
 pub type Destination = ticket(Int?) | errand(Mode, Form)
 

@@ -3,9 +3,10 @@ import ./amounts { kilos }
 import ./book { Book, Setup }
 import ./corrections { setup_for }
 import ./desk { Desk }
-import ./entries { read_weighing, tub_for }
+import ./entries { explained, read_weighing, tub_for }
 import ./form { Form }
 import ./materials { material_for }
+import ./ticket { Ticket }
 
 pub data Caption { label: Text, echo: Text = "", is_wrong: Bool = false }
 
@@ -26,7 +27,7 @@ pub fn prompt_for(desk: Desk, book: Book) -> Prompt {
     }
     :weighing => Prompt {
       title: "Line {lines.size + 1}",
-      help: "Key the tub, the material and the scale reading, with Enter after each.",
+      help: weighing_help(book.ticket(desk.current)),
       captions: line_captions(desk.form, book.setup),
     }
     :picking_line => Prompt {
@@ -55,6 +56,10 @@ pub fn prompt_for(desk: Desk, book: Book) -> Prompt {
       help: "Key a ticket's number to see it in full. − goes back.",
       captions: [ticket_caption(desk.form, book)],
     }
+    :removing_examples => Prompt {
+      title: "Remove the example tickets?",
+      help: "Enter removes them for good, with any lines that you added. Your own tickets stay. − goes back.",
+    }
     :setting_limits => Prompt {
       title: "Limits",
       help: "Type over a limit, or press Enter to keep it.",
@@ -66,6 +71,15 @@ pub fn prompt_for(desk: Desk, book: Book) -> Prompt {
       captions: [Caption { label: "Tub" }, Caption { label: "Empty kg" }],
     }
   }
+}
+
+fn weighing_help(out: Ticket?) -> Text {
+  usual = "Key the tub, the material and the scale reading, with Enter after each."
+  ticket = out else return usual
+  if ticket.is_void { return explained(:void).reason }
+  if ticket.release is some(_) { return "The driver is released. Sort on if you like, or press + for the next truck." }
+  if ticket.stamp() is some(_) { return "The load is called. Press / then 1 to release the driver." }
+  if ticket.is_example { "{usual} Try 11 Enter, 1 Enter, 12.5 Enter." } else { usual }
 }
 
 fn heading_captions() -> List<Caption> {

@@ -16,6 +16,7 @@ pub fn submit(mode: Mode, form: Form, current: Int?, book: Book, now: Moment) ->
     :correcting_line(index) =>
       corrections.correct_line(index, form, ticket_out(current, book), book.setup)
     :correcting_heading => corrections.correct_heading(form, ticket_out(current, book))
+    :removing_examples => Step { to: :ticket(current), effect: :remove_examples }
     :printing => Step { to: :ticket(current), effect: :print }
     :parking if form.is_blank() => Step { to: :ticket(none) }
     :comparing(turns) if form.is_blank() => errand(:comparing(turns + 1))

@@ -1,4 +1,5 @@
 // A picture of the number pad that says what each key does now. It can be tapped too.
+import ../cabinet
 import ../rules/commands { command_for }
 import ../rules/keys { Key }
 import ../rules/materials { Material }
@@ -20,7 +21,7 @@ pub view Keypad() {
 view DigitKey(material: Material) {
   live is_material_key =
     not station.desk.is_menu_open and station.desk.mode is :weighing | :correcting_line(_)
-  live command = if station.desk.is_menu_open { command_for(material.digit) } else { none }
+  live command = if station.desk.is_menu_open { command_for(material.digit, cabinet.book) } else { none }
 
   <PadKey
     pressed={:character(material.digit)}

@@ -21,6 +21,7 @@ pub view Particulars(ticket: Ticket) {
     <Particular label="Truck" versions={headings.map(it => "{it.truck}")}/>
     <Particular label="Sample kg" versions={headings.map(it => kilos(it.sample))}/>
     <Particular label="Opened" versions={[locale.date_time(ticket.opened)]}/>
+    if ticket.is_example { <Particular label="Note" versions={["Example"]}/> }
   </dl>
 }
 

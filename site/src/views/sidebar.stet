@@ -1,7 +1,7 @@
 // What's beside the ticket: the pad, the menu and the list of tubs.
 import ../cabinet
 import ../rules/amounts { kilos }
-import ../rules/commands { Command }
+import ../rules/commands { menu }
 import ../station
 import ./keypad { Keypad }
 
@@ -9,7 +9,7 @@ pub view Sidebar() {
   <aside>
     <Keypad/>
     <section class="commands" class.is-open={station.desk.is_menu_open} aria-label="Menu">
-      for command in Command.all {
+      for command in menu(cabinet.book) {
         <button type="button" class="plain" tabindex="-1" on.click={station.run(command)}>
           <kbd>"/"</kbd><kbd>"{command.digit}"</kbd>" {command.label}"
         </button>
