@@ -1,6 +1,7 @@
 import widgets/tabs
 import ./cabinet
 import ./rules/keys { Key, key_for }
+import ./sound { BrowserSpeaker, Speaker }
 import ./station
 import ./views/entry_strip { EntryStrip }
 import ./views/load_sheets { BookSheet, RouteSheet }
@@ -9,6 +10,8 @@ import ./views/sidebar { Sidebar }
 import ./views/slip { Slip }
 import ./views/stubs { Stubs }
 import ./views/ticket_sheet { BlankSheet, TicketSheet }
+
+with Speaker = BrowserSpeaker {}
 
 fn hear(event: KeyEvent) {
   if event.ctrl or event.meta or event.alt { return }

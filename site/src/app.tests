@@ -1,8 +1,9 @@
 // The page opens on example ticket 8, which has 11.85 kg of its 60 kg left to sort.
 import test_tabs { css, open_tab }
-import ./helpers { balance, boxes, key_in, lines, message, range, stamp }
+import ./helpers { SilentSpeaker, balance, boxes, key_in, lines, message, range, stamp }
+import ./sound { Speaker }
 
-with test_tabs
+with test_tabs, Speaker = SilentSpeaker {}
 
 test "a tub is keyed in, and its empty weight comes off" {
   tab = open_tab("/")

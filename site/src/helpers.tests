@@ -1,4 +1,12 @@
 import test_tabs { BrowserTab, css }
+import ./rules/modes { Tone }
+import ./sound { Speaker }
+
+pub data SilentSpeaker {}
+
+pub SilentSpeaker is Speaker {
+  fn play(self, _tone: Tone) {}
+}
 
 // Presses each key in turn. A space stands for Enter.
 pub fn key_in(tab: BrowserTab, keys: Str) {

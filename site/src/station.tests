@@ -1,7 +1,8 @@
 import test_tabs { css, open_tab, role }
-import ./helpers { balance, boxes, key_in, lines, stamp }
+import ./helpers { SilentSpeaker, balance, boxes, key_in, lines, stamp }
+import ./sound { Speaker }
 
-with test_tabs
+with test_tabs, Speaker = SilentSpeaker {}
 
 test "a reload keeps the tickets, and what was half typed on each" {
   tab = open_tab("/")
@@ -43,11 +44,20 @@ test "a ticket that can't be read is reported, and never written over" {
   expect tab.stored_file("tickets/9")?.text() == "damaged"
 }
 
+test "a line, a refusal, a stamp and its withdrawal each have their own sound" {
+  tab = open_tab("/")
+  key_in(tab, "31 3 1 11 1 125 -.5 * 0 ")
+  expect Speaker.play.calls.map(call => call.args.tone.name)
+    == ["done", "refused", "stamped", "withdrawn"]
+}
+
 test "the sound stays off once she has turned it off" {
   tab = open_tab("/")
   key_in(tab, "21/7")
   expect tab.is_visible("Sound is off.") and boxes(tab) == ["21", "", ""]
   tab.reload()
+  key_in(tab, " 4 99 ")
+  expect Speaker.play.calls.is_empty()
   key_in(tab, "/7")
   expect tab.is_visible("Sound is on.")
 }

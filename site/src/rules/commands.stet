@@ -13,15 +13,17 @@ pub table Command | digit: Char | label: Str {
   browse          | '4'         | "All tickets"
   limits          | '5'         | "Limits"
   tubs            | '6'         | "Tubs"
-  sound | '7' | "Sound on or off"
-  remove_examples | '8' | "Remove examples"
+  sound           | '7'         | "Sound on or off"
+  remove_examples | '8'         | "Remove examples"
 }
 
 pub fn menu(book: Book) -> List<Command> {
   Command.all.filter(command => command != :remove_examples or book.setup.wants_examples)
 }
 
-pub fn command_for(digit: Char, book: Book) -> Command? { menu(book).first_where(it => it.digit == digit) }
+pub fn command_for(digit: Char, book: Book) -> Command? {
+  menu(book).first_where(it => it.digit == digit)
+}
 
 pub fn Command.step(self, current: Int?, book: Book, now: Moment) -> Step {
   match self {

@@ -37,7 +37,11 @@ pub data Notice { tone: Tone, text: Text }
 pub Mode is Json
 
 // What a key asks the page to do. Nothing else changes the book.
-pub type Effect = write(Ticket) | set_up(setup: Setup, changed: List<Ticket>) | remove_examples | print
+pub type Effect =
+  | write(Ticket)
+  | set_up(setup: Setup, changed: List<Ticket>)
+  | remove_examples
+  | print
 
 pub type Destination = ticket(Int?) | errand(Mode, Form)
 

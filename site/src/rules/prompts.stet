@@ -77,8 +77,14 @@ fn weighing_help(out: Ticket?) -> Text {
   usual = "Key the tub, the material and the scale reading, with Enter after each."
   ticket = out else return usual
   if ticket.is_void { return explained(:void).reason }
-  if ticket.release is some(_) { return "The driver is released. Sort on if you like, or press + for the next truck." }
-  if ticket.stamp() is some(_) { return "The load is called. Press / then 1 to release the driver." }
+  if ticket.release is not none {
+    return "The driver is released. Sort on if you like, or press + for the next truck."
+  }
+
+  if ticket.stamp() is not none {
+    return "The load is called. Press / then 1 to release the driver."
+  }
+
   if ticket.is_example { "{usual} Try 11 Enter, 1 Enter, 12.5 Enter." } else { usual }
 }
 

@@ -21,7 +21,11 @@ pub view Keypad() {
 view DigitKey(material: Material) {
   live is_material_key =
     not station.desk.is_menu_open and station.desk.mode is :weighing | :correcting_line(_)
-  live command = if station.desk.is_menu_open { command_for(material.digit, cabinet.book) } else { none }
+  live command = if station.desk.is_menu_open {
+    command_for(material.digit, cabinet.book)
+  } else {
+    none
+  }
 
   <PadKey
     pressed={:character(material.digit)}

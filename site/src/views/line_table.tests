@@ -1,8 +1,9 @@
 // Corrections, on example ticket 8.
 import test_tabs { css, open_tab }
-import ../helpers { balance, boxes, key_in, lines, message, range, stamp }
+import ../helpers { SilentSpeaker, balance, boxes, key_in, lines, message, range, stamp }
+import ../sound { Speaker }
 
-with test_tabs
+with test_tabs, Speaker = SilentSpeaker {}
 
 test "a corrected line stays, struck through, above its replacement" {
   tab = open_tab("/")

@@ -1,7 +1,8 @@
 import test_tabs { css, open_tab }
-import ../helpers { boxes, key_in, stamp }
+import ../helpers { SilentSpeaker, boxes, key_in, stamp }
+import ../sound { Speaker }
 
-with test_tabs
+with test_tabs, Speaker = SilentSpeaker {}
 
 test "a route's sheet has this load and its earlier ones, and no other route's" {
   tab = open_tab("/")

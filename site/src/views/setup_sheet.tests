@@ -1,7 +1,8 @@
 import test_tabs { css, open_tab }
-import ../helpers { boxes, key_in, lines, message, stamp }
+import ../helpers { SilentSpeaker, boxes, key_in, lines, message, stamp }
+import ../sound { Speaker }
 
-with test_tabs
+with test_tabs, Speaker = SilentSpeaker {}
 
 test "tighter limits withdraw a waiting truck's stamp, and leave a released load alone" {
   tab = open_tab("/")

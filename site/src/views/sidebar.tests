@@ -1,7 +1,8 @@
 import test_tabs { css, open_tab, role }
-import ../helpers { boxes, key_in, lines, message, stamp }
+import ../helpers { SilentSpeaker, boxes, key_in, lines, message, stamp }
+import ../sound { Speaker }
 
-with test_tabs
+with test_tabs, Speaker = SilentSpeaker {}
 
 test "the driver is released only on a stamp, and the ticket then leaves the yard" {
   tab = open_tab("/")

@@ -1,7 +1,8 @@
 import test_tabs { css, open_tab }
-import ../helpers { boxes, key_in }
+import ../helpers { SilentSpeaker, boxes, key_in }
+import ../sound { Speaker }
 
-with test_tabs
+with test_tabs, Speaker = SilentSpeaker {}
 
 test "the slip names the three heaviest contaminants, adding up tubs and leaving out what's struck" {
   tab = open_tab("/")

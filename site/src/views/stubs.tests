@@ -1,7 +1,8 @@
 import test_tabs { css, open_tab, role }
-import ../helpers { balance, boxes, key_in, message, range }
+import ../helpers { SilentSpeaker, balance, boxes, key_in, message, range }
+import ../sound { Speaker }
 
-with test_tabs
+with test_tabs, Speaker = SilentSpeaker {}
 
 test "a ticket is parked for a new truck, and comes back with its half-typed line" {
   tab = open_tab("/")
