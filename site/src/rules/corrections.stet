@@ -25,7 +25,7 @@ pub fn pick(typed: Str, ticket: Ticket) -> Step {
 }
 
 // While a line keeps its tub, it keeps the empty weight that the tub had when it was weighed.
-pub fn setup_for(line: Line?, setup: Setup) -> Setup {
+pub fn setup_for(line: read Line?, setup: Setup) -> Setup {
   was = latest(line else return setup) else return setup
   Setup { ..setup, tubs: [Tub { code: was.tub, tare: was.tare }] + setup.tubs }
 }

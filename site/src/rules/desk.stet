@@ -48,6 +48,12 @@ pub fn Desk.press(edit self, key: Key, book: Book, now: Moment) -> Outcome {
     @form.fields == old @form.fields and @mode == old @mode and @current == old @current
   }
 
+  // Unless it picks from the menu, a digit always lands in a box, after what she has typed there.
+  claim if key is :character(character) and not old @is_menu_open and old @mode.has_boxes() {
+    @form.at == old @form.at
+      and @form.fields[@form.at].typed() == "{old @form.fields[@form.at].typed()}{character}"
+  }
+
   if replace(edit @is_menu_open, false) and key is not :correct | :park {
     return @choose(key, book, now)
   }
@@ -123,6 +129,10 @@ pub fn Desk.turn_to(edit self, number: Int?) -> Outcome { @leave_for(Step { to: 
 
 // Turns away from what she's typing, without losing it.
 fn Desk.leave_for(edit self, step: Step) -> Outcome {
+  claim if old @mode.is_main_work() and not old @form.is_blank() {
+    @drafts.get(old @current) == old @form or (@current == old @current and @form == old @form)
+  }
+
   if @mode.is_correction() {
     return @decline("Finish this correction with Enter, or drop it with *.")
   }

@@ -1,16 +1,34 @@
 import ./book { Setup }
+import ./examples { example_tickets }
+import ./grading { Grade }
 import ./keys { key_for }
+import ./materials { Material }
+import ./prompts { prompt_for }
 import ./ticket { Ticket }
 
 // A desk and its book, with no page round them.
 data Bench { desk: Desk = Desk {}, book: Book = Book { tickets: [], setup: Setup {} } }
 
 fn Bench.press(edit self, key: Key) {
-  if @desk.press(key, @book, Clock.now()) is :done(some(:write(ticket))) {
-    @book.tickets.retain(other => other.number != ticket.number)
-    @book.tickets.push(ticket)
-    @book.tickets.sort_by(other => other.number)
+  :done(some(effect)) = @desk.press(key, @book, Clock.now()) else return
+  match effect {
+    :write(ticket) => @file(ticket)
+    :set_up(setup, changed) => {
+      @book.setup = setup
+      for ticket in changed { @file(ticket) }
+    }
+    :remove_examples => {
+      @book.tickets.retain(ticket => not ticket.is_example)
+      @desk.catch_up(@book)
+    }
+    :print => {}
   }
+}
+
+fn Bench.file(edit self, ticket: Ticket) {
+  @book.tickets.retain(other => other.number != ticket.number)
+  @book.tickets.push(ticket)
+  @book.tickets.sort_by(other => other.number)
 }
 
 // A space stands for Enter.
@@ -60,4 +78,83 @@ test "a ticket isn't opened on a wrong heading" {
   var bench = Bench {}
   bench.key_in(each("0 207 60 ", "1.5 207 60 ", "14 1000000 60 ", "14 207 0 ", "14 207 1000 "))
   expect bench.book.tickets.is_empty() and bench.desk.notice?.tone == :refused
+}
+
+// Tubs go by the half kilogram in a sample of 20 kg, so they often land on a limit or overrun.
+type Halves = Int where 1 <= it <= 24
+type LineIndex = Int where 0 <= it <= 3
+
+type Job =
+  | weigh(Material, Halves)
+  | correct(LineIndex, Material, Halves)
+  | strike(LineIndex)
+  | swap_trucks
+
+data ModelLine { halves: Int = 0, is_dirty: Bool = false }
+
+table model_grade(dirty_halves: Int) -> Grade {
+  0..=4 => :accept
+  5..=8 => :downgrade
+  else  => :reject
+}
+
+fn keys_for(material: Material, halves: Int) -> Text {
+  "32 {material.digit} {(F64(halves + 1) / 2.0).to_fixed(1)} "
+}
+
+test "two trucks' tickets agree with plain lists of what was keyed" (jobs: List<Job>) {
+  var bench = Bench {}, model = List<ModelLine>(), parked = List<ModelLine>()
+  bench.key_in("1 1 20 + 2 2 20 ")
+  for job in jobs {
+    var wanted = model
+    match job {
+      :weigh(material, halves) => {
+        bench.key_in(keys_for(material, halves))
+        wanted.push(ModelLine { halves, is_dirty: material.digit >= '4' })
+      }
+      :correct(at, material, halves) if at < model.size => {
+        bench.key_in("*{at + 1} {keys_for(material, halves)}")
+        wanted[at] = ModelLine { halves, is_dirty: material.digit >= '4' }
+      }
+      :strike(at) if at < model.size => {
+        bench.key_in("*{at + 1} 0 ")
+        wanted[at] = ModelLine {}
+      }
+      :swap_trucks => {
+        bench.key_in("++")
+        (wanted, parked) = (parked, model)
+      }
+      else => continue
+    }
+
+    is_possible = wanted.sum(line => line.halves) <= 40
+    expect (bench.desk.notice?.tone == :refused) != is_possible
+    if is_possible { model = wanted } else { bench.press(:cancel) }
+
+    dirty = model.filter(line => line.is_dirty).sum(line => line.halves)
+    unsorted = 40 - model.sum(line => line.halves)
+    tally = bench.ticket().tally()
+    expect tally.dirty == dirty * 50 and tally.unsorted == unsorted * 50
+    is_settled = model_grade(dirty) == model_grade(dirty + unsorted)
+    expect bench.ticket().stamp() == if is_settled { some(model_grade(dirty)) } else { none }
+  }
+}
+
+const bursts: List<Text> = [
+  " ", " ", " ", "-", "*", "+", "/", ".", "0", "1", "2", "3", "4", "5", "6", "7", "8", "31 4 5 ",
+  "11 1 12.5 ",
+]
+
+test "however the pad is mashed, each box has its caption and the desk survives a reload" (
+  picks: List<u8>,
+) {
+  book = Book { tickets: example_tickets(Clock.now()), setup: Setup {} }
+  var bench = Bench { desk: Desk.at_newest(book), book }
+  for pick in picks {
+    bench.key_in(bursts[pick % bursts.size])
+    desk = bench.desk
+    shown = if desk.mode.has_boxes() and not desk.is_menu_open { desk.form.fields.size } else { 0 }
+    expect prompt_for(desk, bench.book).captions.size == shown
+    expect json.try_decode<Desk>(json.encode(desk)) == Desk { ..desk, notice: none }
+  }
 }
