@@ -62,6 +62,7 @@ main { display: flex; flex-direction: column; min-width: 0; min-height: 0; }
 }
 
 .paper:has(> .white) { --paper: #fbfaf5; --next-copy: var(--yellow); }
+.paper:has(> .blue) { --paper: #dbe9f4; --next-copy: var(--yellow); }
 .paper:has(> .pink) { --paper: var(--pink); --next-copy: var(--yellow); }
 
 .sheet-body { display: flex; flex: 1; flex-direction: column; gap: 0.55rem; min-height: 0; padding: 0.8rem var(--margin) 0.5rem; }
@@ -84,11 +85,11 @@ del { color: #6b6880; font-weight: 400; text-decoration: line-through 2px var(--
 .ruled :is(th, td) { height: 1.65rem; padding: 0 0.55rem; border-color: #4a3f2a2e; }
 .ruled td { font-size: 1rem; }
 .ruled th { color: var(--print); background: var(--paper); box-shadow: 0 1px var(--print); font: 700 0.75rem var(--font-form); letter-spacing: 0.08em; text-transform: uppercase; }
-.loads :is(td, .row-gauge) { --row-height: 2rem; }
+.loads { --row-height: 1.8rem; }
 .ruled .contaminant td:is(:nth-child(3), :nth-child(6)) { color: var(--reject); }
 
 /* On a narrow screen, the pad goes under the sheet and the whole page scrolls. */
-@media (max-width: 58rem) {
+@media screen and (max-width: 58rem) {
   .bench { grid-template: auto auto / minmax(0, 1fr); height: auto; padding-inline: 0.5rem 0.9rem; }
   .ruled { flex: none; max-height: 16rem; }
 }

@@ -1,6 +1,9 @@
 // The page opens on example ticket 8, which has 11.85 kg of its 60 kg left to sort.
+import json
 import test_tabs { css, open_tab }
 import ./helpers { SilentSpeaker, balance, boxes, key_in, lines, message, range, stamp }
+import ./rules/examples { example_tickets }
+import ./rules/lines as ticket_lines { Weighing }
 import ./sound { Speaker }
 
 with test_tabs, Speaker = SilentSpeaker {}
@@ -74,9 +77,30 @@ test "the bar is drawn over the bands that the range reaches into" {
 }
 
 test "the newest line of a long ticket is in view" {
-  set_time_limit(120s)
+  var long = copy example_tickets(Clock.now())[7]
+  for _ in 0..54 {
+    long.add(Weighing { tub: 31, material: :cans, gross: 50, tare: 45 })
+  }
+
   tab = open_tab("/")
-  key_in(tab, "31 3 .5 ".repeat(55))
+  tab.store_file("tickets/8", json.encode(long).bytes)
+  tab.reload()
+  key_in(tab, "31 3 .5 ")
   (table, newest) = (tab.bounding_box(css(".lines")), tab.bounding_box(css("#line-60-0")))
   expect table.y < newest.y and newest.y + newest.height <= table.y + table.height + 1.0
+}
+
+test "every sheet fits across a phone" {
+  tab = open_tab("/")
+  tab.resize(390, 800)
+  for keys in ["+4 ", "/2", "/3", "/5", "+ "] {
+    key_in(tab, keys)
+    expect not tab.overflows_horizontally(css("html"))
+    expect tab.bounding_box(css(".paper")).width <= 390.0
+  }
+}
+
+test "clicking and typing at random breaks nothing" {
+  set_time_limit(120s)
+  open_tab("/").run_random_steps(60)
 }

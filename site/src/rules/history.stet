@@ -7,8 +7,6 @@ import ./grading { Grade }
 import ./materials { Material }
 import ./ticket { Ticket }
 
-const loads_per_page = 10
-
 // The newest comes first.
 pub fn earlier_loads(ticket: Ticket, book: Book) -> List<Ticket> {
   book.tickets
@@ -57,7 +55,9 @@ pub LoadRow is fields.Fields
 pub data LoadPage { rows: List<LoadRow>, number: Int, count: Int }
 
 // After the last page, turning goes round to the first.
-pub fn page_of(loads: [Ticket], turns: Size) -> LoadPage {
+pub fn page_of(loads: [Ticket], turns: Size, loads_per_page: Size) -> LoadPage {
+  require loads_per_page > 0
+
   count = max(1, loads.size.ceil_div(loads_per_page))
   index = turns % count
   start = index * loads_per_page

@@ -1,7 +1,4 @@
 .entry {
-  position: sticky;
-  bottom: 0;
-  z-index: 5;
   padding: 0.7rem var(--margin) 0.6rem;
   border-top: 2px dashed var(--rule);
   background: color-mix(in srgb, var(--paper), white 40%);
@@ -43,7 +40,7 @@ h2 {
 
 .has-cursor [role="textbox"] { outline: 3px solid var(--carbon); outline-offset: -2px; background: #fffef6; }
 .entry:has(.tone-refused) .has-cursor [role="textbox"] { outline-color: var(--reject); }
-.has-cursor [role="textbox"] span { padding-right: 2px; border-right: 2px solid; animation: blink 1.1s steps(1) infinite; }
+.has-cursor [role="textbox"]::after { content: ""; margin-left: 2px; border-right: 2px solid; animation: blink 1.1s steps(1) infinite; }
 .has-cursor .prefilled { background: #c9cdf6; }
 
 .message { margin-top: 0.45rem; font-size: 0.92rem; }
@@ -54,7 +51,11 @@ h2 {
 .tone-withdrawn { background: var(--downgrade); }
 .tone-refused { background: var(--reject); }
 
-@keyframes blink { 60% { border-color: transparent; } }
+@keyframes blink { 60% { opacity: 0; } }
+
+@media (min-width: 58rem) {
+  .entry { position: sticky; bottom: 0; z-index: 5; }
+}
 
 @media (max-width: 44rem) {
   .boxes { flex-wrap: wrap; gap: 0 0.5rem; align-items: start; }

@@ -39,16 +39,16 @@ pub view EntryStrip() {
 }
 
 view EntryBox(at: Int, caption: Caption, field: Field, has_cursor: Bool) {
-  <div class="box" class.has-cursor={has_cursor} class.wrong={caption.is_wrong}>
+  <div
+    class="box"
+    class.has-cursor={has_cursor}
+    class.wrong={caption.is_wrong}
+    role="presentation"
+    on.click={station.go_to_box(at)}
+  >
     <span class="printed">{caption.label}</span>
     <span class="echo">{caption.echo}</span>
-    <div
-      id="box-{at}"
-      class="carbon"
-      role="textbox"
-      aria-label={caption.label}
-      on.click={station.go_to_box(at)}
-    >
+    <div id="box-{at}" class="carbon" role="textbox" aria-label={caption.label}>
       <span class.prefilled={field.is_prefilled}>{field.text}</span>
     </div>
   </div>

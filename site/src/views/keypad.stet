@@ -12,7 +12,12 @@ pub view Keypad() {
     <PadKey pressed={:correct} place="correct" face="*" legend="Correct"/>
     <PadKey pressed={:erase} place="erase" face="−" legend="Erase"/>
     <PadKey pressed={:park} place="park" face="+" legend="Park, next truck"/>
-    <PadKey pressed={:enter} place="enter" face="Enter" legend="Next box"/>
+    <PadKey
+      pressed={:enter}
+      place="enter"
+      face="Enter"
+      legend={if station.desk.form.is_at_end() { "OK" } else { "Next box" }}
+    />
     <PadKey pressed={:character('.')} place="point" face="." legend=""/>
     for material in Material.all { <DigitKey material={material}/> }
   </div>

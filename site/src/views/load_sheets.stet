@@ -11,6 +11,10 @@ import ../rules/ticket { Ticket }
 import ./gauge { RowGauge }
 import ./masthead { Masthead }
 
+// The pad can't scroll, so a page is only as long as a small laptop can show.
+const route_page_size = 6
+const book_page_size = 10
+
 pub view RouteSheet(ticket: Ticket, book: Book, turns: Size) {
   live earlier = earlier_loads(ticket, book)
 
@@ -20,7 +24,7 @@ pub view RouteSheet(ticket: Ticket, book: Book, turns: Size) {
     </Masthead>
     <p class="track-record carbon">{track_record(@earlier)}</p>
     <LoadTable
-      page={page_of([ticket] + @earlier, turns)}
+      page={page_of([ticket] + @earlier, turns, route_page_size)}
       current={ticket.number}
       limits={ticket.limits}
     />
@@ -34,7 +38,7 @@ pub view BookSheet(book: Book, current: Int?, turns: Size) {
       "{book.tickets.size} on file"
     </Masthead>
     <LoadTable
-      page={page_of(book.tickets.reversed(), turns)}
+      page={page_of(book.tickets.reversed(), turns, book_page_size)}
       current={current}
       limits={book.setup.limits}
     />

@@ -1,9 +1,9 @@
-.result { display: flex; flex-wrap: wrap; gap: 0.5rem 1rem; align-items: center; justify-content: space-between; }
+.result { container-type: inline-size; display: flex; flex-wrap: wrap; gap: 0.5rem 1rem; align-items: center; justify-content: space-between; }
 
 .range { display: grid; grid-template-columns: repeat(3, auto); column-gap: 1.2rem; align-items: baseline; }
 .range h2 { grid-column: 1 / -1; margin: 0; }
 .range p { display: grid; margin: 0; font-size: 0.9rem; line-height: 1.1; }
-.range b { font-size: var(--figure-size, clamp(2.6rem, 10vw, 5.2rem)); line-height: 1; letter-spacing: -0.07em; }
+.range b { font-size: var(--figure-size, clamp(2.6rem, (100cqi - 23rem) / 6, 5.2rem)); line-height: 1; letter-spacing: -0.04em; }
 .range small { margin-left: 0.15em; color: inherit; font-size: 0.45em; }
 .to { font-size: 1.4rem; }
 
@@ -29,9 +29,11 @@
 .stamp strong { font-size: 3.2rem; font-weight: 700; line-height: 1; letter-spacing: 0.06em; }
 .grade-downgrade strong { font-size: 2.5rem; line-height: 1.2; letter-spacing: 0.02em; }
 
-.amendments { display: flex; flex-wrap: wrap; gap: 0.2rem 1.4rem; margin: 0; padding: 0; font-size: 0.9rem; list-style: none; }
+.amendments { display: flex; flex-wrap: wrap; gap: 0.2rem 1.4rem; align-items: baseline; margin: 0; padding: 0; font-size: 0.9rem; list-style: none; }
 .amendments li { margin: 0; }
 .old-stamp { display: inline-block; padding: 0 0.4rem; border: 2px solid; border-radius: 0.25rem; font: 700 1rem var(--font-form); letter-spacing: 0.08em; text-transform: uppercase; rotate: -4deg; }
+
+@media screen and (max-width: 44rem) { .stamp-place { flex-grow: 1; min-height: 7rem; } }
 
 @media print { .stamp { mask: none; animation: none; } }
 

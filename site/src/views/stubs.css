@@ -14,3 +14,11 @@
 }
 
 .stubs :global([role="tab"][aria-selected="true"]) { background: var(--yellow); box-shadow: none; }
+
+/* In a busy yard, the stubs shrink to their numbers. */
+.stubs:has(> :global(:nth-child(6))) .standing { display: none; }
+
+@media (max-width: 44rem) {
+  .stubs { padding: 0; }
+  .standing { display: none; }
+}

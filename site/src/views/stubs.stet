@@ -19,7 +19,8 @@ pub view Stubs() {
   >
     view label(number) {
       if @shown.first_where(it => it.number == number) is some(ticket) {
-        <b>"No. {ticket.number}"</b>" Truck {ticket.heading.truck} · {standing(ticket)}"
+        <b>"No. {ticket.number}"</b>
+        <span class="standing">" Truck {ticket.heading.truck} · {standing(ticket)}"</span>
       } else {
         "New truck"
       }
