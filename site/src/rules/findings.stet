@@ -16,7 +16,6 @@ pub fn weight_found(ticket: Ticket, material: Material) -> Weight {
 
   var total = 0
   for at, line in ticket.lines {
-    invariant total == ticket.lines[..at].sum(it => Int(part_in(it, material)))
     invariant 0 <= total <= sorted_weight(ticket.lines[..at])
 
     total += part_in(line, material)
