@@ -76,7 +76,7 @@ test "the bar is drawn over the bands that the range reaches into" {
   expect tab.name_of(css("#line-3-0 .span")) == "From 3.2% to 40.7%"
 }
 
-test "the newest line of a long ticket is in view" {
+test "the newest line of a long ticket is in view, until she picks another to correct" {
   var long = copy example_tickets(Clock.now())[7]
   for _ in 0..54 {
     long.add(Weighing { tub: 31, material: :cans, gross: 50, tare: 45 })
@@ -88,6 +88,8 @@ test "the newest line of a long ticket is in view" {
   key_in(tab, "31 3 .5 ")
   (table, newest) = (tab.bounding_box(css(".lines")), tab.bounding_box(css("#line-60-0")))
   expect table.y < newest.y and newest.y + newest.height <= table.y + table.height + 1.0
+  key_in(tab, "*2")
+  expect table.y < tab.bounding_box(css("#line-2-0")).y < table.y + table.height
 }
 
 test "every sheet fits across a phone" {

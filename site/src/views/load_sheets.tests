@@ -50,3 +50,11 @@ test "a full page of loads fits a small laptop, and Enter turns to the rest" {
   key_in(tab, " ")
   expect tab.texts(css(".loads td:first-child")) == ["1"]
 }
+
+test "the comparison's bars are as tall as their figures" {
+  tab = open_tab("/")
+  key_in(tab, "/3")
+  film_before = tab.bounding_box(css(".comparison li:first-child .before div"))
+  film_now = tab.bounding_box(css(".comparison li:first-child .now div"))
+  expect (film_now.height / film_before.height - 3.2 / 6.0).abs() < 0.01
+}

@@ -10,6 +10,8 @@ test "tighter limits withdraw a waiting truck's stamp, and leave a released load
   expect message(tab) == "The limits are 7.5% and 15.0%. Ticket 8's stamp is withdrawn."
   expect stamp(tab) == ""
   expect tab.texts(css(".amendments li")) == ["Accept withdrawn", "Limits 10.0% and 20.0%"]
+  expect tab.texts(css(".bands span:first-child"))
+    == ["Accept 0 to 7.5%", "Downgrade to 15.0%", "Reject to 100%"]
   key_in(tab, "+2 ")
   expect stamp(tab) == "Accept"
   tab.reload()

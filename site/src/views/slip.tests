@@ -39,3 +39,13 @@ test "the slip is all that goes on paper" {
   expect tab.texts(css(".stamp strong")) == ["Reject"] and tab.texts(css(".serial")) == ["No. 0006"]
   expect not tab.is_visible(css(".keypad")) and not tab.is_visible(css(".entry"))
 }
+
+test "the slip gives the limit that the load was judged by" {
+  (keys, reason) = each(
+    ("11 1 15.05 ", "no more than 10.0%, with all of it sorted"),
+    ("+6 ", "over 20.0%, whatever is in the unsorted 12.10 kg"),
+  )
+  tab = open_tab("/")
+  key_in(tab, "{keys}/2")
+  expect tab.texts(css("main .grounds")) == ["The sample's contamination is {reason}."]
+}
