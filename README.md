@@ -72,6 +72,8 @@ These are only tested:
 - A load that's exactly on a limit gets the better grade. Percentages are rounded up, so that the
   figure always agrees with the stamp. Each grade has a third of the gauge, so its scale is uneven.
 - Keys typed after a refusal are added to the refused line. A buzz warns of that, unless sound is off.
+- After `/`, another `/`, `-` or Escape just closes the menu. Any other key that isn't on the menu
+  closes it and does its usual work, except that Enter won't print or remove the examples.
 - A correction has to be finished or dropped before she parks the ticket or runs a menu command.
 - New limits apply to waiting trucks, and the old ones stay on their tickets, struck through. Released
   loads keep their limits, and written lines keep their tubs' empty weights.

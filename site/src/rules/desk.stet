@@ -8,6 +8,7 @@ import ./entries { Mistake, explained, no_ticket }
 import ./form { Form }
 import ./keys { Key }
 import ./modes { Effect, Mode, Notice, Step, errand }
+import ./promises { has_landed, picks_command }
 import ./submit { submit }
 import ./ticket { Refusal }
 
@@ -48,14 +49,21 @@ pub fn Desk.press(edit self, key: Key, book: Book, now: Moment) -> Outcome {
     @form.fields == old @form.fields and @mode == old @mode and @current == old @current
   }
 
-  // Unless it picks from the menu, a digit always lands in a box, after what she has typed there.
-  claim if key is :character(character) and not old @is_menu_open and old @mode.has_boxes() {
-    @form.at == old @form.at
-      and @form.fields[@form.at].typed() == "{old @form.fields[@form.at].typed()}{character}"
+  // A digit or a point always lands in a box, even with the menu open, unless it's on that menu.
+  claim if key is :character(character) and not picks_command(old self, key, book) {
+    result is :typed and not @is_menu_open and has_landed(character, old self, self)
   }
 
-  if replace(edit @is_menu_open, false) and key is not :correct | :park {
-    return @choose(key, book, now)
+  // The / may have been a slip, so a key that means nothing to the menu does its usual work.
+  if replace(edit @is_menu_open, false) {
+    if key is :character(digit) and command_for(digit, book) is some(command) {
+      return @run(command, book, now)
+    }
+
+    if key is :menu | :erase | :cancel { return :typed }
+
+    // With no boxes, Enter would say yes to a question that the menu was covering.
+    if key is :enter and not @mode.has_boxes() { return :typed }
   }
 
   match key {
@@ -95,13 +103,6 @@ fn Desk.enter(edit self, book: Book, now: Moment) -> Outcome {
   }
 
   @follow(step)
-}
-
-// Deals with the key after /. Any but a digit just closes the menu.
-fn Desk.choose(edit self, key: Key, book: Book, now: Moment) -> Outcome {
-  :character(digit) = key else return :typed
-  command = command_for(digit, book) else return @decline("There's no {digit} on the menu.")
-  @run(command, book, now)
 }
 
 pub fn Desk.run(edit self, command: Command, book: Book, now: Moment) -> Outcome {

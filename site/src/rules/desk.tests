@@ -18,6 +18,7 @@ fn Bench.press(edit self, key: Key) {
       for ticket in changed { @file(ticket) }
     }
     :remove_examples => {
+      @book.setup.wants_examples = false
       @book.tickets.retain(ticket => not ticket.is_example)
       @desk.catch_up(@book)
     }
@@ -72,6 +73,24 @@ test "a wrong line stays as it was typed, with the cursor on what's wrong" {
 test "typing on past a refusal loses neither line's keys, and enters nothing" {
   bench = after("99 4 3.9 11 1 20 ")
   expect bench.boxes() == ["9911", "41", "3.920"] and bench.ticket().lines.is_empty()
+}
+
+test "a stray / doesn't swallow the point after it" {
+  ticket = after("21 4 5/.5 ").ticket()
+  expect ticket.lines.map(line => line.current?.gross else 0) == [550] and ticket.stamp() is none
+}
+
+test "nor does it swallow an Enter, or a digit that isn't on the menu" {
+  keys = each("21 4 2/0.5 ", "21 4 2/9 ", "21/ 4 5 ", "21 4 5./ 11 1 9 ")
+  expect after(keys) == after(keys.replace("/", ""))
+}
+
+test "8 is an ordinary digit once the examples are off the menu" {
+  expect after("/8 21 4 2/8").boxes() == ["21", "4", "28"]
+}
+
+test "an Enter doesn't answer a question that the menu is covering" {
+  expect after("/8/ ").desk.mode == :removing_examples
 }
 
 test "a ticket isn't opened on a wrong heading" {

@@ -35,12 +35,13 @@ test "the pad on the screen types as the real one does, and Enter doesn't press 
   expect lines(tab).last() == "6 21 Food waste 2.00 1.40 0.60"
 }
 
-test "the menu relabels the pad, and closes without touching her typing" {
+test "the menu relabels the pad, and closes without losing any of her typing" {
   tab = open_tab("/")
   key_in(tab, "21/")
   expect tab.texts(css(".pad-key.offered")).first() == "1 Release driver"
-  tab.press(each("/", "escape", "-", "enter", "0"))
-  expect boxes(tab) == ["21", "", ""] and tab.count(css(".pad-key.offered")) == 0
+  (key, tub) = each(("/", "21"), ("escape", "21"), ("-", "21"), ("enter", "21"), ("0", "210"))
+  tab.press(key)
+  expect boxes(tab) == [tub, "", ""] and tab.count(css(".pad-key.offered")) == 0
 }
 
 test "Tab and a click move among the boxes, and Escape clears them" {
