@@ -39,6 +39,10 @@ pub type Ticket {
   claim if @release is some(release) {
     not @is_void and tally_of(@heading.sample, @lines).verdict(@limits) == release.grade
   }
+  // A correction outlasts every later change, even by a method that has yet to be written.
+  claim every method { keeps_record(old self, self) }
+  // No stamp goes without a trace. release_driver claims that it changes only the release.
+  claim every pub method except [release_driver] { accounts_for_stamp(old self, self) }
 
 pub Heading is Json
 pub Release is Json
@@ -102,8 +106,9 @@ pub fn Ticket.correct(edit self, index: Size, replacement: Weighing?) {
   }
 
   claim @lines.size == old @lines.size and @heading == old @heading
+  claim @limits == old @limits and @is_void == old @is_void
+  claim @struck_headings == old @struck_headings and @struck_limits == old @struck_limits
   claim every other in 0..@lines.size { other == index or @lines[other] == old @lines[other] }
-  claim accounts_for_stamp(old self, self)
 
   if @is_void { fail Refusal.void }
   pile = @tally().unsorted + @lines[index].net()
@@ -120,8 +125,7 @@ pub fn Ticket.correct_heading(edit self, heading: Heading) {
   claim succeeds == (heading.sample >= sorted_weight(@lines))
   claim if fails { identical(self, old self) } else { @heading == heading and not @is_void }
   claim if @heading != old @heading { @struck_headings == old @struck_headings + [old @heading] }
-  claim @lines == old @lines
-  claim accounts_for_stamp(old self, self)
+  claim @lines == old @lines and @limits == old @limits
 
   sorted = @heading.sample - @tally().unsorted
   if heading.sample < sorted { fail Refusal.lighter_than_sorted(sorted) }
@@ -133,7 +137,7 @@ pub fn Ticket.correct_heading(edit self, heading: Heading) {
 
 pub fn Ticket.change_limits(edit self, limits: Limits) {
   claim @limits == limits and @lines == old @lines and @heading == old @heading
-  claim accounts_for_stamp(old self, self)
+  claim @is_void == old @is_void
 
   if limits == @limits { return }
   @withdraw_unless(@tally().verdict(limits))
@@ -142,11 +146,29 @@ pub fn Ticket.change_limits(edit self, limits: Limits) {
 }
 
 pub fn Ticket.make_void(edit self) {
-  claim @stamp() is none and @lines == old @lines
-  claim accounts_for_stamp(old self, self)
+  claim @is_void and @stamp() is none
+  claim @lines == old @lines and @heading == old @heading and @limits == old @limits
 
   @withdraw_unless(none)
   @is_void = true
+}
+
+// All that a ticket has ever said is still on it, in order, whether it stands or is struck through.
+pub spec fn keeps_record(before: Ticket, after: Ticket) -> Bool {
+  (after.number, after.opened, after.is_example) == (before.number, before.opened, before.is_example)
+    and before.withdrawn.is_prefix_of(after.withdrawn)
+    and (before.struck_headings + [before.heading]).is_prefix_of(after.struck_headings + [after.heading])
+    and (before.struck_limits + [before.limits]).is_prefix_of(after.struck_limits + [after.limits])
+    and before.lines.size <= after.lines.size
+    and every at, line in before.lines { keeps_versions(line, after.lines[at]) }
+}
+
+spec fn keeps_versions(before: Line, after: Line) -> Bool {
+  if before.current is some(was) and after != before {
+    (before.struck + [was]).is_prefix_of(after.struck)
+  } else {
+    before.struck.is_prefix_of(after.struck)
+  }
 }
 
 // A stamp either stays, along with its release, or is listed as withdrawn. It never just vanishes.
@@ -170,6 +192,8 @@ fn Ticket.withdraw_unless(edit self, next_stamp: Grade?) {
 pub fn Ticket.release_driver(edit self, now: Moment) {
   claim succeeds == (old @stamp() is not none and old @release is none)
   claim if fails { identical(self, old self) } else { @release?.grade == @stamp() }
+  claim if succeeds { @release?.at == now }
+  claim identical(self, Ticket { ..old self, release: @release })
 
   if @is_void { fail Refusal.void }
   if @release is not none { fail Refusal.already_released }

@@ -86,6 +86,7 @@ test "a void ticket takes nothing until its heading is written again" {
   var ticket = ticket_with([tub_of(:paper, 5500)])
   ticket.make_void()
   expect ticket.add(tub_of(:cans, 1)) fails Refusal.void
+  expect ticket.correct(0, none) fails Refusal.void
   expect ticket.release_driver(Clock.now()) fails Refusal.void
   ticket.correct_heading(heading)
   expect ticket.stamp() == :accept

@@ -58,3 +58,33 @@ test "each figure is under its heading" {
   expect tab.bounding_boxes(css(".lines th")).map(box => box.x)
     == tab.bounding_boxes(css("#line-1-0 td")).map(box => box.x)
 }
+
+test "corrections stay struck through after whatever is done next, and after a reload" {
+  tab = open_tab("/")
+  key_in(tab, "11 1 12.5 * 0 *0  208  /5 25 *3   2.4 11 1 12.5 ")
+  (next, stamps) = each(
+    ("/1", "Accept"),
+    ("31 3 .5 ", "Accept"),
+    ("*0 0 ", "Accept, Accept"),
+    ("*0 0 *0    ", "Accept, Accept"),
+  )
+  key_in(tab, next)
+  tab.reload()
+  expect tab.texts(css("main .particulars del")) == ["207"]
+  expect tab.texts(css("main .amendments del")).join(", ") == "{stamps}, Limits 10.0% and 20.0%"
+  expect tab.texts(css(".lines del")).join(" ")
+    == "3 31 Film, bags 2.35 0.45 1.90 6 11 Paper, card 12.50 3.20 9.30"
+}
+
+test "a second correction leaves the first showing, on the ticket and on its slip" {
+  tab = open_tab("/")
+  key_in(tab, "*0 15   /5 25 11 1 12.5 *   10 ")
+  key_in(tab, "*0 16 208  /5 30 *   13 *   11 ")
+  expect tab.texts(css(".lines td:nth-child(4) del")) == ["12.50", "10.00", "13.00"]
+  for keys in ["", "/2"] {
+    key_in(tab, keys)
+    expect tab.texts(css("main .particulars del")) == ["14", "15", "207"]
+    expect tab.texts(css("main .amendments del"))
+      == ["Accept", "Accept", "Limits 10.0% and 20.0%", "Limits 10.0% and 25.0%"]
+  }
+}
