@@ -22,7 +22,27 @@ pub fn kilos(weight: Weight) -> Text { "{weight / 100}.{(weight % 100).zero_pad(
 
 pub fn percent(share: Share) -> Text { "{share / 10}.{share % 10}" }
 
-pub fn read_weight(typed: Str) -> Weight? { Weight.of(try read_decimal(typed, 2)) }
+// The hundredths that a text means to a person. It has digits and at most one point, and only
+// zeros after the second decimal.
+pub spec fn weight_meant(typed: Str) -> Weight? {
+  (whole, after_point) = typed.bytes.cut('.')
+  fraction = after_point else []
+  if whole.is_empty() and fraction.is_empty() { return none }
+  if any byte in whole { not byte.is_digit() } { return none }
+  if any at, byte in fraction { not byte.is_digit() or (at >= 2 and byte != '0') } { return none }
+  weight = value_of_digits(whole, 10) * 100 + digit_at(fraction, 0) * 10 + digit_at(fraction, 1)
+  if 0 <= weight <= 99_999 { weight } else { none }
+}
+
+spec fn digit_at(digits: [u8], at: Size) -> Int {
+  if at < digits.size { Int(digits[at]) - Int('0') } else { 0 }
+}
+
+pub fn read_weight(typed: Str) -> Weight? {
+  claim result == weight_meant(typed)
+
+  Weight.of(try read_decimal(typed, 2))
+}
 
 pub fn read_share(typed: Str) -> Share? { Share.of(try read_decimal(typed, 1)) }
 
