@@ -30,6 +30,12 @@ pub fn Setup.tub(self, code: Int) -> Tub? { @tubs.first_where(tub => tub.code ==
 pub data Book { tickets: List<Ticket>, setup: Setup, unreadable: List<Int> = [] }
 
 pub fn Book.ticket(self, number: Int?) -> Ticket? {
+  claim if result is some(found) {
+    found.number == number and @tickets.has(found)
+  } else {
+    every ticket in @tickets { ticket.number != number }
+  }
+
   @tickets.last_where(ticket => ticket.number == number)
 }
 

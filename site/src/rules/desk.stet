@@ -6,6 +6,7 @@ import ./commands { Command, command_for }
 import ./corrections { asks_to_strike }
 import ./entries { Mistake, explained, no_ticket }
 import ./form { Form }
+import ./keyed { adds_keyed_line, is_filled_in }
 import ./keys { Key }
 import ./modes { Effect, Mode, Notice, Step, errand }
 import ./promises { has_landed, picks_command }
@@ -52,6 +53,11 @@ pub fn Desk.press(edit self, key: Key, book: Book, now: Moment) -> Outcome {
   // A digit or a point always lands in a box, even with the menu open, unless it's on that menu.
   claim if key is :character(character) and not picks_command(old self, key, book) {
     result is :typed and not @is_menu_open and has_landed(character, old self, self)
+  }
+
+  // The last Enter writes what's in the boxes, and is refused only if that's impossible.
+  claim if key is :enter and old @mode is :weighing and is_filled_in(old @form) {
+    adds_keyed_line(old self, book, result)
   }
 
   // The / may have been a slip, so a key that means nothing to the menu does its usual work.

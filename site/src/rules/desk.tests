@@ -2,6 +2,7 @@ import ./book { Setup }
 import ./examples { example_tickets }
 import ./grading { Grade }
 import ./keys { key_for }
+import ./lines { Weighing }
 import ./materials { Material }
 import ./prompts { prompt_for }
 import ./ticket { Ticket }
@@ -50,6 +51,24 @@ fn after(keys: Str) -> Bench {
 test "the empty tub's weight comes off the reading" {
   bench = after("21 4 3.9 ")
   expect bench.ticket().tally().dirty == 250 and bench.boxes() == ["", "", ""]
+}
+
+test "a line goes whole on the ticket that's out, whichever tub it's in" {
+  (tub, tare) = each(
+    (11, 320),
+    (12, 315),
+    (13, 325),
+    (21, 140),
+    (22, 135),
+    (23, 145),
+    (31, 45),
+    (32, 50),
+    (33, 40),
+  )
+  bench = after("+ 2 2 60 + 3 3 60 +2 {tub} 6 7.25 ")
+  weighing = Weighing { tub, material: :textiles, gross: 725, tare }
+  expect bench.book.tickets.map(ticket => ticket.lines.size) == [0, 1, 0]
+  expect bench.book.tickets[1].lines[0].current == weighing
 }
 
 test "doubled Enters change nothing" {

@@ -155,9 +155,12 @@ pub fn Ticket.make_void(edit self) {
 
 // All that a ticket has ever said is still on it, in order, whether it stands or is struck through.
 pub spec fn keeps_record(before: Ticket, after: Ticket) -> Bool {
-  (after.number, after.opened, after.is_example) == (before.number, before.opened, before.is_example)
+  (after.number, after.opened, after.is_example)
+      == (before.number, before.opened, before.is_example)
     and before.withdrawn.is_prefix_of(after.withdrawn)
-    and (before.struck_headings + [before.heading]).is_prefix_of(after.struck_headings + [after.heading])
+    and (before.struck_headings + [before.heading]).is_prefix_of(
+      after.struck_headings + [after.heading]
+    )
     and (before.struck_limits + [before.limits]).is_prefix_of(after.struck_limits + [after.limits])
     and before.lines.size <= after.lines.size
     and every at, line in before.lines { keeps_versions(line, after.lines[at]) }
