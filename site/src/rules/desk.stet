@@ -6,7 +6,7 @@ import ./commands { Command, command_for }
 import ./corrections { asks_to_strike }
 import ./entries { Mistake, explained, no_ticket }
 import ./form { Form }
-import ./keyed { adds_keyed_line, is_filled_in }
+import ./keyed
 import ./keys { Key }
 import ./modes { Effect, Mode, Notice, Step, errand }
 import ./promises { has_landed, picks_command }
@@ -56,8 +56,20 @@ pub fn Desk.press(edit self, key: Key, book: Book, now: Moment) -> Outcome {
   }
 
   // The last Enter writes what's in the boxes, and is refused only if that's impossible.
-  claim if key is :enter and old @mode is :weighing and is_filled_in(old @form) {
-    adds_keyed_line(old self, book, result)
+  claim if key is :enter and old @mode is :weighing and keyed.is_filled_in(old @form) {
+    keyed.adds_line(old self, book, result)
+  }
+
+  claim if key is :enter and old @mode is :opening and keyed.is_filled_in(old @form) {
+    keyed.opens_ticket(old self, book, result)
+  }
+
+  claim if key is :enter and keyed.is_finished_correction(old @form) {
+    match old @mode {
+      :correcting_line(index) => keyed.corrects_line(index, old self, book, result)
+      :correcting_heading => keyed.corrects_heading(old self, book, result)
+      else => true
+    }
   }
 
   // The / may have been a slip, so a key that means nothing to the menu does its usual work.

@@ -6,26 +6,45 @@ import ./desk { Desk, Outcome }
 import ./form { Form }
 import ./lines { Line, Weighing, sorted_weight }
 import ./materials { Material }
-import ./ticket { Ticket }
+import ./ticket { Code, Heading, Ticket }
 
 // The cursor is in the last of three boxes, and that has something in it.
 pub spec fn is_filled_in(form: Form) -> Bool {
   form.fields.size == 3 and form.at == 2 and not form.fields[2].text.is_empty()
 }
 
-spec fn weighing_keyed(form: Form, tubs: [Tub]) -> Weighing? {
+// An Enter would end this correction, as it does at once after a 0 in the first box.
+pub spec fn is_finished_correction(form: Form) -> Bool { is_filled_in(form) or strikes(form) }
+
+spec fn strikes(form: Form) -> Bool { form.at == 0 and form.fields[0].text == "0" }
+
+spec fn heading_keyed(form: Form) -> Heading? {
+  [route_box, truck_box, sample_box] = form.fields else return none
+  route = try Code.of(try route_box.text.parse_digits(10))
+  truck = try Code.of(try truck_box.text.parse_digits(10))
+  sample = try weight_meant(sample_box.text)
+  if sample > 0 { Heading { route, truck, sample } } else { none }
+}
+
+// A correction that keeps the tub of the weighing it `replaces` keeps that empty weight too.
+spec fn weighing_keyed(form: Form, book: Book, replaces: Weighing?) -> Weighing? {
   [tub_box, material_box, scale_box] = form.fields else return none
   code = try tub_box.text.parse_digits(10)
-  tub = try tubs.first_where(it => it.code == code)
+  tub = if replaces is some(was) and was.tub == code {
+    Tub { code: was.tub, tare: was.tare }
+  } else {
+    try book.setup.tubs.first_where(it => it.code == code)
+  }
+
   material = try Material.all.first_where(it => "{it.digit}" == material_box.text)
   gross = try weight_meant(scale_box.text)
   if gross > tub.tare { Weighing { tub: tub.code, material, gross, tare: tub.tare } } else { none }
 }
 
 // The ticket that's out gains just the line in the boxes, or else that line is an impossible one.
-pub spec fn adds_keyed_line(desk: Desk, book: Book, outcome: Outcome) -> Bool {
+pub spec fn adds_line(desk: Desk, book: Book, outcome: Outcome) -> Bool {
   before = book.ticket(desk.current) else return outcome is :refused
-  keyed = weighing_keyed(desk.form, book.setup.tubs) else return outcome is :refused
+  keyed = weighing_keyed(desk.form, book, none) else return outcome is :refused
   sorted = sorted_weight(before.lines) + keyed.gross - keyed.tare
   if before.is_void or sorted > before.heading.sample { return outcome is :refused }
 
@@ -35,6 +54,64 @@ pub spec fn adds_keyed_line(desk: Desk, book: Book, outcome: Outcome) -> Bool {
     and sorted_weight(after.lines) == sorted
     and has_same_terms(before, after)
     and after.release == before.release
+}
+
+// Line `index` says what's in the boxes, or nothing if she struck it, and no other line changes.
+pub spec fn corrects_line(index: Size, desk: Desk, book: Book, outcome: Outcome) -> Bool {
+  before = book.ticket(desk.current) else return outcome is :refused
+  line = before.lines.get(index) else return outcome is :refused
+  keyed = if strikes(desk.form) {
+    none
+  } else {
+    weighing_keyed(desk.form, book, last_version(line))
+  }
+
+  if keyed is none and not strikes(desk.form) { return outcome is :refused }
+  sorted = sorted_weight(before.lines) - net_keyed(line.current) + net_keyed(keyed)
+  if before.is_void or sorted > before.heading.sample { return outcome is :refused }
+
+  :done(some(:write(after))) = outcome else return false
+  after.number == desk.current
+    and after.lines.size == before.lines.size
+    and after.lines[index].current == keyed
+    and has_same_terms(before, after)
+    and every other, kept in before.lines { other == index or after.lines[other] == kept }
+}
+
+// The heading says what's in the boxes, or the ticket is void if she struck it.
+pub spec fn corrects_heading(desk: Desk, book: Book, outcome: Outcome) -> Bool {
+  before = book.ticket(desk.current) else return outcome is :refused
+  wanted = if strikes(desk.form) { some(before.heading) } else { heading_keyed(desk.form) }
+  keyed = wanted else return outcome is :refused
+  if keyed.sample < sorted_weight(before.lines) { return outcome is :refused }
+
+  :done(some(:write(after))) = outcome else return false
+  after.number == desk.current
+    and after.heading == keyed
+    and after.is_void == strikes(desk.form)
+    and after.lines == before.lines
+    and after.limits == before.limits
+}
+
+// A new ticket has the heading in the boxes, the plant's limits and a number of its own.
+pub spec fn opens_ticket(desk: Desk, book: Book, outcome: Outcome) -> Bool {
+  keyed = heading_keyed(desk.form) else return outcome is :refused
+
+  :done(some(:write(opened))) = outcome else return false
+  opened.heading == keyed
+    and opened.limits == book.setup.limits
+    and opened.lines.is_empty()
+    and not (opened.is_void or opened.is_example)
+    and not book.unreadable.has(opened.number)
+    and every other in book.tickets { other.number < opened.number }
+}
+
+spec fn last_version(line: Line) -> Weighing? {
+  if line.current is none { line.struck.last() } else { line.current }
+}
+
+spec fn net_keyed(weighing: Weighing?) -> Int {
+  if weighing is some(weighed) { weighed.gross - weighed.tare } else { 0 }
 }
 
 spec fn has_same_terms(before: Ticket, after: Ticket) -> Bool {
