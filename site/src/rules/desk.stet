@@ -9,7 +9,7 @@ import ./form { Form }
 import ./keyed
 import ./keys { Key }
 import ./modes { Effect, Mode, Notice, Step, errand }
-import ./promises { has_landed, picks_command }
+import ./promises { finishes_entry, has_landed, picks_command, releases_driver, spares_book }
 import ./submit { submit }
 import ./ticket { Refusal }
 
@@ -72,6 +72,12 @@ pub fn Desk.press(edit self, key: Key, book: Book, now: Moment) -> Outcome {
     }
   }
 
+  // Besides those Enters, only /1 writes a ticket, and no key harms one that's on file.
+  spec asks_release = old @is_menu_open and key == :character('1')
+  claim if asks_release { releases_driver(old self, book, result) }
+  claim if result is :done(some(:write(_))) { asks_release or finishes_entry(old self, key) }
+  claim spares_book(old self, book, result)
+
   // The / may have been a slip, so a key that means nothing to the menu does its usual work.
   if replace(edit @is_menu_open, false) {
     if key is :character(digit) and command_for(digit, book) is some(command) {
@@ -124,6 +130,14 @@ fn Desk.enter(edit self, book: Book, now: Moment) -> Outcome {
 }
 
 pub fn Desk.run(edit self, command: Command, book: Book, now: Moment) -> Outcome {
+  claim if command is :release {
+    releases_driver(old self, book, result)
+  } else {
+    result is not :done(some(:write(_)))
+  }
+
+  claim spares_book(old self, book, result)
+
   @is_menu_open = false
   step = command.step(@current, book, now) catch problem {
     return @decline(match problem {

@@ -8,9 +8,9 @@ import ./lines { Line, Weighing, sorted_weight }
 import ./materials { Material }
 import ./ticket { Code, Heading, Ticket }
 
-// The cursor is in the last of three boxes, and that has something in it.
+// The cursor is in the last box, and that has something in it.
 pub spec fn is_filled_in(form: Form) -> Bool {
-  form.fields.size == 3 and form.at == 2 and not form.fields[2].text.is_empty()
+  form.at == form.fields.size - 1 and not form.fields[form.at].text.is_empty()
 }
 
 // An Enter would end this correction, as it does at once after a 0 in the first box.
@@ -19,7 +19,7 @@ pub spec fn is_finished_correction(form: Form) -> Bool { is_filled_in(form) or s
 spec fn strikes(form: Form) -> Bool { form.at == 0 and form.fields[0].text == "0" }
 
 spec fn heading_keyed(form: Form) -> Heading? {
-  [route_box, truck_box, sample_box] = form.fields else return none
+  [route_box, truck_box, sample_box, ..] = form.fields else return none
   route = try Code.of(try route_box.text.parse_digits(10))
   truck = try Code.of(try truck_box.text.parse_digits(10))
   sample = try weight_meant(sample_box.text)
@@ -28,7 +28,7 @@ spec fn heading_keyed(form: Form) -> Heading? {
 
 // A correction that keeps the tub of the weighing it `replaces` keeps that empty weight too.
 spec fn weighing_keyed(form: Form, book: Book, replaces: Weighing?) -> Weighing? {
-  [tub_box, material_box, scale_box] = form.fields else return none
+  [tub_box, material_box, scale_box, ..] = form.fields else return none
   code = try tub_box.text.parse_digits(10)
   tub = if replaces is some(was) and was.tub == code {
     Tub { code: was.tub, tare: was.tare }
@@ -114,7 +114,7 @@ spec fn net_keyed(weighing: Weighing?) -> Int {
   if weighing is some(weighed) { weighed.gross - weighed.tare } else { 0 }
 }
 
-spec fn has_same_terms(before: Ticket, after: Ticket) -> Bool {
+pub spec fn has_same_terms(before: Ticket, after: Ticket) -> Bool {
   after.heading == before.heading
     and after.limits == before.limits
     and after.is_void == before.is_void

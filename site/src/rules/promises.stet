@@ -1,9 +1,12 @@
 // The terms of the desk's claims. They're worded from the brief, apart from the code that they
 // judge, and none of this is built into the page.
 import ./book { Book }
-import ./desk { Desk }
+import ./desk { Desk, Outcome }
 import ./form { Form }
+import ./keyed
 import ./keys { Key }
+import ./settings { applies_limits }
+import ./ticket { keeps_record }
 
 pub spec fn picks_command(desk: Desk, key: Key, book: Book) -> Bool {
   last = if book.setup.wants_examples { Char('8') } else { Char('7') }
@@ -26,4 +29,43 @@ spec fn gains(character: Char, before: Form, after: Form) -> Bool {
     and after.fields.size == before.fields.size
     and after.fields[after.at].typed() == "{before.fields[before.at].typed()}{character}"
     and every other, field in before.fields { other == before.at or after.fields[other] == field }
+}
+
+// What's saved drops nothing from a ticket's record, and only new limits reach one that isn't out.
+pub spec fn spares_book(desk: Desk, book: Book, outcome: Outcome) -> Bool {
+  :done(some(effect)) = outcome else return true
+  match effect {
+    :write(after) => if book.ticket(after.number) is some(before) {
+      after.number == desk.current and keeps_record(before, after)
+    } else {
+      desk.mode is :opening and not book.unreadable.has(after.number)
+    }
+    :set_up(setup, changed) => applies_limits(setup.limits, book, changed)
+      or (setup.limits == book.setup.limits and changed.is_empty())
+    :remove_examples => desk.mode is :removing_examples
+    :print => true
+  }
+}
+
+pub spec fn finishes_entry(desk: Desk, key: Key) -> Bool {
+  key is :enter and match desk.mode {
+    :opening | :weighing => keyed.is_filled_in(desk.form)
+    :correcting_line(_) | :correcting_heading => keyed.is_finished_correction(desk.form)
+    else => false
+  }
+}
+
+// The driver goes on the stamp that the ticket has, and its figures stay as they are.
+pub spec fn releases_driver(desk: Desk, book: Book, outcome: Outcome) -> Bool {
+  before = book.ticket(desk.current) else return outcome is :refused
+  grade = before.stamp() else return outcome is :refused
+  if before.release is not none or desk.mode is :correcting_line(_) | :correcting_heading {
+    return outcome is :refused
+  }
+
+  :done(some(:write(after))) = outcome else return false
+  after.number == desk.current
+    and after.release?.grade == grade
+    and after.lines == before.lines
+    and keyed.has_same_terms(before, after)
 }

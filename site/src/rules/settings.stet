@@ -6,14 +6,31 @@ import ./form { Form }
 import ./grading { Limits }
 import ./lines { TubCode }
 import ./modes { Notice, Step }
-import ./ticket { Ticket }
+import ./ticket { Ticket, keeps_record }
 
 pub fn limits_form(limits: Limits) -> Form {
   Form.prefilled([percent(limits.accept), percent(limits.downgrade)])
 }
 
 // Trucks that are still waiting get the new limits. One that has gone keeps those it was judged by.
+pub spec fn applies_limits(limits: Limits, book: Book, changed: [Ticket]) -> Bool {
+  get_only_limits(book.tickets.filter(it => it.release is none and not it.is_void), changed, limits)
+}
+
+spec fn get_only_limits(waiting: [Ticket], changed: [Ticket], limits: Limits) -> Bool {
+  changed.size == waiting.size and every at, after in changed {
+    keeps_record(waiting[at], after)
+      and after.limits == limits
+      and after.lines == waiting[at].lines
+      and after.heading == waiting[at].heading
+  }
+}
+
 pub fn change_limits(form: Form, current: Int?, book: Book) -> Step {
+  claim if succeeds {
+    result.effect is some(:set_up(setup, tickets)) and applies_limits(setup.limits, book, tickets)
+  }
+
   (accept, downgrade) = (limit_in(form, 0), limit_in(form, 1))
   if downgrade <= accept {
     fail mistake(1, "The downgrade limit has to be above the accept limit.")
