@@ -9,7 +9,10 @@ import ./form { Form }
 import ./keyed
 import ./keys { Key }
 import ./modes { Effect, Mode, Notice, Step, errand }
-import ./promises { finishes_entry, has_landed, picks_command, releases_driver, spares_book }
+import ./promises {
+  finishes_entry, has_landed, keeps_half_typed, picks_command, releases_driver, spares_book,
+  works_on_line,
+}
 import ./submit { submit }
 import ./ticket { Refusal }
 
@@ -35,6 +38,12 @@ pub fn Desk.at_newest(book: Book) -> Desk {
 
 // Lets go of whatever is no longer in the book, which another tab may have changed.
 pub fn Desk.catch_up(edit self, book: Book) {
+  claim every number: Int? {
+    if number is none or book.ticket(number) is not none {
+      keeps_half_typed(old self, self, number)
+    }
+  }
+
   @drafts.retain((number, _) => number is none or book.ticket(number) is not none)
   if @current is none { return }
   ticket = book.ticket(@current) else return @bring_out(none)
@@ -53,6 +62,22 @@ pub fn Desk.press(edit self, key: Key, book: Book, now: Moment) -> Outcome {
   // A digit or a point always lands in a box, even with the menu open, unless it's on that menu.
   claim if key is :character(character) and not picks_command(old self, key, book) {
     result is :typed and not @is_menu_open and has_landed(character, old self, self)
+  }
+
+  // A half-typed line outlasts every key that isn't meant for it, and comes back as she left it.
+  claim every number: Int? {
+    works_on_line(old self, key, book, number) or keeps_half_typed(old self, self, number)
+  }
+
+  // An earlier Enter only moves to the next box, and not even that from an empty one.
+  claim if key is :enter
+      and old @mode is :opening | :weighing
+      and not keyed.is_filled_in(old @form) {
+    @form.fields == old @form.fields
+      and @mode == old @mode
+      and @current == old @current
+      and @form.at
+        == old @form.at + if (old @form.fields[@form.at]).text.is_empty() { 0 } else { 1 }
   }
 
   // The last Enter writes what's in the boxes, and is refused only if that's impossible.
@@ -137,6 +162,7 @@ pub fn Desk.run(edit self, command: Command, book: Book, now: Moment) -> Outcome
   }
 
   claim spares_book(old self, book, result)
+  claim every number: Int? { keeps_half_typed(old self, self, number) }
 
   @is_menu_open = false
   step = command.step(@current, book, now) catch problem {
@@ -158,7 +184,17 @@ fn Desk.toggle_correction(edit self, book: Book) -> Outcome {
   @leave_for(errand(:picking_line, form: Form.prefilled(["{ticket.lines.size}"])))
 }
 
-pub fn Desk.turn_to(edit self, number: Int?) -> Outcome { @leave_for(Step { to: :ticket(number) }) }
+pub fn Desk.turn_to(edit self, number: Int?) -> Outcome {
+  claim if old @mode.is_correction() {
+    result is :refused
+  } else {
+    result is :done(none) and @current == number
+  }
+
+  claim every other: Int? { keeps_half_typed(old self, self, other) }
+
+  @leave_for(Step { to: :ticket(number) })
+}
 
 // Turns away from what she's typing, without losing it.
 fn Desk.leave_for(edit self, step: Step) -> Outcome {

@@ -31,6 +31,30 @@ spec fn gains(character: Char, before: Form, after: Form) -> Bool {
     and every other, field in before.fields { other == before.at or after.fields[other] == field }
 }
 
+// What she has typed toward a ticket's next line, whether it's showing or put aside.
+spec fn half_typed(desk: Desk, number: Int?) -> Form? {
+  is_showing = desk.current == number and desk.mode is :opening | :weighing
+  form = if is_showing { desk.form } else { try desk.drafts.get(number) }
+  if any field in form.fields { not field.text.is_empty() } { form } else { none }
+}
+
+pub spec fn keeps_half_typed(before: Desk, after: Desk, number: Int?) -> Bool {
+  half_typed(before, number) is none or half_typed(after, number) == half_typed(before, number)
+}
+
+// The key types in this ticket's line, moves about in it, clears it or enters it.
+pub spec fn works_on_line(desk: Desk, key: Key, book: Book, number: Int?) -> Bool {
+  if desk.current != number { return false }
+  is_showing = desk.mode is :opening | :weighing
+  gives_way = desk.mode is :printing | :removing_examples
+  match key {
+    :character(_) => (is_showing or gives_way) and not picks_command(desk, key, book)
+    :erase | :cancel => is_showing and not desk.is_menu_open
+    :enter | :previous | :next => is_showing
+    :correct | :park | :menu => false
+  }
+}
+
 // What's saved drops nothing from a ticket's record, and only new limits reach one that isn't out.
 pub spec fn spares_book(desk: Desk, book: Book, outcome: Outcome) -> Bool {
   :done(some(effect)) = outcome else return true
