@@ -10,8 +10,13 @@ fn part_in(line: Line, material: Material) -> Weight {
   if line.current?.material == material { line.net() } else { 0 }
 }
 
+spec fn weighed_as(material: Material, line: Line) -> Int {
+  weighing = line.current else return 0
+  if weighing.material == material { weighing.gross - weighing.tare } else { 0 }
+}
+
 pub fn weight_found(ticket: Ticket, material: Material) -> Weight {
-  claim result == ticket.lines.sum(line => Int(part_in(line, material)))
+  claim result == ticket.lines.sum(line => weighed_as(material, line))
   claim never panics
 
   var total = 0
@@ -35,6 +40,7 @@ pub fn contaminants(ticket: Ticket) -> List<Finding> {
     found.material.is_contaminant and 0 < found.weight == weight_found(ticket, found.material)
   }
 
+  claim every material in Material.all { result.count(found => found.material == material) <= 1 }
   claim every at in 1..result.size { result[at - 1].weight >= result[at].weight }
   claim every material in Material.all {
     if material.is_contaminant and weight_found(ticket, material) > 0 {

@@ -24,10 +24,18 @@ pub data Tally { sample: Weight, clean: Weight, dirty: Weight, unsorted: Weight 
   where sample > 0 and clean + dirty + unsorted == sample
 
 // The contamination if all that's unsorted proves clean.
-pub fn Tally.best(self) -> Share { share_of(@dirty, @sample) }
+pub fn Tally.best(self) -> Share {
+  claim (result - 1) * @sample < @dirty * 1000 <= result * @sample
+
+  share_of(@dirty, @sample)
+}
 
 // The contamination if all that's unsorted proves dirty.
-pub fn Tally.worst(self) -> Share { share_of(@dirty + @unsorted, @sample) }
+pub fn Tally.worst(self) -> Share {
+  claim (result - 1) * @sample < (@sample - @clean) * 1000 <= result * @sample
+
+  share_of(@dirty + @unsorted, @sample)
+}
 
 // The grade of a sample that has been sorted to the end, with no rounding.
 pub spec fn final_grade(dirty: Int, sample: Int, limits: Limits) -> Grade {

@@ -25,6 +25,8 @@ pub data Line { current: Weighing?, struck: List<Weighing> = [] }
 pub Line is Json
 
 pub fn net_of(weighing: Weighing?) -> Weight {
+  claim result == (weighing?.gross else 0) - (weighing?.tare else 0)
+
   if weighing is some(weighed) { weighed.net() } else { 0 }
 }
 
@@ -41,9 +43,17 @@ pub fn Line.corrected(self, replacement: Weighing?) -> Line {
   Line { current: replacement, struck }
 }
 
-pub fn Line.net(self) -> Weight { net_of(@current) }
+pub fn Line.net(self) -> Weight {
+  // What's struck through weighs nothing.
+  claim result == (@current?.gross else 0) - (@current?.tare else 0)
+
+  net_of(@current)
+}
 
 pub fn Line.dirt(self) -> Weight {
+  claim result
+    == if @current?.material is some(:glass | :paper | :bottles | :cans) { 0 } else { @net() }
+
   if @current is some(weighing) and weighing.material.is_contaminant { weighing.net() } else { 0 }
 }
 

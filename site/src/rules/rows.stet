@@ -1,7 +1,7 @@
 // A ticket's lines as they're listed: one row for each thing that a line has ever said.
 import fields
 import ./amounts { Share, kilos }
-import ./lines { Weighing }
+import ./lines { Line, Weighing }
 import ./ticket { Ticket }
 
 // `best` and `worst` are the range as it stood after this line. A struck row has none.
@@ -21,7 +21,31 @@ pub data LineRow {
 
 pub LineRow is fields.Fields
 
+spec fn shows(row: LineRow, weighing: Weighing) -> Bool {
+  row.tub == weighing.tub
+    and row.material == weighing.material.label
+    and row.gross == kilos(weighing.gross)
+    and row.tare == kilos(weighing.tare)
+    and row.net == kilos(weighing.gross - weighing.tare)
+}
+
+spec fn is_listed(rows: [LineRow], line: Int, weighing: Weighing, is_struck: Bool) -> Bool {
+  any row in rows {
+    row.line == line and row.is_struck == is_struck and shows(row, weighing)
+  }
+}
+
+spec fn lists_line(rows: [LineRow], number: Int, line: Line) -> Bool {
+  (every wrong in line.struck { is_listed(rows, number, wrong, true) })
+    and if line.current is some(weighing) { is_listed(rows, number, weighing, false) } else { true }
+}
+
 pub fn line_rows(ticket: Ticket) -> List<LineRow> {
+  // All that a line has said has a row, struck through unless it stands, and there are no others.
+  claim every at, line in ticket.lines { lists_line(result, at + 1, line) }
+  claim result.size
+    == ticket.lines.sum(line => line.struck.size + if line.current is none { 0 } else { 1 })
+
   var rows = List<LineRow>()
   for at, line in ticket.lines {
     for version, weighing in line.struck {

@@ -2,7 +2,7 @@
 import json { Json }
 import ./amounts { Weight }
 import ./grading { Grade, Limits, Tally }
-import ./lines { Line, Weighing, net_of, sorted_weight, tally_of }
+import ./lines { Line, Weighing, dirty_weight, net_of, sorted_weight, tally_of }
 
 // The number of a route or a truck.
 pub type Code = Int where 1 <= it <= 999_999
@@ -63,6 +63,7 @@ pub fn Ticket.tally(self) -> Tally {
   // Sorted plus unsorted always equals the sample.
   claim sorted_weight(@lines) + result.unsorted == @heading.sample
   claim result.clean + result.dirty == sorted_weight(@lines)
+  claim result.dirty == dirty_weight(@lines)
   claim never panics
 
   tally_of(@heading.sample, @lines)
