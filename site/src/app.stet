@@ -13,6 +13,11 @@ import ./views/ticket_sheet { BlankSheet, TicketSheet }
 
 with Speaker = BrowserSpeaker {}
 
+// No handler saves behind the desk's back, where the desk's claims wouldn't cover it.
+claim never uses cabinet.file except [station.carry_out, cabinet.add_examples_if_new]
+claim never uses cabinet.set_up except [station.carry_out]
+claim never uses cabinet.remove_examples except [station.carry_out]
+
 fn hear(event: KeyEvent) {
   if event.ctrl or event.meta or event.alt { return }
   key = meaning_of(event) else return

@@ -1,5 +1,5 @@
 import test_tabs { css, open_tab, role }
-import ./helpers { SilentSpeaker, balance, boxes, key_in, lines, stamp }
+import ./helpers { SilentSpeaker, balance, boxes, key_in, lines, message, stamp }
 import ./sound { Speaker }
 
 with test_tabs, Speaker = SilentSpeaker {}
@@ -24,6 +24,50 @@ test "two tabs can't both sort the last of the pile" {
   }
 
   expect boxes(second) == ["21", "5", "11.4"]
+}
+
+test "two tabs that correct one ticket at once keep each other's corrections" {
+  (first, second) = (open_tab("/"), open_tab("/"))
+  key_in(first, "*3   2.4")
+  key_in(second, "*3   2.5 *0  208")
+  key_in(first, " *0 15   ")
+  key_in(second, "  ")
+  for tab in [first, second] {
+    expect tab.texts(css(".lines td:nth-child(4) del")) == ["2.35", "2.50"]
+    expect lines(tab)[4] == "3 31 Film, bags 2.40 0.45 1.95"
+    expect tab.texts(css("main .particulars dd"))[..2] == ["14 15 14", "207 208"]
+  }
+}
+
+test "a driver isn't released on a stamp that another tab has just withdrawn" {
+  (first, second) = (open_tab("/"), open_tab("/"))
+  key_in(first, "11 1 12.5 /")
+  key_in(second, "* 0 ")
+  key_in(first, "1")
+  expect message(first).starts_with("Refused. There's no stamp yet.") and stamp(first) == ""
+}
+
+test "new limits are saved on a parked ticket too" {
+  tab = open_tab("/")
+  key_in(tab, "/55 11 ")
+  tab.reload()
+  key_in(tab, "+7 ")
+  expect stamp(tab) == "Reject"
+}
+
+test "limits and tubs that can't be read are reported" {
+  tab = open_tab("/")
+  tab.store(:unsent, "setup", "damaged")
+  tab.reload()
+  expect tab.has_text(role(:alert), "The saved limits and tubs can't be read")
+}
+
+test "a line that can't be saved stays on the ticket, and she is told" {
+  tab = open_tab("/")
+  tab.set_storage_full(true)
+  key_in(tab, "31 3 1 ")
+  expect lines(tab).size == 6
+  expect tab.has_text(role(:alert), "couldn't be saved")
 }
 
 test "two tabs that are each opening a ticket get different numbers" {

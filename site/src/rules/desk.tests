@@ -183,7 +183,7 @@ const bursts: List<Text> = [
   "11 1 12.5 ",
 ]
 
-test "however the pad is mashed, each box has its caption and the desk survives a reload" (
+test "however the pad is mashed, each box has its caption and all of it survives a reload" (
   picks: List<u8>,
 ) {
   book = Book { tickets: example_tickets(Clock.now()), setup: Setup {} }
@@ -194,5 +194,9 @@ test "however the pad is mashed, each box has its caption and the desk survives 
     shown = if desk.mode.has_boxes() and not desk.is_menu_open { desk.form.fields.size } else { 0 }
     expect prompt_for(desk, bench.book).captions.size == shown
     expect json.try_decode<Desk>(json.encode(desk)) == Desk { ..desk, notice: none }
+  }
+
+  for ticket in bench.book.tickets {
+    expect json.try_decode<Ticket>(json.encode(ticket)) == ticket
   }
 }
