@@ -10,8 +10,8 @@ import ./keyed
 import ./keys { Key }
 import ./modes { Effect, Mode, Notice, Step, errand }
 import ./promises {
-  finishes_entry, has_landed, keeps_half_typed, picks_command, releases_driver, spares_book,
-  works_on_line,
+  finishes_entry, has_landed, has_stale_draft, keeps_half_typed, picks_command, releases_driver,
+  spares_book, works_on_line,
 }
 import ./submit { submit }
 import ./ticket { Refusal }
@@ -95,6 +95,17 @@ pub fn Desk.press(edit self, key: Key, book: Book, now: Moment) -> Outcome {
       :correcting_heading => keyed.corrects_heading(old self, book, result)
       else => true
     }
+  }
+
+  // Any line can be picked for correcting, and it's the one that she numbered.
+  claim if key is :enter and old @mode is :picking_line and keyed.is_filled_in(old @form) {
+    keyed.picks_line(old self, book, self)
+  }
+
+  // A line that's showing has no copy put aside, so once it's written it can't go in again.
+  claim if not has_stale_draft(old self) { not has_stale_draft(self) }
+  claim if key is :enter and old @mode is :weighing and result is :done(_) {
+    has_stale_draft(old self) or (@mode is :weighing and @form.is_blank() and @form.at == 0)
   }
 
   // Besides those Enters, only /1 writes a ticket, and no key harms one that's on file.

@@ -118,6 +118,32 @@ test "a ticket isn't opened on a wrong heading" {
   expect bench.book.tickets.is_empty() and bench.desk.notice?.tone == :refused
 }
 
+test "a line that was put aside doesn't come back once it's written or cleared" {
+  var bench = after("21 4 3" + each("**", "+-", "++", "/4-", "/7", "+ +1 "))
+  expect bench.boxes() == ["21", "4", "3"]
+  (key, lines) = each((Key.enter, 1), (Key.cancel, 0))
+  bench.press(key)
+  bench.press(:enter)
+  expect bench.boxes() == ["", "", ""] and bench.ticket().lines.size == lines
+}
+
+test "a late line can be corrected, and one that isn't there is refused" {
+  var bench = after("31 3 1 ".repeat(11) + "21 4 3 *13 ")
+  expect bench.desk.notice == Notice { tone: :refused, text: "There's no line 13 on this ticket." }
+  bench.key_in("-2   4 ")
+  expect bench.ticket().tally().dirty == 260 and bench.ticket().tally().clean == 605
+}
+
+test "with no truck waiting, a second + stays on her ticket" {
+  expect after("11 1 60 /1++").desk.current == 1
+}
+
+test "a correction is dropped if its line is no longer on file" {
+  var desk = copy after("21 4 3 * ").desk
+  desk.catch_up(after("").book)
+  expect desk == Desk { current: 1, mode: :weighing }
+}
+
 // Tubs go by the half kilogram in a sample of 20 kg, so they often land on a limit or overrun.
 type Halves = Int where 1 <= it <= 24
 type LineIndex = Int where 0 <= it <= 3

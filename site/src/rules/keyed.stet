@@ -56,6 +56,19 @@ pub spec fn adds_line(desk: Desk, book: Book, outcome: Outcome) -> Bool {
     and after.release == before.release
 }
 
+// The desk turns to the line whose number is in the box, if the ticket has one.
+pub spec fn picks_line(before: Desk, book: Book, after: Desk) -> Bool {
+  ticket = book.ticket(before.current) else return after.mode is :picking_line
+  number = before.form.fields[0].text.parse_digits(10) else return after.mode is :picking_line
+  if after.current != before.current { return false }
+  if number == 0 { return after.mode is :correcting_heading }
+  if ticket.lines.get(number - 1) is some(line) and last_version(line) is not none {
+    after.mode is :correcting_line(index) and index == number - 1
+  } else {
+    after.mode is :picking_line
+  }
+}
+
 // Line `index` says what's in the boxes, or nothing if she struck it, and no other line changes.
 pub spec fn corrects_line(index: Size, desk: Desk, book: Book, outcome: Outcome) -> Bool {
   before = book.ticket(desk.current) else return outcome is :refused

@@ -42,6 +42,10 @@ pub spec fn keeps_half_typed(before: Desk, after: Desk, number: Int?) -> Bool {
   half_typed(before, number) is none or half_typed(after, number) == half_typed(before, number)
 }
 
+pub spec fn has_stale_draft(desk: Desk) -> Bool {
+  desk.mode is :opening | :weighing and desk.drafts.has(desk.current)
+}
+
 // The key types in this ticket's line, moves about in it, clears it or enters it.
 pub spec fn works_on_line(desk: Desk, key: Key, book: Book, number: Int?) -> Bool {
   if desk.current != number { return false }

@@ -70,7 +70,13 @@ pub fn Ticket.tally(self) -> Tally {
 }
 
 // The tally of just the first `count` lines.
-pub fn Ticket.tally_after(self, count: Size) -> Tally { tally_of(@heading.sample, @lines[..count]) }
+pub fn Ticket.tally_after(self, count: Size) -> Tally {
+  require count <= @lines.size
+  claim result.sample == @heading.sample and result.dirty == dirty_weight(@lines[..count])
+  claim result.clean + result.dirty == sorted_weight(@lines[..count])
+
+  tally_of(@heading.sample, @lines[..count])
+}
 
 // The stamp is worked out and never stored, so it can't outlast the figures that earned it.
 pub fn Ticket.stamp(self) -> Grade? {
