@@ -89,6 +89,16 @@ try {
   await expectSoon(textsOf("main .balance dd"), "64.00 kg,15.00 kg,1.00 kg,80.00 kg");
   await expectSoon(textsOf("main .stamp strong"), "Downgrade");
   await expectSoon("window.printed", "No. 0009");
+
+  // Only a real browser shows whether the styles leave the line through a correction.
+  await expectSoon(`getComputedStyle(document.querySelector(".lines del")).textDecorationLine`, "line-through");
+
+  // 5/.5 and Enter, as the pad sends them with Num Lock off. The / is a slip of the finger.
+  await burst("+ 5 301 60 21 4 ");
+  const unlocked = { Numpad5: "Clear", NumpadDivide: "/", NumpadDecimal: "Delete", NumpadEnter: "Enter" };
+  const codes = ["Numpad5", "NumpadDivide", "NumpadDecimal", "Numpad5", "NumpadEnter"];
+  await Promise.all(codes.map((code) => send("Input.dispatchKeyEvent", { type: "keyDown", code, key: unlocked[code] })));
+  await expectSoon(textsOf("main .balance dd"), "0.00 kg,4.10 kg,55.90 kg,60.00 kg");
 } finally {
   server.close();
   browser.kill();

@@ -41,6 +41,16 @@ test "a held Enter moves on by one box, and the browser keeps its own shortcuts"
   expect boxes(tab) == ["22", "3", "2"] and lines(tab).size == 5
 }
 
+test "a held digit repeats, and so does a held erase" {
+  (key, tub) = each(("1", "32111"), ("-", "3"))
+  tab = open_tab("/")
+  key_in(tab, "321")
+  tab.key_down(key)
+  tab.key_repeat(key)
+  tab.key_up(key)
+  expect boxes(tab) == [tub, "", ""]
+}
+
 test "the stamp lands on the very tub that settles the load" {
   (almost, settling, grade, figure) = each(
     ("11 1 12.29 ", "31 3 .46 ", "Accept", "5.5% to 10.0%"),

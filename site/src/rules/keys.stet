@@ -37,3 +37,9 @@ test "the pad's digits work with Num Lock on or off" {
   expect key_for("*", "Digit8") == :correct
   expect key_for("F5", "F5") is none
 }
+
+test "the rest of the keyboard offers second ways" {
+  expect key_for(",", "Comma") == :character('.')
+  expect key_for("Backspace", "Backspace") == :erase
+  expect key_for("ArrowRight", "ArrowRight") == :next
+}

@@ -35,6 +35,22 @@ test "the pad on the screen types as the real one does, and Enter doesn't press 
   expect lines(tab).last() == "6 21 Food waste 2.00 1.40 0.60"
 }
 
+test "each of the pad's other keys does what the real one does" {
+  (label, key) = each(
+    ("Esc Clear", "escape"),
+    ("/ Menu", "/"),
+    ("* Correct", "*"),
+    ("− Erase", "-"),
+    ("+ Park, next truck", "+"),
+    (".", "."),
+  )
+  (clicked, typed) = (open_tab("/"), open_tab("/"))
+  for tab in [clicked, typed] { key_in(tab, "21 4 35") }
+  clicked.click(label)
+  typed.press(key)
+  expect clicked.texts(css(".entry")) == typed.texts(css(".entry"))
+}
+
 test "the menu relabels the pad, and closes without losing any of her typing" {
   tab = open_tab("/")
   key_in(tab, "21/")

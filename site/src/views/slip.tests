@@ -1,5 +1,5 @@
 import test_tabs { css, open_tab }
-import ../helpers { SilentSpeaker, boxes, key_in }
+import ../helpers { SilentSpeaker, balance, boxes, key_in }
 import ../sound { Speaker }
 
 with test_tabs, Speaker = SilentSpeaker {}
@@ -48,4 +48,11 @@ test "the slip gives the limit that the load was judged by" {
   tab = open_tab("/")
   key_in(tab, "{keys}/2")
   expect tab.texts(css("main .grounds")) == ["The sample's contamination is {reason}."]
+}
+
+test "the slip has the ticket's totals, and says so if it's void" {
+  tab = open_tab("/")
+  key_in(tab, "11 1 12.5 *0 0 /2")
+  expect tab.texts(css("main .grounds")) == ["This ticket is void."]
+  expect balance(tab) == "54.20 kg, 3.25 kg, 2.55 kg, 60.00 kg"
 }
