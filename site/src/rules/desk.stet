@@ -31,6 +31,8 @@ pub Desk is Json { skip notice }
 
 // A desk that has the newest waiting truck's ticket out.
 pub fn Desk.at_newest(book: Book) -> Desk {
+  claim not has_stale_draft(result)
+
   var desk = Desk {}
   desk.bring_out(book.tickets.last_where(ticket => ticket.is_waiting())?.number)
   desk
@@ -38,6 +40,7 @@ pub fn Desk.at_newest(book: Book) -> Desk {
 
 // Lets go of whatever is no longer in the book, which another tab may have changed.
 pub fn Desk.catch_up(edit self, book: Book) {
+  claim if not has_stale_draft(old self) { not has_stale_draft(self) }
   claim every number: Int? {
     if number is none or book.ticket(number) is not none {
       keeps_half_typed(old self, self, number)
@@ -174,6 +177,7 @@ pub fn Desk.run(edit self, command: Command, book: Book, now: Moment) -> Outcome
 
   claim spares_book(old self, book, result)
   claim every number: Int? { keeps_half_typed(old self, self, number) }
+  claim if not has_stale_draft(old self) { not has_stale_draft(self) }
 
   @is_menu_open = false
   step = command.step(@current, book, now) catch problem {
@@ -203,6 +207,7 @@ pub fn Desk.turn_to(edit self, number: Int?) -> Outcome {
   }
 
   claim every other: Int? { keeps_half_typed(old self, self, other) }
+  claim if not has_stale_draft(old self) { not has_stale_draft(self) }
 
   @leave_for(Step { to: :ticket(number) })
 }
