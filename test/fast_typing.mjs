@@ -90,8 +90,11 @@ try {
   await expectSoon(textsOf("main .stamp strong"), "Downgrade");
   await expectSoon("window.printed", "No. 0009");
 
-  // Only a real browser shows whether the styles leave the line through a correction.
-  await expectSoon(`getComputedStyle(document.querySelector(".lines del")).textDecorationLine`, "line-through");
+  // Only a real browser shows whether the styles leave the line through each kind of correction.
+  await burst("*0   99 ");
+  for (const part of [".lines", ".particulars", ".amendments"]) {
+    await expectSoon(`getComputedStyle(document.querySelector("${part} del")).textDecorationLine`, "line-through");
+  }
 
   // 5/.5 and Enter, as the pad sends them with Num Lock off. The / is a slip of the finger.
   await burst("+ 5 301 60 21 4 ");
