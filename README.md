@@ -39,31 +39,66 @@ Backspace, Tab, Escape and the left and right arrows work too, and Num Lock may 
   than the sample. The brief says that the weights always balance, so that tub is refused.
 - **What if a correction reopens a load whose driver has gone?** The stamp is withdrawn, the ticket
   says when the driver was released on it, and it goes back among the waiting trucks.
+- **Should `/` be refused in the middle of a weight?** A stray `/` before 1 to 8 looks just like a
+  command, so `2/7.5` switches the sound and leaves 2.5 in the box. Commands are allowed there, so
+  that she can release a driver with a line half typed.
 
 ## The rules that it keeps
 
-These are proved of the code in site/src/rules, for every input:
+These are proved of the code in site/src/rules, for every input. Of a ticket:
 
-- Sorted plus unsorted weight equals the sample, and no more is ever sorted than the sample had.
+- Sorted plus unsorted weight equals the sample, and no more is ever sorted than the sample had. A line
+  counts as its reading less its empty tub, and one that's struck through counts for nothing.
+- The range runs from the contaminants found to those plus all that's unsorted. Everything but glass,
+  paper, bottles and cans is a contaminant.
 - A stamp is the grade that the sample would get however the rest of the pile turned out. If a ticket
   that isn't void has no stamp, the pile really could go two ways. Adding a line never moves a stamp.
 - What each grade "needs" is exactly what would settle it, and one that's "ruled out" can't be reached.
-- A ticket that isn't void takes a line or a line's correction exactly when its net weight fits. A
-  refused line or correction changes nothing on the ticket, and a refused key leaves the boxes' text alone.
-- A correction keeps what the line or the heading said. If it changes the stamp, the old one is
-  listed as withdrawn. A ticket is marked released only while it has the stamp that it was released on.
-- While boxes are showing, a digit lands in the current one, after what was typed there. Turning away
-  from a half-typed line puts it aside whole.
-- The list of contaminants has each one that was found, with its whole weight, heaviest first.
+- No change to a ticket drops anything that a line, the heading or the limits have said, or a withdrawn
+  stamp. Each thing that a line has said has a row in its list, marked as struck unless it stands.
+- If a change moves the stamp, the old one is listed as withdrawn. A ticket is marked released only
+  while it has the stamp that it was released on.
+- The list of contaminants has each one that was found, once, with its whole weight, heaviest first.
+
+Of each key:
+
+- A digit or a point lands in the current box, after what was typed there, unless it picks a command
+  from the open menu. In a new line or ticket, an Enter before the last changes no text.
+- The last Enter adds one line to the ticket that's out: the tub, material and reading in the boxes,
+  less that tub's empty weight. It's refused exactly when a box is wrong, the net weight doesn't fit,
+  or the ticket is void or gone. Once the line is written, the boxes are empty.
+- A new ticket, a line's correction and the heading's likewise get just what's in the boxes, and are
+  refused only if that's impossible. The line that's corrected is the one that she numbered.
+- A refused key saves nothing, and leaves the boxes' text alone.
+- A half-typed line outlasts parking, corrections and the menu, and comes back as she left it.
+- `/1` releases the driver exactly when there's a stamp, no release yet and no correction under way.
+- Only new limits and removing the examples reach a ticket that isn't out. The limits go to every
+  waiting truck and no other, and leave its lines and heading alone. A new ticket replaces none.
+
+The proofs stop where the rules hand back a ticket to save or a figure to draw. They take the tickets
+that they're given to be the latest, and say nothing of a key that panics. The empty boxes also rely
+on a desk that only the rules have changed. A few small helpers, such as `kilos` and `Field.typed`,
+serve both the claims and the code, and are only tested.
+
+The compiler checks that no handler files a ticket or changes the settings, except by way of
+`station.carry_out` or in adding the examples.
+
+These are checked as the page runs:
+
+- A saved ticket that doesn't add up is reported and left out. Damaged settings are reported too.
+- An index or a range that isn't proved is guarded. A failure ends just that key, or blanks that view.
 
 These are only tested:
 
-- Reading weights and codes from the boxes, finding a tub's empty weight, and which materials count
-  as contaminants. Generated key sequences are compared with a plain model of two tickets.
-- That each key reaches the rules, and that a line which was put aside comes back.
-  test/fast_typing.mjs sends the built site some 400 keys with no pause, and a line before its tickets
-  have loaded. Keys that are pressed before the page's script starts, or in the print dialog, never reach it.
-- All that's drawn, printed or saved, the route's comparison, and which sound is asked for.
+- That each key reaches the rules with the right meaning, and that what they hand back is saved and
+  read back, in one tab or two. test/fast_typing.mjs sends the built site some 400 keys with no pause,
+  a line before its tickets have loaded, and one with Num Lock off. Keys that are pressed before the
+  page's script starts, or in the print dialog, never reach it.
+- Erasing, the arrows, what a correction's boxes start with, and which ticket `+` brings out.
+- Reading new limits and tubs from the boxes, and that removing the examples spares her own tickets.
+- Whole sessions: generated key sequences are compared with a plain model of two tickets.
+- All that's drawn or printed, the strike-through included, the route's comparison, the wording of
+  messages, and which sound is asked for.
 
 ## Smaller rules
 
@@ -75,6 +110,7 @@ These are only tested:
 - After `/`, another `/`, `-` or Escape just closes the menu. Any other key that isn't on the menu
   closes it and does its usual work, except that Enter won't print or remove the examples.
 - A correction has to be finished or dropped before she parks the ticket or runs a menu command.
+- A void ticket that's brought back shows that it was void only if that withdrew a stamp.
 - New limits apply to waiting trucks, and the old ones stay on their tickets, struck through. Released
   loads keep their limits, and written lines keep their tubs' empty weights.
 - A released ticket can still be sorted further. The slip and the comparison count what was found, as
@@ -87,6 +123,8 @@ These are only tested:
 
 site/src/rules has no vars or views. Start at desk.stet, which turns a key into a change, and
 ticket.stet. station.stet carries changes out, cabinet.stet saves them, and views/ draws them.
+keyed.stet and promises.stet define the terms of the desk's claims. They repeat some of the code on
+purpose, so that one slip can't change both.
 
 Of Stet's parts it uses the look, extra/data_table, tabs and icons. It leaves these:
 
