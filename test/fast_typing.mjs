@@ -59,6 +59,18 @@ function burst(keys) {
   return Promise.all(namesOf(keys).map((key) => send("Input.dispatchKeyEvent", { type: "keyDown", key })));
 }
 
+// What the pad's keys are called with Num Lock off.
+const unlocked = {
+  Numpad0: "Insert", Numpad1: "End", Numpad2: "ArrowDown", Numpad3: "PageDown", Numpad4: "ArrowLeft",
+  Numpad5: "Clear", Numpad6: "ArrowRight", Numpad7: "Home", Numpad8: "ArrowUp", Numpad9: "PageUp",
+  NumpadDecimal: "Delete", NumpadDivide: "/", NumpadEnter: "Enter",
+};
+
+function burstUnlocked(keys) {
+  const codes = [...keys].map((key) => `Numpad${{ ".": "Decimal", "/": "Divide", " ": "Enter" }[key] ?? key}`);
+  return Promise.all(codes.map((code) => send("Input.dispatchKeyEvent", { type: "keyDown", code, key: unlocked[code] })));
+}
+
 // This runs in the page, and types the moment that it's first drawn, before the tickets are read.
 function typeAhead(keys) {
   window.print = () => (window.printed = document.querySelector(".printout .serial").textContent);
@@ -98,10 +110,13 @@ try {
 
   // 5/.5 and Enter, as the pad sends them with Num Lock off. The / is a slip of the finger.
   await burst("+ 5 301 60 21 4 ");
-  const unlocked = { Numpad5: "Clear", NumpadDivide: "/", NumpadDecimal: "Delete", NumpadEnter: "Enter" };
-  const codes = ["Numpad5", "NumpadDivide", "NumpadDecimal", "Numpad5", "NumpadEnter"];
-  await Promise.all(codes.map((code) => send("Input.dispatchKeyEvent", { type: "keyDown", code, key: unlocked[code] })));
+  await burstUnlocked("5/.5 ");
   await expectSoon(textsOf("main .balance dd"), "0.00 kg,4.10 kg,55.90 kg,60.00 kg");
+
+  // A click on the stub of the ticket that's out gives it the focus. The pad's 1 is then also End.
+  await evaluate(`document.querySelector("[role=tab][aria-selected=true]").focus()`);
+  await burstUnlocked("11 1 12.5 ");
+  await expectSoon(textsOf("main .balance dd"), "9.30 kg,4.10 kg,46.60 kg,60.00 kg");
 } finally {
   server.close();
   browser.kill();
