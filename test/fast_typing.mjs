@@ -117,6 +117,22 @@ try {
   await evaluate(`document.querySelector("[role=tab][aria-selected=true]").focus()`);
   await burstUnlocked("11 1 12.5 ");
   await expectSoon(textsOf("main .balance dd"), "9.30 kg,4.10 kg,46.60 kg,60.00 kg");
+
+  // Whatever part of whichever sheet has the focus, each digit lands in the box.
+  const focusable = `document.querySelectorAll("main :is(button, a, input, [tabindex]), aside button:first-child")`;
+  const cursorBox = textsOf(".has-cursor [role=textbox]");
+  for (const sheet of ["", "/3", "/4", "/6"]) {
+    await burst(sheet);
+    for (let at = 0; at < (await evaluate(`${focusable}.length`)); at++) {
+      for (const key of "0123456789.") {
+        await evaluate(`${focusable}[${at}].focus()`);
+        await burstUnlocked(key);
+      }
+
+      await expectSoon(cursorBox, "0123456789.");
+      await burst("-".repeat(11));
+    }
+  }
 } finally {
   server.close();
   browser.kill();
