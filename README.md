@@ -126,9 +126,10 @@ ticket.stet. station.stet carries changes out, cabinet.stet saves them, and view
 keyed.stet and promises.stet define the terms of the desk's claims. They repeat some of the code on
 purpose, so that one slip can't change both.
 
-Of Stet's parts it uses the look, extra/data_table, tabs and icons. It leaves these:
+Of Stet's parts it uses the look, extra/data_table and icons. It leaves these:
 
 - dialog, menus, combobox and data_table's grid move the focus or need the arrow keys. Here one
   handler takes every key in order, whatever has the focus, which is also why the boxes aren't inputs.
+- tabs, while it has the focus, takes the pad's 1, 4, 6 and 7 for its own keys if Num Lock is off.
 - shortcuts names keys by what they type, so `/1` would fail with Num Lock off.
 - toasts show in a corner, and a refusal belongs beside the typing until that's mended.

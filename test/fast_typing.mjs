@@ -114,7 +114,7 @@ try {
   await expectSoon(textsOf("main .balance dd"), "0.00 kg,4.10 kg,55.90 kg,60.00 kg");
 
   // A click on the stub of the ticket that's out gives it the focus. The pad's 1 is then also End.
-  await evaluate(`document.querySelector("[role=tab][aria-selected=true]").focus()`);
+  await evaluate(`document.querySelector(".stubs [aria-current=true]").focus()`);
   await burstUnlocked("11 1 12.5 ");
   await expectSoon(textsOf("main .balance dd"), "9.30 kg,4.10 kg,46.60 kg,60.00 kg");
 

@@ -1,4 +1,3 @@
-import widgets/tabs
 import ./cabinet
 import ./rules/keys { Key, key_for }
 import ./sound { BrowserSpeaker, Speaker }
@@ -45,10 +44,10 @@ view Page() {
       <main>
         if cabinet.trouble is some(trouble) { <p class="alert warning" role="alert">{trouble}</p> }
         <Stubs/>
-        <tabs.Panel id="stubs" class="paper">
+        <div class="paper">
           <Sheet/>
           <EntryStrip/>
-        </tabs.Panel>
+        </div>
       </main>
       <Sidebar/>
       // This is always ready, so the browser's own Print gives the slip too.

@@ -109,7 +109,7 @@ test "the sound stays off once she has turned it off" {
 test "removing the examples asks first, and leaves her own tickets" {
   tab = open_tab("/")
   key_in(tab, "+ 1 100 50 21/8-")
-  expect tab.count(role(:tab)) == 4
+  expect tab.count(css(".stubs button")) == 4
   key_in(tab, "/8 ")
   expect boxes(tab) == ["21", "", ""]
   key_in(tab, "/4")

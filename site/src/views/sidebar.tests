@@ -13,7 +13,7 @@ test "the driver is released only on a stamp, and the ticket then leaves the yar
   key_in(tab, "/1")
   expect message(tab) == "Refused. The driver has already been released."
   key_in(tab, "++")
-  expect tab.texts(role(:tab)) == ["No. 7 Truck 118 · 11.3–65.6%", "New truck"]
+  expect tab.texts(css(".stubs button")) == ["No. 7 Truck 118 · 11.3–65.6%", "New truck"]
 }
 
 test "reopening a released ticket says that its driver has gone, and puts it back in the yard" {
@@ -22,7 +22,7 @@ test "reopening a released ticket says that its driver has gone, and puts it bac
   expect message(tab).ends_with("The driver was already released on it.") and stamp(tab) == ""
   expect tab.texts(css(".amendments li")) == ["Accept withdrawn (driver released 9:00 AM)"]
   key_in(tab, "++")
-  expect tab.count(role(:tab)) == 3
+  expect tab.count(css(".stubs button")) == 3
 }
 
 test "the pad on the screen types as the real one does, and Enter doesn't press it again" {

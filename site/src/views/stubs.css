@@ -1,6 +1,6 @@
 .stubs { display: flex; flex: none; flex-wrap: wrap; gap: 0.25rem; margin: 0; padding: 0 0 0 1.7rem; border: 0; box-shadow: none; }
 
-.stubs :global([role="tab"]) {
+.stubs button {
   min-height: 0;
   height: 2rem;
   margin: 0;
@@ -13,7 +13,7 @@
   font-size: 0.88rem;
 }
 
-.stubs :global([role="tab"][aria-selected="true"]) { background: var(--yellow); box-shadow: none; }
+.stubs [aria-current="true"] { background: var(--yellow); box-shadow: none; }
 
 /* In a busy yard, the stubs shrink to their numbers. */
 .stubs:has(> :global(:nth-child(6))) .standing { display: none; }

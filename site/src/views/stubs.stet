@@ -1,5 +1,4 @@
 // A stub for each truck that's waiting, sticking out above the sheet.
-import widgets/tabs
 import ../cabinet
 import ../rules/amounts { percent }
 import ../rules/ticket { Ticket }
@@ -7,25 +6,29 @@ import ../station
 
 pub view Stubs() {
   live shown = cabinet.book.tickets.filter(it => it.is_waiting() or it.number == station.current)
-  live numbers: List<Int?> = @shown.map(it => some(it.number)) + [none]
 
-  <tabs.Tabs
-    id="stubs"
-    class="stubs"
-    aria-label="Trucks waiting"
-    items={@numbers}
-    selected={station.current}
-    on.select={station.turn_to(value)}
-  >
-    view label(number) {
-      if @shown.first_where(it => it.number == number) is some(ticket) {
+  <nav class="stubs" aria-label="Trucks waiting">
+    for ticket in @shown key ticket.number {
+      <Stub number={ticket.number}>
         <b>"No. {ticket.number}"</b>
         <span class="standing">" Truck {ticket.heading.truck} · {standing(ticket)}"</span>
-      } else {
-        "New truck"
-      }
+      </Stub>
     }
-  </tabs.Tabs>
+    <Stub number={none}>"New truck"</Stub>
+  </nav>
+}
+
+// These stay out of the tab order, since + reaches every one of them.
+view Stub(number: Int?, children: view()) {
+  <button
+    type="button"
+    class="plain"
+    tabindex="-1"
+    aria-current={number == station.current}
+    on.click={station.turn_to(number)}
+  >
+    children()
+  </button>
 }
 
 fn standing(ticket: Ticket) -> Text {

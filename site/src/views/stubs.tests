@@ -9,7 +9,7 @@ test "a ticket is parked for a new truck, and comes back with its half-typed lin
   key_in(tab, "22 6 2.+ 31 440 50 ")
   expect range(tab) == "0.0% to 100.0%" and tab.is_visible("No tubs have been weighed yet.")
   key_in(tab, "21 5 12 31")
-  expect tab.texts(role(:tab)) == [
+  expect tab.texts(css(".stubs button")) == [
     "No. 7 Truck 118 · 11.3–65.6%",
     "No. 8 Truck 207 · 5.5–25.2%",
     "No. 9 Truck 440 · Reject",
@@ -18,7 +18,7 @@ test "a ticket is parked for a new truck, and comes back with its half-typed lin
   key_in(tab, "+8 5")
   expect boxes(tab) == ["22", "6", "2.5"]
   expect balance(tab) == "44.90 kg, 3.25 kg, 11.85 kg, 60.00 kg"
-  tab.click(css("[role=tab]", showing: "No. 9"))
+  tab.click(css(".stubs button", showing: "No. 9"))
   key_in(tab, " 4")
   expect boxes(tab) == ["31", "4", ""]
 }
