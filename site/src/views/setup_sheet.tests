@@ -42,3 +42,15 @@ test "a tub that's off the list is refused" {
   key_in(tab, "/631 0 -31 3 1 ")
   expect message(tab) == "Refused. There's no tub 31." and boxes(tab) == ["31", "3", "1"]
 }
+
+test "a void ticket that's brought back is judged by the limits of the other waiting trucks" {
+  tab = open_tab("/")
+  key_in(tab, "*0 0 /55 15 *0    11 1 12.5 ")
+  expect stamp(tab) == "Downgrade"
+}
+
+test "a load whose driver has gone keeps its limits while a correction has it reopened" {
+  tab = open_tab("/")
+  key_in(tab, "+2 *5 0 /55 15 *5    ")
+  expect stamp(tab) == "Accept"
+}
