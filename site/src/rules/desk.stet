@@ -11,7 +11,7 @@ import ./keys { Key }
 import ./modes { Effect, Mode, Notice, Step, errand }
 import ./promises {
   finishes_entry, has_landed, has_stale_draft, keeps_half_typed, picks_command, releases_driver,
-  spares_book, works_on_line,
+  spares_book, works_on_line, writes_right_limits,
 }
 import ./submit { submit }
 import ./ticket { Refusal }
@@ -116,6 +116,7 @@ pub fn Desk.press(edit self, key: Key, book: Book, now: Moment) -> Outcome {
   claim if asks_release { releases_driver(old self, book, result) }
   claim if result is :done(some(:write(_))) { asks_release or finishes_entry(old self, key) }
   claim spares_book(old self, book, result)
+  claim writes_right_limits(book, result)
 
   // The / may have been a slip, so a key that means nothing to the menu does its usual work.
   if replace(edit @is_menu_open, false) {

@@ -103,7 +103,6 @@ pub spec fn corrects_heading(desk: Desk, book: Book, outcome: Outcome) -> Bool {
     and after.heading == keyed
     and after.is_void == strikes(desk.form)
     and after.lines == before.lines
-    and after.limits == before.limits
 }
 
 // A new ticket has the heading in the boxes, the plant's limits and a number of its own.

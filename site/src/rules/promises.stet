@@ -5,7 +5,7 @@ import ./desk { Desk, Outcome }
 import ./form { Form }
 import ./keyed
 import ./keys { Key }
-import ./settings { applies_limits }
+import ./settings { applies_limits, is_in_yard }
 import ./ticket { keeps_record }
 
 pub spec fn picks_command(desk: Desk, key: Key, book: Book) -> Bool {
@@ -73,6 +73,14 @@ pub spec fn spares_book(desk: Desk, book: Book, outcome: Outcome) -> Bool {
     :remove_examples => desk.mode is :removing_examples
     :print => true
   }
+}
+
+// A truck that joins those in the yard gets the plant's limits. Any other keeps the ones it has.
+pub spec fn writes_right_limits(book: Book, outcome: Outcome) -> Bool {
+  :done(some(:write(after))) = outcome else return true
+  before = book.ticket(after.number) else return after.limits == book.setup.limits
+  has_joined = is_in_yard(after) and not is_in_yard(before)
+  after.limits == if has_joined { book.setup.limits } else { before.limits }
 }
 
 pub spec fn finishes_entry(desk: Desk, key: Key) -> Bool {

@@ -12,9 +12,16 @@ pub fn limits_form(limits: Limits) -> Form {
   Form.prefilled([percent(limits.accept), percent(limits.downgrade)])
 }
 
+// The ticket stands, and its driver has never been released, even on a stamp that's now withdrawn.
+pub spec fn is_in_yard(ticket: Ticket) -> Bool {
+  not ticket.is_void
+    and ticket.release is none
+    and every withdrawal in ticket.withdrawn { withdrawal.released_at is none }
+}
+
 // Trucks that are still waiting get the new limits. One that has gone keeps those it was judged by.
 pub spec fn applies_limits(limits: Limits, book: Book, changed: [Ticket]) -> Bool {
-  get_only_limits(book.tickets.filter(it => it.release is none and not it.is_void), changed, limits)
+  get_only_limits(book.tickets.filter(it => is_in_yard(it)), changed, limits)
 }
 
 spec fn get_only_limits(waiting: [Ticket], changed: [Ticket], limits: Limits) -> Bool {
