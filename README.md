@@ -72,8 +72,10 @@ Of each key:
 - A refused key saves nothing, and leaves the boxes' text alone.
 - A half-typed line outlasts parking, corrections and the menu, and comes back as she left it.
 - `/1` releases the driver exactly when there's a stamp, no release yet and no correction under way.
-- Only new limits and removing the examples reach a ticket that isn't out. The limits go to every
-  waiting truck and no other, and leave its lines and heading alone. A new ticket replaces none.
+- Only new limits and removing the examples reach a ticket that isn't out. A new ticket replaces none.
+- New limits go to every ticket that isn't void and whose driver has never been released, and leave
+  its lines and heading alone. A void one gets them if it's brought back. Once a driver has been
+  released, no key changes that load's limits, even if a correction reopens it.
 
 The proofs stop where the rules hand back a ticket to save or a figure to draw. They take the tickets
 that they're given to be the latest, and say nothing of a key that panics. The empty boxes also rely

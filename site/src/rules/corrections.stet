@@ -45,13 +45,15 @@ pub fn correct_line(index: Size, form: Form, before: Ticket, setup: Setup) -> St
   written(before, ticket, "Line {index + 1} is {outcome(before, ticket)}.")
 }
 
-pub fn correct_heading(form: Form, before: Ticket) -> Step {
+pub fn correct_heading(form: Form, before: Ticket, setup: Setup) -> Step {
   var ticket = before
   if asks_to_strike(form) {
     ticket.make_void()
     return written(before, ticket, "Ticket {ticket.number} is void.")
   }
 
+  // A void ticket has missed any change of limits.
+  if before.is_void and not before.has_driver_gone() { ticket.change_limits(setup.limits) }
   ticket.correct_heading(read_heading(form))
   written(before, ticket, "The heading is {outcome(before, ticket)}.")
 }

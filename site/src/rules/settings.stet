@@ -52,7 +52,7 @@ pub fn change_limits(form: Form, current: Int?, book: Book) -> Step {
 
   var changed = List<Ticket>()
   for before in book.tickets {
-    if not before.is_waiting() { continue }
+    if before.is_void or before.has_driver_gone() { continue }
     var ticket = before
     ticket.change_limits(limits)
     if ticket.withdrawn != before.withdrawn {

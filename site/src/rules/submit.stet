@@ -15,7 +15,7 @@ pub fn submit(mode: Mode, form: Form, current: Int?, book: Book, now: Moment) ->
     :picking_line => corrections.pick(form.text(0), ticket_out(current, book))
     :correcting_line(index) =>
       corrections.correct_line(index, form, ticket_out(current, book), book.setup)
-    :correcting_heading => corrections.correct_heading(form, ticket_out(current, book))
+    :correcting_heading => corrections.correct_heading(form, ticket_out(current, book), book.setup)
     :removing_examples => Step { to: :ticket(current), effect: :remove_examples }
     :printing => Step { to: :ticket(current), effect: :print }
     :parking if form.is_blank() => Step { to: :ticket(none) }

@@ -87,6 +87,11 @@ pub fn Ticket.stamp(self) -> Grade? {
 
 pub fn Ticket.is_waiting(self) -> Bool { @release is none and not @is_void }
 
+// This stays true if a correction withdraws the stamp that the driver left on.
+pub fn Ticket.has_driver_gone(self) -> Bool {
+  @release is not none or @withdrawn.any(withdrawal => withdrawal.released_at is not none)
+}
+
 pub fn Ticket.add(edit self, weighing: Weighing) {
   claim succeeds == (not @is_void and weighing.net() <= old @tally().unsorted)
   claim if fails { identical(self, old self) }
