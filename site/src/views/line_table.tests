@@ -53,6 +53,16 @@ test "a void ticket takes no lines until it's brought back" {
   expect stamp(tab) == "" and lines(tab).last() == "6 22 Textiles 2.00 1.35 0.65"
 }
 
+test "a void ticket that's brought back still shows that it was void, and so does its slip" {
+  tab = open_tab("/")
+  key_in(tab, "*0 0 *0    ")
+  tab.reload()
+  for keys in ["", "/2"] {
+    key_in(tab, keys)
+    expect tab.texts(css("main .amendments del")) == ["Void"]
+  }
+}
+
 test "each figure is under its heading" {
   tab = open_tab("/")
   expect tab.bounding_boxes(css(".lines th")).map(box => box.x)
