@@ -28,6 +28,7 @@ pub type Ticket {
   pub readonly lines: List<Line> = [],
   pub readonly struck_headings: List<Heading> = [],
   pub readonly struck_limits: List<Limits> = [],
+  pub readonly struck_voids: Size = 0,
   pub readonly withdrawn: List<Withdrawal> = [],
   pub readonly release: Release? = none,
   pub readonly is_void: Bool = false,
@@ -174,8 +175,13 @@ pub spec fn keeps_record(before: Ticket, after: Ticket) -> Bool {
       after.struck_headings + [after.heading]
     )
     and (before.struck_limits + [before.limits]).is_prefix_of(after.struck_limits + [after.limits])
+    and void_marks(before) <= void_marks(after)
     and before.lines.size <= after.lines.size
     and every at, line in before.lines { keeps_versions(line, after.lines[at]) }
+}
+
+spec fn void_marks(ticket: Ticket) -> Int {
+  ticket.struck_voids + if ticket.is_void { 1 } else { 0 }
 }
 
 spec fn keeps_versions(before: Line, after: Line) -> Bool {
