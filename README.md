@@ -54,8 +54,8 @@ These are proved of the code in site/src/rules, for every input. Of a ticket:
 - A stamp is the grade that the sample would get however the rest of the pile turned out. If a ticket
   that isn't void has no stamp, the pile really could go two ways. Adding a line never moves a stamp.
 - What each grade "needs" is exactly what would settle it, and one that's "ruled out" can't be reached.
-- No change to a ticket drops anything that a line, the heading or the limits have said, or a withdrawn
-  stamp. Each thing that a line has said has a row in its list, marked as struck unless it stands.
+- No change to a ticket drops anything that a line, the heading or the limits have said, a withdrawn
+  stamp or a void mark. Each thing that a line has said has a row, marked as struck unless it stands.
 - If a change moves the stamp, the old one is listed as withdrawn. A ticket is marked released only
   while it has the stamp that it was released on.
 - The list of contaminants has each one that was found, once, with its whole weight, heaviest first.
@@ -112,7 +112,6 @@ These are only tested:
 - After `/`, another `/`, `-` or Escape just closes the menu. Any other key that isn't on the menu
   closes it and does its usual work, except that Enter won't print or remove the examples.
 - A correction has to be finished or dropped before she parks the ticket or runs a menu command.
-- A void ticket that's brought back shows that it was void only if that withdrew a stamp.
 - New limits apply to waiting trucks, and the old ones stay on their tickets, struck through. Released
   loads keep their limits, and written lines keep their tubs' empty weights.
 - A released ticket can still be sorted further. The slip and the comparison count what was found, as

@@ -144,6 +144,7 @@ pub fn Ticket.correct_heading(edit self, heading: Heading) {
   if heading.sample < sorted { fail Refusal.lighter_than_sorted(sorted) }
   @withdraw_unless(tally_of(heading.sample, @lines).verdict(@limits))
   if heading != @heading { @struck_headings.push(@heading) }
+  if @is_void { @struck_voids += 1 }
   @heading = heading
   @is_void = false
 }

@@ -76,7 +76,7 @@ test "corrections stay struck through after whatever is done next, and after a r
     ("/1", "Accept"),
     ("31 3 .5 ", "Accept"),
     ("*0 0 ", "Accept, Accept"),
-    ("*0 0 *0    ", "Accept, Accept"),
+    ("*0 0 *0    ", "Accept, Accept, Void"),
   )
   key_in(tab, next)
   tab.reload()

@@ -27,7 +27,7 @@ pub view Result(ticket: Ticket) {
 }
 
 pub view Amendments(ticket: Ticket) {
-  if ticket.withdrawn.is_empty() and ticket.struck_limits.is_empty() { return }
+  if ticket.withdrawn.is_empty() and ticket.struck_limits.is_empty() and ticket.struck_voids == 0 { return }
   <ul class="amendments carbon" aria-label="Amendments">
     for at, withdrawal in ticket.withdrawn key at {
       <li>
@@ -36,6 +36,7 @@ pub view Amendments(ticket: Ticket) {
         if withdrawal.released_at is some(time) { " (driver released {locale.moment_time(time)})" }
       </li>
     }
+    for _ in 0..ticket.struck_voids { <li><del class="old-stamp">"Void"</del>" lifted"</li> }
     for at, limits in ticket.struck_limits key at {
       <li><del>"Limits {percent(limits.accept)}% and {percent(limits.downgrade)}%"</del></li>
     }
