@@ -35,8 +35,19 @@ test "two tabs that correct one ticket at once keep each other's corrections" {
   for tab in [first, second] {
     expect tab.texts(css(".lines td:nth-child(4) del")) == ["2.35", "2.50"]
     expect lines(tab)[4] == "3 31 Film, bags 2.40 0.45 1.95"
-    expect tab.texts(css("main .particulars dd"))[..2] == ["14 15 14", "207 208"]
+    expect tab.texts(css("main .particulars dd"))[..2] == ["14 15", "207 208"]
   }
+}
+
+test "a box that she leaves alone doesn't undo another tab's change to it" {
+  (first, second) = (open_tab("/"), open_tab("/"))
+  key_in(first, "*3 ")
+  key_in(second, "*3   9.5 ")
+  key_in(first, " 5  /5")
+  key_in(second, "/5 24 ")
+  key_in(first, "8  ")
+  expect lines(first)[4] == "3 31 Food waste 9.50 0.45 9.05"
+  expect message(first) == "The limits are 8.0% and 24.0%."
 }
 
 test "a driver isn't released on a stamp that another tab has just withdrawn" {
