@@ -32,7 +32,7 @@ task sit_down {
 
 task follow_other_tabs {
   run while @is_ready
-  restart on @ticket, cabinet.book.tickets.size
+  restart on @ticket, cabinet.book.tickets.size, cabinet.book.setup.limits
 
   @desk.catch_up(cabinet.book)
 }

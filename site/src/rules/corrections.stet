@@ -5,7 +5,7 @@ import ./entries { mistake, read_heading, read_weighing }
 import ./form { Form }
 import ./lines { Line, Weighing }
 import ./modes { Step, errand, written }
-import ./ticket { Ticket }
+import ./ticket { Heading, Ticket }
 
 // No tub or route is numbered 0, so a 0 in the first box stands for "nothing".
 pub fn asks_to_strike(form: Form) -> Bool { form.at == 0 and form.text(0) == "0" }
@@ -14,14 +14,20 @@ pub fn pick(typed: Str, ticket: Ticket) -> Step {
   unknown = mistake(0, "There's no line {typed} on this ticket.")
   number = typed.parse_digits(10) else fail unknown
   if number == 0 {
-    heading = ticket.heading
-    form = Form.prefilled(["{heading.route}", "{heading.truck}", kilos(heading.sample)])
-    return errand(:correcting_heading, form)
+    return errand(:correcting_heading, form: heading_form(ticket.heading))
   }
 
-  was = latest(ticket.lines.get(number - 1) else fail unknown) else fail unknown
-  form = Form.prefilled(["{was.tub}", "{was.material.digit}", kilos(was.gross)])
+  form = line_form(ticket.lines.get(number - 1) else fail unknown) else fail unknown
   errand(:correcting_line(number - 1), form)
+}
+
+pub fn heading_form(heading: Heading) -> Form {
+  Form.prefilled(["{heading.route}", "{heading.truck}", kilos(heading.sample)])
+}
+
+pub fn line_form(line: Line) -> Form? {
+  was = try latest(line)
+  Form.prefilled(["{was.tub}", "{was.material.digit}", kilos(was.gross)])
 }
 
 // While a line keeps its tub, it keeps the empty weight that the tub had when it was weighed.

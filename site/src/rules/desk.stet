@@ -3,16 +3,17 @@
 import json { Json }
 import ./book { Book }
 import ./commands { Command, command_for }
-import ./corrections { asks_to_strike }
+import ./corrections { asks_to_strike, heading_form, line_form }
 import ./entries { Mistake, explained, no_ticket }
 import ./form { Form }
 import ./keyed
 import ./keys { Key }
 import ./modes { Effect, Mode, Notice, Step, errand }
 import ./promises {
-  finishes_entry, has_landed, has_stale_draft, keeps_half_typed, picks_command, releases_driver,
-  spares_book, works_on_line, writes_right_limits,
+  finishes_entry, has_landed, has_stale_draft, keeps_half_typed, keeps_typing, picks_command,
+  releases_driver, spares_book, works_on_line, writes_right_limits,
 }
+import ./settings { limits_form }
 import ./submit { submit }
 import ./ticket { Refusal }
 
@@ -38,7 +39,8 @@ pub fn Desk.at_newest(book: Book) -> Desk {
   desk
 }
 
-// Lets go of whatever is no longer in the book, which another tab may have changed.
+// Another tab may have changed the book. This lets go of whatever is no longer in it, and brings
+// the boxes that she hasn't touched up to date, so that her Enter won't write back the old figures.
 pub fn Desk.catch_up(edit self, book: Book) {
   claim if not has_stale_draft(old self) { not has_stale_draft(self) }
   claim every number: Int? {
@@ -47,10 +49,17 @@ pub fn Desk.catch_up(edit self, book: Book) {
     }
   }
 
+  claim if @mode == old @mode and @current == old @current { keeps_typing(old @form, @form) }
+
   @drafts.retain((number, _) => number is none or book.ticket(number) is not none)
+  if @mode is :setting_limits { @form.refresh(limits_form(book.setup.limits)) }
   if @current is none { return }
   ticket = book.ticket(@current) else return @bring_out(none)
-  if @mode is :correcting_line(index) and index >= ticket.lines.size { @bring_out(@current) }
+  if @mode is :correcting_heading { @form.refresh(heading_form(ticket.heading)) }
+  if @mode is :correcting_line(index) {
+    line = ticket.lines.get(index) else return @bring_out(@current)
+    @form.refresh(line_form(line) else return @bring_out(@current))
+  }
 }
 
 // A refusal has no effect to carry, so it can't touch the totals.

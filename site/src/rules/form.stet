@@ -43,6 +43,13 @@ pub fn Form.write(edit self, key: Char) {
   @fields[@at] = Field { text: "{@fields[@at].typed()}{key}" }
 }
 
+// The boxes that she hasn't touched take their texts from `fresh`.
+pub fn Form.refresh(edit self, fresh: Form) {
+  for at, field in fresh.fields {
+    if at < @fields.size and @fields[at].is_prefilled { @fields[at].text = field.text }
+  }
+}
+
 // Takes off the last key, or all of a prefilled text. In an empty box it steps back instead.
 pub fn Form.erase(edit self) {
   if @text(@at).is_empty() { return @go_to(@at - 1) }

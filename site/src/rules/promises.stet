@@ -42,6 +42,12 @@ pub spec fn keeps_half_typed(before: Desk, after: Desk, number: Int?) -> Bool {
   half_typed(before, number) is none or half_typed(after, number) == half_typed(before, number)
 }
 
+pub spec fn keeps_typing(before: Form, after: Form) -> Bool {
+  after.at == before.at
+    and after.fields.size == before.fields.size
+    and every at, field in before.fields { field.is_prefilled or after.fields[at] == field }
+}
+
 pub spec fn has_stale_draft(desk: Desk) -> Bool {
   desk.mode is :opening | :weighing and desk.drafts.has(desk.current)
 }

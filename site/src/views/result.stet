@@ -27,7 +27,9 @@ pub view Result(ticket: Ticket) {
 }
 
 pub view Amendments(ticket: Ticket) {
-  if ticket.withdrawn.is_empty() and ticket.struck_limits.is_empty() and ticket.struck_voids == 0 { return }
+  if ticket.withdrawn.is_empty() and ticket.struck_limits.is_empty() and ticket.struck_voids == 0 {
+    return
+  }
   <ul class="amendments carbon" aria-label="Amendments">
     for at, withdrawal in ticket.withdrawn key at {
       <li>
