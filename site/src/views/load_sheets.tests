@@ -31,6 +31,12 @@ test "void and later loads aren't counted as earlier ones" {
     == ["Not called", "Not called", "Reject", "Downgrade", "Downgrade", "Accept", "Void", "Accept"]
 }
 
+test "the examples aren't counted against a real truck's route" {
+  tab = open_tab("/")
+  key_in(tab, "+ 14 500 60 /3")
+  expect tab.texts(css(".track-record")) == ["This is the route's first load."]
+}
+
 test "a listed ticket is brought out by its number, and - goes back to her typing" {
   tab = open_tab("/")
   key_in(tab, "21 4/3 -")
