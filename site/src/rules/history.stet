@@ -9,6 +9,22 @@ import ./ticket { Ticket }
 
 // The newest comes first.
 pub fn earlier_loads(ticket: Ticket, book: Book) -> List<Ticket> {
+  // A route's record has only loads that it really brought, unless this one is made up too.
+  claim every load in result {
+    book.tickets.has(load)
+      and load.heading.route == ticket.heading.route
+      and not load.is_void
+      and (ticket.is_example or not load.is_example)
+  }
+
+  // It has every real load that came before a real one, and none that came after.
+  claim every load in book.tickets {
+    if load.heading.route == ticket.heading.route
+        and not (load.is_void or load.is_example or ticket.is_example) {
+      result.has(load) == (load.number < ticket.number)
+    }
+  }
+
   book.tickets
     .filter(
       other => other.heading.route == ticket.heading.route
