@@ -59,6 +59,7 @@ These are proved of the code in site/src/rules, for every input. Of a ticket:
 - If a change moves the stamp, the old one is listed as withdrawn. A ticket is marked released only
   while it has the stamp that it was released on.
 - The list of contaminants has each one that was found, once, with its whole weight, heaviest first.
+- A real load is compared with all of its route's earlier ones, apart from examples and void tickets.
 
 Of each key:
 
@@ -116,7 +117,6 @@ These are only tested:
   loads keep their limits, and written lines keep their tubs' empty weights.
 - A released ticket can still be sorted further. The slip and the comparison count what was found, as
   a share of the whole sample, so a load that was called early may hold more.
-- The examples count among the loads of routes 14 and 22 until they're removed.
 - Tickets are kept in this browser only, with no export. Tabs share them, but if two change one ticket
   or open a new one in the same instant, the later save wins.
 

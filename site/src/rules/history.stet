@@ -30,6 +30,7 @@ pub fn earlier_loads(ticket: Ticket, book: Book) -> List<Ticket> {
       other => other.heading.route == ticket.heading.route
         and other.number < ticket.number
         and not other.is_void
+        and other.is_example == ticket.is_example
     )
     .reversed()
 }

@@ -48,13 +48,13 @@ test "a listed ticket is brought out by its number, and - goes back to her typin
 test "a full page of loads fits a small laptop, and Enter turns to the rest" {
   tab = open_tab("/")
   tab.resize(1366, 650)
-  key_in(tab, "+ 14 1 9 + 14 2 9 /3")
-  expect tab.texts(css(".loads td:first-child")) == ["10", "9", "8", "6", "4", "2"]
+  key_in(tab, "+ 14 1 9 31 4 9 /1".repeat(7) + "/3")
+  expect tab.texts(css(".loads td:first-child")) == ["15", "14", "13", "12", "11", "10"]
   table = tab.bounding_box(css(".loads"))
   rows = tab.bounding_boxes(css(".loads tbody tr"))
   expect rows.all(row => row.y + row.height <= table.y + table.height)
   key_in(tab, " ")
-  expect tab.texts(css(".loads td:first-child")) == ["1"]
+  expect tab.texts(css(".loads td:first-child")) == ["9"]
 }
 
 test "the comparison's bars are as tall as their figures" {
