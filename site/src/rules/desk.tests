@@ -144,6 +144,19 @@ test "a correction is dropped if its line is no longer on file" {
   expect desk == Desk { current: 1, mode: :weighing }
 }
 
+fn with_examples() -> Bench {
+  book = Book { tickets: example_tickets(Clock.now()), setup: Setup {} }
+  Bench { desk: Desk.at_newest(book), book }
+}
+
+test "a tab that slept through the examples' removal doesn't carry their typing to a real ticket" {
+  var asleep = with_examples(), awake = with_examples()
+  asleep.key_in("+1 33 5 2")
+  awake.key_in("/8 1 100 50 ")
+  asleep.desk.catch_up(awake.book)
+  expect asleep.boxes() == ["", "", ""]
+}
+
 // Types over the chosen boxes, and presses Enter after every one.
 fn typed_over(texts: [Text], is_chosen: [Bool]) -> Text {
   List.filled_by(texts.size, at => if is_chosen[at] { "{texts[at]} " } else { " " }).join("")
@@ -235,8 +248,7 @@ const bursts: List<Text> = [
 test "however the pad is mashed, each box has its caption and all of it survives a reload" (
   picks: List<u8>,
 ) {
-  book = Book { tickets: example_tickets(Clock.now()), setup: Setup {} }
-  var bench = Bench { desk: Desk.at_newest(book), book }
+  var bench = with_examples()
   for pick in picks {
     bench.key_in(bursts[pick % bursts.size])
     desk = bench.desk
