@@ -261,3 +261,17 @@ test "however the pad is mashed, each box has its caption and all of it survives
     expect json.try_decode<Ticket>(json.encode(ticket)) == ticket
   }
 }
+
+test "no two tickets ever have the same number, even if the first has been removed" (
+  picks: List<u8>,
+) {
+  jobs: List<Text> = ["+ 1 1 20 ", "/8 ", "*0 0 ", "++"]
+  var bench = with_examples()
+  var used = Set<Int>()
+  for pick in picks {
+    for ticket in bench.book.tickets { used.add(ticket.number) }
+    bench.key_in(jobs[pick % jobs.size])
+    bench.press(:cancel)
+    expect not used.has(bench.book.next_number())
+  }
+}
