@@ -135,5 +135,5 @@ test "the examples stay gone, in every tab, along with what was half typed on th
   key_in(first, "/4")
   expect first.is_visible("There are no tickets yet.")
   key_in(second, "1 100 50 ")
-  expect second.is_visible("No. 0001") and boxes(second) == ["", "", ""]
+  expect second.is_visible("No. 0009") and boxes(second) == ["", "", ""]
 }

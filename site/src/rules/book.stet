@@ -1,6 +1,7 @@
 // All of the plant's tickets, and the settings that new work is done under.
 import json { Json }
 import ./amounts { Weight }
+import ./examples { example_count }
 import ./grading { Limits }
 import ./lines { TubCode }
 import ./ticket { Ticket }
@@ -44,7 +45,10 @@ pub fn Book.next_number(self) -> Int {
   claim every ticket in @tickets { ticket.number < result }
   claim not @unreadable.has(result)
 
-  max(@tickets.map(ticket => ticket.number).max() else 0, @unreadable.max() else 0) + 1
+  // The examples' numbers aren't used again, since another tab may still have one of them out.
+  last_removed = if @setup.wants_examples { 0 } else { example_count }
+  last_used = @tickets.map(ticket => ticket.number).max() else last_removed
+  max(last_used, @unreadable.max() else 0) + 1
 }
 
 // The next ticket whose driver is still waiting, going round to the first after the last.

@@ -89,6 +89,8 @@ const examples: List<Example> = [
   },
 ]
 
+pub const example_count = examples.size
+
 pub fn example_tickets(now: Moment) -> List<Ticket> {
   List.filled_by(examples.size, at => examples[at].written_up(at + 1, now))
 }
