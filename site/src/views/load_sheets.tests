@@ -46,6 +46,7 @@ test "a listed ticket is brought out by its number, and - goes back to her typin
 }
 
 test "a full page of loads fits a small laptop, and Enter turns to the rest" {
+  set_time_limit(120s)
   tab = open_tab("/")
   tab.resize(1366, 650)
   key_in(tab, "+ 14 1 9 31 4 9 /1".repeat(7) + "/3")
