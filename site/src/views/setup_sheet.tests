@@ -54,3 +54,10 @@ test "a load whose driver has gone keeps its limits while a correction has it re
   key_in(tab, "+2 *5 0 /55 15 *5    ")
   expect stamp(tab) == "Accept"
 }
+
+test "she is told when new limits call a parked truck's load" {
+  tab = open_tab("/")
+  key_in(tab, "/55 11 ")
+  expect message(tab) == "The limits are 5.0% and 11.0%. Ticket 7's load is rejected."
+  expect Speaker.play.calls.map(call => call.args.tone.name) == ["stamped"]
+}
