@@ -275,3 +275,24 @@ test "no two tickets ever have the same number, even if the first has been remov
     expect not used.has(bench.book.next_number())
   }
 }
+
+const stamp_movers: List<Text> = [
+  "11 1 12.5 ", "21 5 11 ", "* 0 ", "*    ", "*0 0 ", "*0   70 ", "*0   60 ", "/55 11 ", "/526 70 ",
+  "/510 20 ", "++",
+]
+
+test "she hears of every stamp that lands or is withdrawn, on any ticket" (picks: List<u8>) {
+  var bench = with_examples()
+  for key in picks.map(pick => stamp_movers[pick % stamp_movers.size]).join("").chars {
+    before = bench.book.tickets.map(ticket => ticket.stamp())
+    bench.key_in("{key}")
+    var moved = List<Grade?>()
+    for at, ticket in bench.book.tickets {
+      if ticket.stamp() != before[at] { moved.push(before[at]) }
+    }
+
+    if moved.is_empty() { continue }
+    expect bench.desk.notice?.tone.name
+      == if moved.all(was => was is none) { "stamped" } else { "withdrawn" }
+  }
+}
