@@ -60,6 +60,11 @@ pub fn change_limits(form: Form, current: Int?, book: Book) -> Step {
       notice.text.add(" Ticket {ticket.number}'s stamp is withdrawn.")
     }
 
+    if ticket.stamp() is some(grade) and before.stamp() != grade {
+      if notice.tone is :done { notice.tone = :stamped }
+      notice.text.add(" Ticket {ticket.number}'s load is {grade.past}.")
+    }
+
     changed.push(ticket)
   }
 
