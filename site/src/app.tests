@@ -1,7 +1,7 @@
 // The page opens on example ticket 8, which has 11.85 kg of its 60 kg left to sort.
 import json
 import test_tabs { css, open_tab }
-import ./helpers { SilentSpeaker, balance, boxes, key_in, lines, message, range, stamp }
+import ./helpers { SilentSpeaker, balance, boxes, hold, key_in, lines, message, range, stamp }
 import ./rules/examples { example_tickets }
 import ./rules/lines as ticket_lines { Weighing }
 import ./sound { Speaker }
@@ -35,9 +35,7 @@ test "a held Enter moves on by one box, and the browser keeps its own shortcuts"
   key_in(tab, "22 3 2")
   tab.press("ctrl+0")
   tab.press("left")
-  tab.key_down("enter")
-  tab.key_repeat("enter")
-  tab.key_up("enter")
+  hold(tab, "enter", 1)
   expect boxes(tab) == ["22", "3", "2"] and lines(tab).size == 5
 }
 
@@ -45,10 +43,15 @@ test "a held digit repeats, and so does a held erase" {
   (key, tub) = each(("1", "32111"), ("-", "3"))
   tab = open_tab("/")
   key_in(tab, "321")
-  tab.key_down(key)
-  tab.key_repeat(key)
-  tab.key_up(key)
+  hold(tab, key, 1)
   expect boxes(tab) == [tub, "", ""]
+}
+
+test "lingering on the 1 of /1 doesn't add it to a half-typed weight" {
+  tab = open_tab("/")
+  key_in(tab, "11 1 12.5 22 6 2/")
+  hold(tab, "1", 1)
+  expect boxes(tab) == ["22", "6", "2"]
 }
 
 test "the stamp lands on the very tub that settles the load" {

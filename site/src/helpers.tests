@@ -15,6 +15,12 @@ pub fn key_in(tab: BrowserTab, keys: Str) {
   }
 }
 
+pub fn hold(tab: BrowserTab, key: Str, repeats: Int) {
+  tab.key_down(key)
+  for _ in 0..repeats { tab.key_repeat(key) }
+  tab.key_up(key)
+}
+
 pub fn boxes(tab: BrowserTab) -> List<Text> { tab.texts(css("[role=textbox]")) }
 
 pub fn message(tab: BrowserTab) -> Text { tab.texts(css(".message")).join("") }
