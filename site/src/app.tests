@@ -54,6 +54,31 @@ test "lingering on the 1 of /1 doesn't add it to a half-typed weight" {
   expect boxes(tab) == ["22", "6", "2"]
 }
 
+test "however long she holds the key that brings her back, her line is as she left it" {
+  (away, key) = each(
+    ("/", "1"),
+    ("/", "7"),
+    ("/", "-"),
+    ("+", "-"),
+    ("+8", "enter"),
+    ("*", "*"),
+    ("*", "-"),
+    ("*3   ", "-"),
+    ("*0   ", "-"),
+    ("/2", "-"),
+    ("/3", "-"),
+    ("/4", "-"),
+    ("/5 ", "-"),
+    ("/6", "-"),
+    ("/6", "escape"),
+    ("/8", "-"),
+  )
+  tab = open_tab("/")
+  key_in(tab, "22 6 2.5{away}")
+  hold(tab, key, 8)
+  expect boxes(tab) == ["22", "6", "2.5"]
+}
+
 test "the stamp lands on the very tub that settles the load" {
   (almost, settling, grade, figure) = each(
     ("11 1 12.29 ", "31 3 .46 ", "Accept", "5.5% to 10.0%"),
