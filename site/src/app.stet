@@ -1,5 +1,6 @@
 import ./cabinet
 import ./rules/keys { Key, key_for }
+import ./rules/modes { Mode }
 import ./sound { BrowserSpeaker, Speaker }
 import ./station
 import ./views/entry_strip { EntryStrip }
@@ -17,13 +18,19 @@ claim never uses cabinet.file except [station.carry_out, cabinet.add_examples_if
 claim never uses cabinet.set_up except [station.carry_out]
 claim never uses cabinet.remove_examples except [station.carry_out]
 
+// Where her typing goes now, and where it went when the latest key was pushed down.
+live place = (station.current, station.desk.mode, station.desk.is_menu_open)
+var place_of_press: (Int?, Mode, Bool)? = none
+
 fn hear(event: KeyEvent) {
   if event.ctrl or event.meta or event.alt { return }
   key = meaning_of(event) else return
   event.prevent_default()
 
-  // A thumb resting on Enter mustn't run through the boxes.
-  if event.repeat and key is not :character(_) | :erase { return }
+  // A thumb resting on Enter mustn't run through the boxes. Nor may a key that has closed the menu
+  // or a sheet run on into the line behind it.
+  if event.repeat and (key is not :character(_) | :erase or @place_of_press != @place) { return }
+  @place_of_press = @place
   station.press(key)
 }
 
