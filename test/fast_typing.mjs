@@ -73,7 +73,12 @@ function burstUnlocked(keys) {
 
 // This runs in the page, and types the moment that it's first drawn, before the tickets are read.
 function typeAhead(keys) {
-  window.print = () => (window.printed = document.querySelector(".printout .serial").textContent);
+  window.printed = [];
+  window.print = () => {
+    const parts = document.querySelectorAll(".printout :is(.serial, .stamp strong)");
+    window.printed.push([...parts].map((part) => part.textContent).join(" "));
+  };
+
   new MutationObserver((_, observer) => {
     if (!document.querySelector(".bench")) return;
     observer.disconnect();
@@ -82,15 +87,20 @@ function typeAhead(keys) {
   }).observe(document, { childList: true, subtree: true });
 }
 
-try {
+async function openTyping(keys) {
+  sessionId = undefined;
   const { targetId } = await send("Target.createTarget", { url: "about:blank" });
   ({ sessionId } = await send("Target.attachToTarget", { targetId, flatten: true }));
   await send("Page.enable");
-  const source = `(${typeAhead})(${JSON.stringify(namesOf("11 1 12.5 "))})`;
+  const source = `(${typeAhead})(${JSON.stringify(namesOf(keys))})`;
   await send("Page.addScriptToEvaluateOnNewDocument", { source });
   await send("Page.navigate", { url: `http://127.0.0.1:${server.address().port}/` });
-  await expectSoon(textsOf("main .balance dd"), "54.20 kg,3.25 kg,2.55 kg,60.00 kg");
   await expectSoon("window.wasEarly", true);
+}
+
+try {
+  await openTyping("11 1 12.5 ");
+  await expectSoon(textsOf("main .balance dd"), "54.20 kg,3.25 kg,2.55 kg,60.00 kg");
 
   // A new truck, 40 tubs, a visit to another ticket in the middle of a line, and a correction that
   // is refused and then mended.
@@ -100,7 +110,7 @@ try {
   await burst("----3.65 /2 ");
   await expectSoon(textsOf("main .balance dd"), "64.00 kg,15.00 kg,1.00 kg,80.00 kg");
   await expectSoon(textsOf("main .stamp strong"), "Downgrade");
-  await expectSoon("window.printed", "No. 0009");
+  await expectSoon("window.printed.join()", "No. 0009 Downgrade");
 
   // Only a real browser shows whether the styles leave the line through each kind of correction.
   await burst("*0   99 ");
@@ -133,6 +143,10 @@ try {
       await burst("-".repeat(11));
     }
   }
+
+  // She asks for a slip and turns to another truck, all before the tickets have loaded.
+  await openTyping("+6 /2 +7 ");
+  await expectSoon("window.printed.join()", "No. 0006 Reject");
 } finally {
   server.close();
   browser.kill();
