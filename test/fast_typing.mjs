@@ -71,28 +71,39 @@ function burstUnlocked(keys) {
   return Promise.all(codes.map((code) => send("Input.dispatchKeyEvent", { type: "keyDown", code, key: unlocked[code] })));
 }
 
-// This runs in the page, and types the moment that it's first drawn, before the tickets are read.
-function typeAhead(keys) {
+// This runs in the page. It types some keys the moment that the page is first drawn, before the
+// tickets are read, and the rest as soon as they have been.
+function typeAhead(earlyKeys, laterKeys) {
   window.printed = [];
   window.print = () => {
     const parts = document.querySelectorAll(".printout :is(.serial, .stamp strong)");
     window.printed.push([...parts].map((part) => part.textContent).join(" "));
   };
 
-  new MutationObserver((_, observer) => {
-    if (!document.querySelector(".bench")) return;
-    observer.disconnect();
+  function onceDrawn(selector, act) {
+    new MutationObserver((_, observer) => {
+      if (!document.querySelector(selector)) return;
+      observer.disconnect();
+      act();
+    }).observe(document, { childList: true, subtree: true });
+  }
+
+  const press = (key) => document.body.dispatchEvent(new KeyboardEvent("keydown", { key, bubbles: true }));
+  onceDrawn(".bench", () => {
     window.wasEarly = !document.querySelector("main");
-    for (const key of keys) document.body.dispatchEvent(new KeyboardEvent("keydown", { key, bubbles: true }));
-  }).observe(document, { childList: true, subtree: true });
+    earlyKeys.forEach(press);
+  });
+
+  // Each has a task of its own, as a real key does.
+  onceDrawn("main", () => laterKeys.forEach((key) => setTimeout(press, 0, key)));
 }
 
-async function openTyping(keys) {
+async function openTyping(earlyKeys, laterKeys = "") {
   sessionId = undefined;
   const { targetId } = await send("Target.createTarget", { url: "about:blank" });
   ({ sessionId } = await send("Target.attachToTarget", { targetId, flatten: true }));
   await send("Page.enable");
-  const source = `(${typeAhead})(${JSON.stringify(namesOf(keys))})`;
+  const source = `(${typeAhead})(...${JSON.stringify([earlyKeys, laterKeys].map(namesOf))})`;
   await send("Page.addScriptToEvaluateOnNewDocument", { source });
   await send("Page.navigate", { url: `http://127.0.0.1:${server.address().port}/` });
   await expectSoon("window.wasEarly", true);
@@ -147,6 +158,15 @@ try {
   // She asks for a slip and turns to another truck, all before the tickets have loaded.
   await openTyping("+6 /2 +7 ");
   await expectSoon("window.printed.join()", "No. 0006 Reject");
+
+  // Wherever in her typing the page becomes ready, the keys count in order, and each slip is of
+  // the ticket as it stood when she asked.
+  const session = "+4 /2 * 0 /2 *    /2 + 14";
+  for (const early of [0, 6, 8, 13, 21, session.length]) {
+    await openTyping(session.slice(0, early), session.slice(early));
+    await expectSoon("window.printed.join()", "No. 0004 Downgrade,No. 0004,No. 0004 Downgrade");
+    await expectSoon(textsOf("[role=textbox]"), "14,,");
+  }
 } finally {
   server.close();
   browser.kill();
