@@ -27,7 +27,7 @@ task sit_down {
   @desk = @desk_before_reload.found else Desk.at_newest(cabinet.book)
   @desk.catch_up(cabinet.book)
   @is_ready = true
-  for key in replace(edit @early_keys, []) { press(key) }
+  for key in replace(edit @early_keys, []) { replay(key) }
 }
 
 task follow_other_tabs {
@@ -39,6 +39,18 @@ task follow_other_tabs {
 
 pub fn press(key: Key) {
   if not @is_ready { return @early_keys.push(key) }
+  if replay.running { replay(key) } else { deal_with(key) }
+}
+
+// The page is drawn after each key that had to wait, since what's printed is what's drawn.
+action replay(key: Key) {
+  queue if running
+
+  deal_with(key)
+  await next_draw()
+}
+
+fn deal_with(key: Key) {
   @last_key = key
   @key_count += 1
   conclude(@desk.press(key, cabinet.book, Clock.now()))
