@@ -11,7 +11,7 @@ import ./keys { Key }
 import ./modes { Effect, Mode, Notice, Step, errand }
 import ./promises {
   finishes_entry, has_landed, has_stale_draft, keeps_half_typed, keeps_typing, picks_command,
-  releases_driver, spares_book, works_on_line, writes_right_limits,
+  releases_driver, spares_book, spares_tubs, works_on_line, writes_right_limits,
 }
 import ./settings { limits_form }
 import ./submit { submit }
@@ -125,6 +125,7 @@ pub fn Desk.press(edit self, key: Key, book: Book, now: Moment) -> Outcome {
   claim if asks_release { releases_driver(old self, book, result) }
   claim if result is :done(some(:write(_))) { asks_release or finishes_entry(old self, key) }
   claim spares_book(old self, book, result)
+  claim spares_tubs(old self, book, result)
   claim writes_right_limits(book, result)
 
   // The / may have been a slip, so a key that means nothing to the menu does its usual work.
@@ -186,6 +187,7 @@ pub fn Desk.run(edit self, command: Command, book: Book, now: Moment) -> Outcome
   }
 
   claim spares_book(old self, book, result)
+  claim spares_tubs(old self, book, result)
   claim every number: Int? { keeps_half_typed(old self, self, number) }
   claim if not has_stale_draft(old self) { not has_stale_draft(self) }
 

@@ -1,6 +1,6 @@
 // The terms of the desk's claims. They're worded from the brief, apart from the code that they
 // judge, and none of this is built into the page.
-import ./book { Book }
+import ./book { Book, Tub }
 import ./desk { Desk, Outcome }
 import ./form { Form }
 import ./keyed
@@ -87,6 +87,17 @@ pub spec fn writes_right_limits(book: Book, outcome: Outcome) -> Bool {
   before = book.ticket(after.number) else return after.limits == book.setup.limits
   has_joined = is_in_yard(after) and not is_in_yard(before)
   after.limits == if has_joined { book.setup.limits } else { before.limits }
+}
+
+// No tub is added, dropped or reweighed, except the one whose code she has keyed on the list of
+// tubs.
+pub spec fn spares_tubs(desk: Desk, book: Book, outcome: Outcome) -> Bool {
+  :done(some(:set_up(setup, _))) = outcome else return true
+  if setup.tubs == book.setup.tubs { return true }
+  desk.mode is :setting_tubs and every tub: Tub {
+    desk.form.fields[0].text.parse_digits(10) == Int(tub.code)
+      or setup.tubs.has(tub) == book.setup.tubs.has(tub)
+  }
 }
 
 pub spec fn finishes_entry(desk: Desk, key: Key) -> Bool {

@@ -61,3 +61,15 @@ test "she is told when new limits call a parked truck's load" {
   expect message(tab) == "The limits are 5.0% and 11.0%. Ticket 7's load is rejected."
   expect Speaker.play.calls.map(call => call.args.tone.name) == ["stamped"]
 }
+
+test "her settings outlast each other's changes, in any order, and a reload" {
+  changes: List<Text> = ["/631 .6 -", "/58 16 ", "/7", "/8 "]
+  first = each(0..changes.size)
+  tab = open_tab("/")
+  key_in(tab, changes[first..].join("") + changes[..first].join(""))
+  tab.reload()
+  key_in(tab, "/7")
+  expect message(tab) == "Sound is on." and tab.count(css(".commands button")) == 7
+  key_in(tab, "/5")
+  expect boxes(tab) == ["8.0", "16.0"] and tab.texts(css(".tub-list div")).has("Tub 31 0.60 kg")
+}
