@@ -35,13 +35,26 @@ Backspace, Tab, Escape and the left and right arrows work too, and Num Lock may 
 
 ## Open questions
 
+The first two can put a wrong stamp on a load, so settle them before the page is used on real trucks.
+
+- **Should `/` be refused in the middle of a line?** A stray `/` before 1 to 8 looks just like a
+  command, and what she types next goes to that command. A weight of `2/7.5` turns the sound off and
+  is written as 2.50 kg. `1/5.5` Enter, and then tub `21` Enter, sets the plant's limits to 0.5% and
+  21%. A stray `+` or `*` likewise turns to another ticket or line. They're allowed there so that she
+  can release a driver or park with a line half typed. Otherwise she'd have to finish or clear it first.
+- **Should a refused line need mending before it's entered again?** Keys typed after a refusal are
+  added to it, so that none is lost. If she misses the buzz, a refused reading of `0` and her next tub,
+  `11`, are written as 11 kg. The alternative is to refuse Enter until she has erased something.
 - **Should the last tub be allowed a little over?** A scale's rounding can add up to a few grams more
   than the sample. The brief says that the weights always balance, so that tub is refused.
 - **What if a correction reopens a load whose driver has gone?** The stamp is withdrawn, the ticket
   says when the driver was released on it, and it goes back among the waiting trucks.
-- **Should `/` be refused in the middle of a weight?** A stray `/` before 1 to 8 looks just like a
-  command, so `2/7.5` switches the sound and leaves 2.5 in the box. Commands are allowed there, so
-  that she can release a driver with a line half typed.
+- **Should a correction take a tub's new empty weight?** A line keeps the one that it was written
+  with, which is right if the tub has changed since. If the list was wrong, she has to strike the line
+  out and key it again.
+- **Is one person the only user?** Tabs share the tickets, but if two change one ticket or open a new
+  one at almost the same moment, one save is lost with no warning. That happened at 50 ms apart, and
+  not at 200 ms. The alternative is to let only one tab write.
 
 ## The rules that it keeps
 
@@ -77,6 +90,7 @@ Of each key:
 - New limits go to every ticket that isn't void and whose driver has never been released, and leave
   its lines and heading alone. A void one gets them if it's brought back. Once a driver has been
   released, no key changes that load's limits, even if a correction reopens it.
+- No key adds, drops or reweighs a tub, other than the one whose code she has keyed on their list.
 
 The proofs stop where the rules hand back a ticket to save or a figure to draw. They take the tickets
 that they're given to be the latest, and say nothing of a key that panics. The empty boxes also rely
@@ -88,19 +102,22 @@ The compiler checks that no handler files a ticket or changes the settings, exce
 
 These are checked as the page runs:
 
-- A saved ticket that doesn't add up is reported and left out. Damaged settings are reported too.
+- A saved ticket that doesn't add up is reported and left out. Damaged settings give way to the
+  defaults, and are reported until she next changes any, even the sound.
 - An index or a range that isn't proved is guarded. A failure ends just that key, or blanks that view.
 
 These are only tested:
 
 - That each key reaches the rules with the right meaning, and that what they hand back is saved and
   read back, in one tab or two. test/fast_typing.mjs sends the built site some 400 keys with no pause,
-  a line before its tickets have loaded, and one with Num Lock off. Keys that are pressed before the
-  page's script starts, or in the print dialog, never reach it.
-- Erasing, the arrows, what a correction's boxes start with, and which ticket `+` brings out.
-- Reading new limits and tubs from the boxes, and that removing the examples spares her own tickets.
+  lines and slips before its tickets have loaded, and each digit with Num Lock off, wherever the focus
+  is. Keys that are pressed before the page's script starts, or in the print dialog, never reach it.
+- Erasing, the arrows, held keys, and which ticket `+` brings out.
+- What a correction's boxes start with, and that those she leaves alone follow another tab's changes.
+- Reading new limits and tubs from the boxes. Removing the examples spares her own tickets and
+  settings, and their numbers aren't used again.
 - Whole sessions: generated key sequences are compared with a plain model of two tickets.
-- All that's drawn or printed, the strike-through included, the route's comparison, the wording of
+- All that's drawn or printed, the strike-through included, the comparison's figures, the wording of
   messages, and which sound is asked for.
 
 ## Smaller rules
@@ -109,7 +126,7 @@ These are only tested:
   and so is one that's no heavier than its empty tub.
 - A load that's exactly on a limit gets the better grade. Percentages are rounded up, so that the
   figure always agrees with the stamp. Each grade has a third of the gauge, so its scale is uneven.
-- Keys typed after a refusal are added to the refused line. A buzz warns of that, unless sound is off.
+- Only digits, the point and erasing repeat when they're held, and only until they close a menu or sheet.
 - After `/`, another `/`, `-` or Escape just closes the menu. Any other key that isn't on the menu
   closes it and does its usual work, except that Enter won't print or remove the examples.
 - A correction has to be finished or dropped before she parks the ticket or runs a menu command.
@@ -117,8 +134,8 @@ These are only tested:
   loads keep their limits, and written lines keep their tubs' empty weights.
 - A released ticket can still be sorted further. The slip and the comparison count what was found, as
   a share of the whole sample, so a load that was called early may hold more.
-- Tickets are kept in this browser only, with no export. Tabs share them, but if two change one ticket
-  or open a new one in the same instant, the later save wins.
+- Tickets are kept in this browser only, with no export. A half-typed line outlasts a reload, but is
+  lost when its tab is closed.
 
 ## The code
 
