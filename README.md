@@ -35,7 +35,7 @@ Backspace, Tab, Escape and the left and right arrows work too, and Num Lock may 
 
 ## Open questions
 
-The first two can put a wrong stamp on a load, so settle them before the page is used on real trucks.
+These two can put a wrong stamp on a load, so settle them before the page is used on real trucks.
 
 - **Should `/` be refused in the middle of a line?** A stray `/` before 1 to 8 looks just like a
   command, and what she types next goes to that command. A weight of `2/7.5` turns the sound off and
@@ -45,16 +45,6 @@ The first two can put a wrong stamp on a load, so settle them before the page is
 - **Should a refused line need mending before it's entered again?** Keys typed after a refusal are
   added to it, so that none is lost. If she misses the buzz, a refused reading of `0` and her next tub,
   `11`, are written as 11 kg. The alternative is to refuse Enter until she has erased something.
-- **Should the last tub be allowed a little over?** A scale's rounding can add up to a few grams more
-  than the sample. The brief says that the weights always balance, so that tub is refused.
-- **What if a correction reopens a load whose driver has gone?** The stamp is withdrawn, the ticket
-  says when the driver was released on it, and it goes back among the waiting trucks.
-- **Should a correction take a tub's new empty weight?** A line keeps the one that it was written
-  with, which is right if the tub has changed since. If the list was wrong, she has to strike the line
-  out and key it again.
-- **Is one person the only user?** Tabs share the tickets, but if two change one ticket or open a new
-  one at almost the same moment, one save is lost with no warning. That happened at 50 ms apart, and
-  not at 200 ms. The alternative is to let only one tab write.
 
 ## The rules that it keeps
 
@@ -102,8 +92,8 @@ The compiler checks that no handler files a ticket or changes the settings, exce
 
 These are checked as the page runs:
 
-- A saved ticket that doesn't add up is reported and left out. Damaged settings give way to the
-  defaults, and are reported until she next changes any, even the sound.
+- A saved ticket that doesn't add up is reported and left out. Damaged settings are reported, and
+  give way to the defaults.
 - An index or a range that isn't proved is guarded. A failure ends just that key, or blanks that view.
 
 These are only tested:
@@ -124,6 +114,7 @@ These are only tested:
 
 - Weights are kilograms with two decimals, up to 999.99. A finer reading is refused and not rounded,
   and so is one that's no heavier than its empty tub.
+- A last tub that's over what's left is refused, even by the few grams of a scale's rounding.
 - A load that's exactly on a limit gets the better grade. Percentages are rounded up, so that the
   figure always agrees with the stamp. Each grade has a third of the gauge, so its scale is uneven.
 - Only digits, the point and erasing repeat when they're held, and only until they close a menu or sheet.
@@ -131,11 +122,22 @@ These are only tested:
   closes it and does its usual work, except that Enter won't print or remove the examples.
 - A correction has to be finished or dropped before she parks the ticket or runs a menu command.
 - New limits apply to waiting trucks, and the old ones stay on their tickets, struck through. Released
-  loads keep their limits, and written lines keep their tubs' empty weights.
+  loads keep their limits.
+- A line keeps the empty weight that it was written with, even through a correction, unless that
+  changes its tub. If the list of tubs was wrong, she strikes the line out and keys a new one.
+- If a correction reopens a load whose driver has gone, the stamp is withdrawn, the ticket says when
+  the driver was released on it, and it goes back among the waiting trucks.
 - A released ticket can still be sorted further. The slip and the comparison count what was found, as
   a share of the whole sample, so a load that was called early may hold more.
+
+## Limits
+
+- The page is for one person. Tabs share the tickets, but if two change one ticket or open a new one
+  at almost the same moment, one save is lost with no warning. That happened at 50 ms apart, and not
+  at 200 ms.
 - Tickets are kept in this browser only, with no export. A half-typed line outlasts a reload, but is
   lost when its tab is closed.
+- The warning about damaged settings goes when she next changes any setting, even the sound.
 
 ## The code
 
