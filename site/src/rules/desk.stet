@@ -10,8 +10,9 @@ import ./keyed
 import ./keys { Key }
 import ./modes { Effect, Mode, Notice, Step, errand }
 import ./promises {
-  finishes_entry, has_landed, has_stale_draft, keeps_half_typed, keeps_typing, picks_command,
-  releases_driver, spares_book, spares_tubs, works_on_line, writes_right_limits,
+  finishes_entry, has_landed, has_stale_draft, holds_sign, keeps_half_typed, keeps_typing,
+  picks_command, releases_driver, spares_book, spares_tubs, stray_sign, works_on_line,
+  writes_right_limits,
 }
 import ./settings { limits_form }
 import ./submit { submit }
@@ -75,6 +76,13 @@ pub fn Desk.press(edit self, key: Key, book: Book, now: Moment) -> Outcome {
   claim if key is :character(character) and not picks_command(old self, key, book) {
     result is :typed and not @is_menu_open and has_landed(character, old self, self)
   }
+
+  // So does one sign in the middle of her typing. It runs no command, and no Enter accepts it.
+  claim if stray_sign(old self, key) is some(sign) {
+    result is not :done(_) and not @is_menu_open and has_landed(sign, old self, self)
+  }
+
+  claim if key is :enter and holds_sign(old @form) { result is not :done(_) }
 
   // A half-typed line outlasts every key that isn't meant for it, and comes back as she left it.
   claim every number: Int? {

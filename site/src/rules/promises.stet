@@ -31,6 +31,30 @@ spec fn gains(character: Char, before: Form, after: Form) -> Bool {
     and every other, field in before.fields { other == before.at or after.fields[other] == field }
 }
 
+// The sign on this key, if it's pressed while a box on the screen holds some of her typing.
+spec fn sign_amid_typing(desk: Desk, key: Key) -> Char? {
+  if desk.is_menu_open or desk.mode is :printing | :removing_examples { return none }
+  if every field in desk.form.fields { field.is_prefilled or field.text.is_empty() } { return none }
+  match key {
+    :menu => Char('/')
+    :correct => Char('*')
+    :park => Char('+')
+    else => none
+  }
+}
+
+// Such a sign may be a slip, unless the current box already ends in it.
+pub spec fn stray_sign(desk: Desk, key: Key) -> Char? {
+  sign = try sign_amid_typing(desk, key)
+  if desk.form.fields[desk.form.at].typed().ends_with("{sign}") { none } else { sign }
+}
+
+pub spec fn holds_sign(form: Form) -> Bool {
+  any field in form.fields {
+    field.text.has('/') or field.text.has('*') or field.text.has('+')
+  }
+}
+
 // What she has typed toward a ticket's next line, whether it's showing or put aside.
 spec fn half_typed(desk: Desk, number: Int?) -> Form? {
   is_showing = desk.current == number and desk.mode is :opening | :weighing
