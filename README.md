@@ -33,15 +33,16 @@ that's the tub, the material and the scale reading. The pad on the screen shows 
 
 Backspace, Tab, Escape and the left and right arrows work too, and Num Lock may be off.
 
+**A stray sign.** While a box on the screen holds something that she typed, `/`, `*` and `+` land in
+the current box as a digit would, with a buzz, and Enter won't accept the entry. She erases the sign,
+or presses it again, which takes it out and does its usual work. So with a line half typed, `//1`
+releases the driver and `++7` Enter brings out No. 7. Text that the page filled in isn't her typing,
+and a click on a stub or a menu command needs no second one.
+
 ## Open questions
 
-These two can put a wrong stamp on a load, so settle them before the page is used on real trucks.
+This can put a wrong stamp on a load, so settle it before the page is used on real trucks.
 
-- **Should `/` be refused in the middle of a line?** A stray `/` before 1 to 8 looks just like a
-  command, and what she types next goes to that command. A weight of `2/7.5` turns the sound off and
-  is written as 2.50 kg. `1/5.5` Enter, and then tub `21` Enter, sets the plant's limits to 0.5% and
-  21%. A stray `+` or `*` likewise turns to another ticket or line. They're allowed there so that she
-  can release a driver or park with a line half typed. Otherwise she'd have to finish or clear it first.
 - **Should a refused line need mending before it's entered again?** Keys typed after a refusal are
   added to it, so that none is lost. If she misses the buzz, a refused reading of `0` and her next tub,
   `11`, are written as 11 kg. The alternative is to refuse Enter until she has erased something.
@@ -119,7 +120,9 @@ These are only tested:
   figure always agrees with the stamp. Each grade has a third of the gauge, so its scale is uneven.
 - Only digits, the point and erasing repeat when they're held, and only until they close a menu or sheet.
 - After `/`, another `/`, `-` or Escape just closes the menu. Any other key that isn't on the menu
-  closes it and does its usual work, except that Enter won't print or remove the examples.
+  closes it and does its usual work, except that Enter won't print or remove the examples. The menu
+  takes the boxes off the screen, so there `*` and `+` work at one press.
+- A sign replaces text that the page filled in, as a digit does. Pressing it again puts that text back.
 - A correction has to be finished or dropped before she parks the ticket or runs a menu command.
 - New limits apply to waiting trucks, and the old ones stay on their tickets, struck through. Released
   loads keep their limits.
@@ -132,6 +135,8 @@ These are only tested:
 
 ## Limits
 
+- With nothing typed, a slip onto `/`, `*` or `+` can't be told from a command, so one press runs it.
+  The same goes for a slip that hits one sign twice.
 - The page is for one person. Tabs share the tickets, but if two change one ticket or open a new one
   at almost the same moment, one save is lost with no warning. That happened at 50 ms apart, and not
   at 200 ms.

@@ -115,7 +115,7 @@ try {
 
   // A new truck, 40 tubs, a visit to another ticket in the middle of a line, and a correction that
   // is refused and then mended.
-  await burst(`+ 5 300 80 ${"21 1 4.65 31 4 .7 ".repeat(20)}22 5 1+8 /1+9 1.35 *1   5.65 `);
+  await burst(`+ 5 300 80 ${"21 1 4.65 31 4 .7 ".repeat(20)}22 5 1++8 /1+9 1.35 *1   5.65 `);
   await expectSoon(textsOf("main .balance dd"), "65.00 kg,15.00 kg,0.00 kg,80.00 kg");
   await expectSoon(textsOf("[role=textbox]"), "21,1,5.65");
   await burst("----3.65 /2 ");
@@ -132,6 +132,9 @@ try {
   // 5/.5 and Enter, as the pad sends them with Num Lock off. The / is a slip of the finger.
   await burst("+ 5 301 60 21 4 ");
   await burstUnlocked("5/.5 ");
+  await expectSoon(textsOf("[role=textbox]"), "21,4,5/.5");
+  await burst("---");
+  await burstUnlocked(".5 ");
   await expectSoon(textsOf("main .balance dd"), "0.00 kg,4.10 kg,55.90 kg,60.00 kg");
 
   // A click on the stub of the ticket that's out gives it the focus. The pad's 1 is then also End.

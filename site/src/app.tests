@@ -49,29 +49,29 @@ test "a held digit repeats, and so does a held erase" {
 
 test "lingering on the 1 of /1 doesn't add it to a half-typed weight" {
   tab = open_tab("/")
-  key_in(tab, "11 1 12.5 22 6 2/")
+  key_in(tab, "11 1 12.5 22 6 2//")
   hold(tab, "1", 1)
   expect boxes(tab) == ["22", "6", "2"]
 }
 
 test "however long she holds the key that brings her back, her line is as she left it" {
   (away, key) = each(
-    ("/", "1"),
-    ("/", "7"),
-    ("/", "-"),
-    ("+", "-"),
-    ("+8", "enter"),
-    ("*", "*"),
-    ("*", "-"),
-    ("*3   ", "-"),
-    ("*0   ", "-"),
-    ("/2", "-"),
-    ("/3", "-"),
-    ("/4", "-"),
-    ("/5 ", "-"),
-    ("/6", "-"),
-    ("/6", "escape"),
-    ("/8", "-"),
+    ("//", "1"),
+    ("//", "7"),
+    ("//", "-"),
+    ("++", "-"),
+    ("++8", "enter"),
+    ("**", "*"),
+    ("**", "-"),
+    ("**3   ", "-"),
+    ("**0   ", "-"),
+    ("//2", "-"),
+    ("//3", "-"),
+    ("//4", "-"),
+    ("//5 ", "-"),
+    ("//6", "-"),
+    ("//6", "escape"),
+    ("//8", "-"),
   )
   tab = open_tab("/")
   key_in(tab, "22 6 2.5{away}")

@@ -6,10 +6,10 @@ with test_tabs, Speaker = SilentSpeaker {}
 
 test "a reload keeps the tickets, and what was half typed on each" {
   tab = open_tab("/")
-  key_in(tab, "11 1 12.5 22 6++*2   5.")
+  key_in(tab, "11 1 12.5 22 6+++*2   5.")
   tab.reload()
   expect tab.is_visible("No. 0007") and boxes(tab) == ["23", "6", "5."]
-  key_in(tab, "*++")
+  key_in(tab, "**++")
   expect stamp(tab) == "Accept" and boxes(tab) == ["22", "6", ""]
 }
 
@@ -108,28 +108,29 @@ test "a line, a refusal, a stamp and its withdrawal each have their own sound" {
 
 test "the sound stays off once she has turned it off" {
   tab = open_tab("/")
-  key_in(tab, "21/7")
+  key_in(tab, "21//7")
   expect tab.is_visible("Sound is off.") and boxes(tab) == ["21", "", ""]
+  expect Speaker.play.calls.size == 1  // The first / buzzed.
   tab.reload()
   key_in(tab, " 4 99 ")
-  expect Speaker.play.calls.is_empty()
-  key_in(tab, "/7")
+  expect Speaker.play.calls.size == 1
+  key_in(tab, "//7")
   expect tab.is_visible("Sound is on.")
 }
 
 test "removing the examples asks first, and leaves her own tickets" {
   tab = open_tab("/")
-  key_in(tab, "+ 1 100 50 21/8-")
+  key_in(tab, "+ 1 100 50 21//8-")
   expect tab.count(css(".stubs button")) == 4
-  key_in(tab, "/8 ")
+  key_in(tab, "//8 ")
   expect boxes(tab) == ["21", "", ""]
-  key_in(tab, "/4")
+  key_in(tab, "//4")
   expect tab.texts(css(".loads td:first-child")) == ["9"]
 }
 
 test "the examples stay gone, in every tab, along with what was half typed on them" {
   (first, second) = (open_tab("/"), open_tab("/"))
-  key_in(second, "+1 33*5 ")
+  key_in(second, "+1 33**5 ")
   key_in(first, "/8 ")
   first.reload()
   key_in(first, "/4")

@@ -4,15 +4,15 @@ import json { Json }
 import ./book { Book }
 import ./commands { Command, command_for }
 import ./corrections { asks_to_strike, heading_form, line_form }
-import ./entries { Mistake, explained, no_ticket }
+import ./entries { Mistake, explained, mistake, no_ticket }
 import ./form { Form }
 import ./keyed
-import ./keys { Key }
+import ./keys { Key, sign_on }
 import ./modes { Effect, Mode, Notice, Step, errand }
 import ./promises {
-  finishes_entry, has_landed, has_stale_draft, holds_sign, keeps_half_typed, keeps_typing,
-  picks_command, releases_driver, spares_book, spares_tubs, stray_sign, works_on_line,
-  writes_right_limits,
+  finishes_entry, has_landed, has_stale_draft, holds_sign, keeps_boxes, keeps_half_typed,
+  keeps_typing, loses_only, picks_command, releases_driver, repeated_sign, spares_book, spares_tubs,
+  stray_sign, works_on_line, writes_right_limits,
 }
 import ./settings { limits_form }
 import ./submit { submit }
@@ -63,13 +63,16 @@ pub fn Desk.catch_up(edit self, book: Book) {
   }
 }
 
-// A refusal has no effect to carry, so it can't touch the totals.
-pub type Outcome = typed | refused | done(Effect?)
+// A refusal has no effect to carry, so it can't touch the totals. A stray sign is typed, but gets
+// a refusal's buzz.
+pub type Outcome = typed | stray | refused | done(Effect?)
+
+const no_signs = "A sign can't be part of an entry."
 
 pub fn Desk.press(edit self, key: Key, book: Book, now: Moment) -> Outcome {
   // A refusal leaves her typing in place, on the same ticket.
   claim if result is :refused {
-    @form.fields == old @form.fields and @mode == old @mode and @current == old @current
+    keeps_boxes(old self, key, @form) and @mode == old @mode and @current == old @current
   }
 
   // A digit or a point always lands in a box, even with the menu open, unless it's on that menu.
@@ -79,7 +82,10 @@ pub fn Desk.press(edit self, key: Key, book: Book, now: Moment) -> Outcome {
 
   // So does one sign in the middle of her typing. It runs no command, and no Enter accepts it.
   claim if stray_sign(old self, key) is some(sign) {
-    result is not :done(_) and not @is_menu_open and has_landed(sign, old self, self)
+    result is :stray
+      and @notice?.tone == :refused
+      and not @is_menu_open
+      and has_landed(sign, old self, self)
   }
 
   claim if key is :enter and holds_sign(old @form) { result is not :done(_) }
@@ -87,6 +93,10 @@ pub fn Desk.press(edit self, key: Key, book: Book, now: Moment) -> Outcome {
   // A half-typed line outlasts every key that isn't meant for it, and comes back as she left it.
   claim every number: Int? {
     works_on_line(old self, key, book, number) or keeps_half_typed(old self, self, number)
+  }
+
+  claim if repeated_sign(old self, key) is some(sign) and old @mode is :opening | :weighing {
+    loses_only(sign, old self, self)
   }
 
   // An earlier Enter only moves to the next box, and not even that from an empty one.
@@ -100,16 +110,19 @@ pub fn Desk.press(edit self, key: Key, book: Book, now: Moment) -> Outcome {
         == old @form.at + if (old @form.fields[@form.at]).text.is_empty() { 0 } else { 1 }
   }
 
-  // The last Enter writes what's in the boxes, and is refused only if that's impossible.
-  claim if key is :enter and old @mode is :weighing and keyed.is_filled_in(old @form) {
+  // The last Enter writes what's in the boxes, unless she has to mend that or it's impossible.
+  spec needs_mending = holds_sign(old @form)
+  spec may_enter = key is :enter and not needs_mending
+  claim if needs_mending and finishes_entry(old self, key) { result is :refused }
+  claim if may_enter and old @mode is :weighing and keyed.is_filled_in(old @form) {
     keyed.adds_line(old self, book, result)
   }
 
-  claim if key is :enter and old @mode is :opening and keyed.is_filled_in(old @form) {
+  claim if may_enter and old @mode is :opening and keyed.is_filled_in(old @form) {
     keyed.opens_ticket(old self, book, result)
   }
 
-  claim if key is :enter and keyed.is_finished_correction(old @form) {
+  claim if may_enter and keyed.is_finished_correction(old @form) {
     match old @mode {
       :correcting_line(index) => keyed.corrects_line(index, old self, book, result)
       :correcting_heading => keyed.corrects_heading(old self, book, result)
@@ -118,7 +131,7 @@ pub fn Desk.press(edit self, key: Key, book: Book, now: Moment) -> Outcome {
   }
 
   // Any line can be picked for correcting, and it's the one that she numbered.
-  claim if key is :enter and old @mode is :picking_line and keyed.is_filled_in(old @form) {
+  claim if may_enter and old @mode is :picking_line and keyed.is_filled_in(old @form) {
     keyed.picks_line(old self, book, self)
   }
 
@@ -135,6 +148,17 @@ pub fn Desk.press(edit self, key: Key, book: Book, now: Moment) -> Outcome {
   claim spares_book(old self, book, result)
   claim spares_tubs(old self, book, result)
   claim writes_right_limits(book, result)
+
+  // In the middle of her typing, a sign does its work only when it's pressed again.
+  if sign_on(key) is some(sign) and @shows_typing() {
+    if not @form.ends_in(sign) {
+      @form.write_sign(sign)
+      @notice = Notice { tone: :refused, text: no_signs }
+      return :stray
+    }
+
+    @form.take_back(sign)
+  }
 
   // The / may have been a slip, so a key that means nothing to the menu does its usual work.
   if replace(edit @is_menu_open, false) {
@@ -169,12 +193,21 @@ pub fn Desk.press(edit self, key: Key, book: Book, now: Moment) -> Outcome {
   :typed
 }
 
+// Whether a box on the screen holds some of her typing. The open menu takes the boxes' place.
+pub fn Desk.shows_typing(self) -> Bool {
+  not @is_menu_open and @mode.has_boxes() and @form.has_typing()
+}
+
 fn Desk.enter(edit self, book: Book, now: Moment) -> Outcome {
   // An empty box holds the cursor, so a doubled Enter can't shift the next line along by a box.
   if @form.text(@form.at).is_empty() and not @mode.takes_blank() { return :typed }
   if not @form.is_at_end() and not (@mode.is_correction() and asks_to_strike(@form)) {
     @form.go_to(@form.at + 1)
     return :typed
+  }
+
+  if @form.fields.find_where(field => field.sign() is not none) is some(box) {
+    return @refuse(mistake(box, no_signs))
   }
 
   step = submit(@mode, @form, @current, book, now) catch problem {

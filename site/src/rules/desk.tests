@@ -33,9 +33,11 @@ fn Bench.file(edit self, ticket: Ticket) {
   @book.tickets.sort_by(other => other.number)
 }
 
-// A space stands for Enter.
+// A space stands for Enter, and an x for Escape.
 fn Bench.key_in(edit self, keys: Str) {
-  for key in keys.chars { @press(key_for("{key}", "") else :enter) }
+  for key in keys.chars {
+    @press(if key == 'x' { :cancel } else { key_for("{key}", "") else :enter })
+  }
 }
 
 fn Bench.ticket(self) -> Ticket { @book.ticket(@desk.current) else panic("no ticket is out") }
@@ -94,18 +96,18 @@ test "typing on past a refusal loses neither line's keys, and enters nothing" {
   expect bench.boxes() == ["9911", "41", "3.920"] and bench.ticket().lines.is_empty()
 }
 
-test "a stray / doesn't swallow the point after it" {
-  ticket = after("21 4 5/.5 ").ticket()
+test "the menu doesn't swallow a point" {
+  ticket = after("21 4 5//.5 ").ticket()
   expect ticket.lines.map(line => line.current?.gross else 0) == [550] and ticket.stamp() is none
 }
 
 test "nor does it swallow an Enter, or a digit that isn't on the menu" {
-  keys = each("21 4 2/0.5 ", "21 4 2/9 ", "21/ 4 5 ", "21 4 5./ 11 1 9 ")
+  keys = each("21 4 2//0.5 ", "21 4 2//9 ", "21// 4 5 ", "21 4 5.// 11 1 9 ")
   expect after(keys) == after(keys.replace("/", ""))
 }
 
 test "8 is an ordinary digit once the examples are off the menu" {
-  expect after("/8 21 4 2/8").boxes() == ["21", "4", "28"]
+  expect after("/8 21 4 2//8").boxes() == ["21", "4", "28"]
 }
 
 test "an Enter doesn't answer a question that the menu is covering" {
@@ -119,7 +121,7 @@ test "a ticket isn't opened on a wrong heading" {
 }
 
 test "a line that was put aside doesn't come back once it's written or cleared" {
-  var bench = after("21 4 3" + each("**", "+-", "++", "/4-", "/7", "+ +1 "))
+  var bench = after("21 4 3" + each("***", "++-", "+++", "//4-", "//7", "++ +1 "))
   expect bench.boxes() == ["21", "4", "3"]
   (key, lines) = each((Key.enter, 1), (Key.cancel, 0))
   bench.press(key)
@@ -142,6 +144,68 @@ test "a correction is dropped if its line is no longer on file" {
   var desk = copy after("21 4 3 * ").desk
   desk.catch_up(after("").book)
   expect desk == Desk { current: 1, mode: :weighing }
+}
+
+// Each set of boxes, with some of her typing in it. In the last three, the cursor has moved on to
+// text that the page filled in.
+const entries_under_way: List<Text> = [
+  "21 4 2", "21 ", "+ 1 1 6", "*1", "*1   4", "*0   7", "+1", "/31", "/41", "/5 3", "/67 2",
+  "*1 22 ", "*0 15 ", "/55 ",
+]
+
+test "in any set of boxes, one sign only lands, and what she types on saves nothing" {
+  before = after("21 4 3 " + entries_under_way[each(0..entries_under_way.size)])
+  (sign, at) = (each("/", "*", "+"), before.desk.form.at)
+  var bench = copy before
+  bench.key_in("{sign}7")
+  expect bench.boxes()[at] == "{before.desk.form.fields[at].typed()}{sign}7"
+  bench.key_in(" 1 2 ")
+  expect bench.book == before.book and bench.desk.mode == before.desk.mode
+}
+
+test "in any set of boxes, a sign pressed twice does what one press does with nothing typed" {
+  before = after("21 4 3 " + entries_under_way[each(0..entries_under_way.size)])
+  sign = each("/", "*", "+")
+  var twice = copy before, once = copy before
+  twice.key_in(sign.repeat(2))
+  once.desk.form = Form.blank(before.desk.form.fields.size)
+  once.key_in(sign)
+  expect Desk { ..twice.desk, form: once.desk.form, drafts: once.desk.drafts } == once.desk
+  if twice.desk.mode == before.desk.mode { expect twice.desk.form == before.desk.form }
+}
+
+test "text that the page filled in isn't her typing, and nor is a line that's put aside" {
+  (keys, mode) = each(
+    ("*1   *", Mode.weighing),
+    ("/5 +", Mode.parking),
+    ("21**+", Mode.parking),
+    ("21//+", Mode.parking),
+  )
+  expect after("21 4 3 {keys}").desk.mode == mode
+}
+
+test "only the sign that ends the current box is taken back" {
+  (keys, boxes) = each(("2+*+", "2+*+,,"), ("2/5/", "2/5/,,"), ("2+ +", "2+,+,"), ("2+//-", "2+,,"))
+  expect after(keys).boxes().join(",") == boxes
+}
+
+test "Enter puts the cursor on a sign in an earlier box" {
+  bench = after("21 +4 3 ")
+  expect bench.desk.form.at == 1 and bench.desk.notice?.tone == :refused
+}
+
+test "a 0 strikes nothing out while another box has a sign in it" {
+  var bench = after("21 4 3 *{each(0, 1)} 0")
+  for key in [Key.next, :park, :previous, :enter] { bench.press(key) }
+  expect bench.book == after("21 4 3 ").book and bench.desk.notice?.tone == :refused
+}
+
+test "the page's text comes back from under her signs, with another tab's change to it" {
+  var bench = after("21 4 3 *1 22  +/")
+  bench.book = after("21 4 3 *1   9 ").book
+  bench.desk.catch_up(bench.book)
+  bench.key_in("/-+")
+  expect bench.boxes() == ["22", "4", "9.00"]
 }
 
 fn with_examples() -> Bench {
@@ -242,7 +306,7 @@ test "two trucks' tickets agree with plain lists of what was keyed" (jobs: List<
 
 const bursts: List<Text> = [
   " ", " ", " ", "-", "*", "+", "/", ".", "0", "1", "2", "3", "4", "5", "6", "7", "8", "31 4 5 ",
-  "11 1 12.5 ",
+  "11 1 12.5 ", "**", "++", "//",
 ]
 
 test "however the pad is mashed, each box has its caption and all of it survives a reload" (
@@ -283,7 +347,7 @@ const stamp_movers: List<Text> = [
 
 test "she hears of every stamp that lands or is withdrawn, on any ticket" (picks: List<u8>) {
   var bench = with_examples()
-  for key in picks.map(pick => stamp_movers[pick % stamp_movers.size]).join("").chars {
+  for key in picks.map(pick => stamp_movers[pick % stamp_movers.size]).join("x").chars {
     before = bench.book.tickets.map(ticket => ticket.stamp())
     bench.key_in("{key}")
     var moved = List<Grade?>()

@@ -2,12 +2,20 @@
 // next key goes to the right box even if the screen hasn't caught up.
 import json { Json }
 
-// A box is prefilled if the page wrote its text and she hasn't touched it.
-pub data Field { text: Text = "", is_prefilled: Bool = false }
+// A box is prefilled if the page wrote its text and she hasn't touched it. `covered` keeps that
+// text while only signs have been typed over it, since she may yet take them back.
+pub data Field { text: Text = "", is_prefilled: Bool = false, covered: Text? = none }
+  where covered is none or not (is_prefilled or text.is_empty())
 
 // What she typed herself.
 pub fn Field.typed(self) -> Str {
   if @is_prefilled { "" } else { @text }
+}
+
+// A sign that has landed in this box, if any has.
+pub fn Field.sign(self) -> Char? {
+  signs: [u8; 3] = ['/', '*', '+']
+  Char(try signs.first_where(sign => @text.has(sign)))
 }
 
 pub data Form { fields: List<Field>, at: Size = 0 } where at < fields.size
@@ -33,6 +41,10 @@ pub fn Form.is_blank(self) -> Bool { @fields.all(field => field.text.is_empty())
 
 pub fn Form.is_at_end(self) -> Bool { @at == @fields.size - 1 }
 
+pub fn Form.has_typing(self) -> Bool { @fields.any(field => not field.typed().is_empty()) }
+
+pub fn Form.ends_in(self, sign: Char) -> Bool { @fields[@at].typed().ends_with("{sign}") }
+
 // A box takes every key, however long or senseless its text gets. Dropping a second point would
 // turn 1.2.5 into a weight that she never read off the scale.
 pub fn Form.write(edit self, key: Char) {
@@ -43,10 +55,29 @@ pub fn Form.write(edit self, key: Char) {
   @fields[@at] = Field { text: "{@fields[@at].typed()}{key}" }
 }
 
+pub fn Form.write_sign(edit self, sign: Char) {
+  field = @fields[@at]
+  covered = if field.is_prefilled { some(field.text) } else { field.covered }
+  @fields[@at] = Field { text: "{field.typed()}{sign}", covered }
+}
+
+// Leaves the current box as it was before `sign` landed there.
+pub fn Form.take_back(edit self, sign: Char) {
+  field = @fields[@at]
+  rest = field.text.trim_suffix("{sign}")
+  @fields[@at] = if rest.is_empty() and field.covered is some(text) {
+    Field { text, is_prefilled: true }
+  } else {
+    Field { text: rest, covered: field.covered }
+  }
+}
+
 // The boxes that she hasn't touched take their texts from `fresh`.
 pub fn Form.refresh(edit self, fresh: Form) {
   for at, field in fresh.fields {
-    if at < @fields.size and @fields[at].is_prefilled { @fields[at].text = field.text }
+    if at >= @fields.size { return }
+    if @fields[at].is_prefilled { @fields[at].text = field.text }
+    if @fields[at].covered is not none { @fields[at].covered = field.text }
   }
 }
 

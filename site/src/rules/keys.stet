@@ -28,6 +28,14 @@ table named_key(name: Str) -> Key? {
   else               => none
 }
 
+// The keys that turn away from the boxes, by the signs that they have on them.
+pub table sign_on(key: Key) -> Char? {
+  :menu    => '/'
+  :correct => '*'
+  :park    => '+'
+  else     => none
+}
+
 test "the pad's digits work with Num Lock on or off" {
   expect key_for("4", "Numpad4") == :character('4')
   expect key_for("ArrowLeft", "Numpad4") == :character('4')

@@ -49,6 +49,16 @@ pub spec fn stray_sign(desk: Desk, key: Key) -> Char? {
   if desk.form.fields[desk.form.at].typed().ends_with("{sign}") { none } else { sign }
 }
 
+pub spec fn repeated_sign(desk: Desk, key: Key) -> Char? {
+  if stray_sign(desk, key) is none { sign_amid_typing(desk, key) } else { none }
+}
+
+// The boxes say what they did, but for a sign that this key has taken back.
+pub spec fn keeps_boxes(before: Desk, key: Key, after: Form) -> Bool {
+  sign = repeated_sign(before, key) else return after.fields == before.form.fields
+  gains(sign, after, before.form)
+}
+
 pub spec fn holds_sign(form: Form) -> Bool {
   any field in form.fields {
     field.text.has('/') or field.text.has('*') or field.text.has('+')
@@ -66,10 +76,24 @@ pub spec fn keeps_half_typed(before: Desk, after: Desk, number: Int?) -> Bool {
   half_typed(before, number) is none or half_typed(after, number) == half_typed(before, number)
 }
 
+// The line that was showing is as it was before `sign` landed, unless the sign was all of it.
+pub spec fn loses_only(sign: Char, before: Desk, after: Desk) -> Bool {
+  if half_typed(after, before.current) is some(line) and gains(sign, line, before.form) {
+    return true
+  }
+
+  every at, field in before.form.fields {
+    if at == before.form.at { field.text == "{sign}" } else { field.text.is_empty() }
+  }
+}
+
 pub spec fn keeps_typing(before: Form, after: Form) -> Bool {
   after.at == before.at
     and after.fields.size == before.fields.size
-    and every at, field in before.fields { field.is_prefilled or after.fields[at] == field }
+    and every at, field in before.fields {
+      after.fields[at].typed() == field.typed()
+        and after.fields[at].is_prefilled == field.is_prefilled
+    }
 }
 
 pub spec fn has_stale_draft(desk: Desk) -> Bool {
@@ -85,7 +109,7 @@ pub spec fn works_on_line(desk: Desk, key: Key, book: Book, number: Int?) -> Boo
     :character(_) => (is_showing or gives_way) and not picks_command(desk, key, book)
     :erase | :cancel => is_showing and not desk.is_menu_open
     :enter | :previous | :next => is_showing
-    :correct | :park | :menu => false
+    :correct | :park | :menu => is_showing and sign_amid_typing(desk, key) is not none
   }
 }
 

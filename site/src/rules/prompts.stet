@@ -5,6 +5,7 @@ import ./corrections { setup_for }
 import ./desk { Desk }
 import ./entries { explained, read_weighing, tub_for }
 import ./form { Form }
+import ./hints { mending_advice }
 import ./materials { material_for }
 import ./ticket { Ticket }
 
@@ -14,6 +15,12 @@ pub data Caption { label: Text, echo: Text = "", is_wrong: Bool = false }
 pub data Prompt { title: Text, help: Text, captions: List<Caption> = [] }
 
 pub fn prompt_for(desk: Desk, book: Book) -> Prompt {
+  var prompt = usual_prompt(desk, book)
+  if mending_advice(desk) is some(advice) { prompt.help = advice }
+  prompt
+}
+
+fn usual_prompt(desk: Desk, book: Book) -> Prompt {
   if desk.is_menu_open {
     return Prompt { title: "Menu", help: "Press the number of what you want. / goes back." }
   }

@@ -1,6 +1,7 @@
 // The foot of the sheet, where the typing shows.
 import ../cabinet
 import ../rules/form { Field }
+import ../rules/hints { notice_text }
 import ../rules/prompts { Caption, prompt_for }
 import ../station
 
@@ -29,7 +30,7 @@ pub view EntryStrip() {
       if station.desk.notice is some(notice) {
         <p class="notice tone-{notice.tone.name}">
           if notice.tone is :refused { <b>"Refused. "</b> }
-          {notice.text}
+          {notice_text(notice, station.desk)}
         </p>
       } else {
         <p>{@prompt.help}</p>

@@ -1,6 +1,6 @@
 // Slips of the finger. The page opens on example No. 8.
 import test_tabs { BrowserTab, css, open_tab }
-import ../helpers { SilentSpeaker, boxes, key_in, lines, message, range, stamp }
+import ../helpers { SilentSpeaker, boxes, hold, key_in, lines, message, range, stamp }
 import ../sound { Speaker }
 
 with test_tabs, Speaker = SilentSpeaker {}
@@ -46,4 +46,48 @@ test "a stray * doesn't overwrite an earlier line, and nor does a correction wit
   expect message(tab).starts_with("Refused.")
   key_in(tab, "**")
   expect boxes(tab) == ["", "", ""] and lines(tab) == ["1 21 Film, bags 3.90 1.40 2.50"]
+}
+
+test "+ twice parks a half-typed line, which comes back as she left it" {
+  tab = on_ticket_9()
+  key_in(tab, "21 4 2++7 ")
+  expect tab.is_visible("No. 0007")
+  key_in(tab, "+9 ")
+  expect tab.is_visible("No. 0009") and boxes(tab) == ["21", "4", "2"]
+  key_in(tab, ".5 ")
+  expect lines(tab) == ["1 21 Film, bags 2.50 1.40 1.10"]
+}
+
+test "/ twice releases the driver with a line half typed, and so does one click on the menu" {
+  tab = open_tab("/")
+  key_in(tab, "11 1 12.5 31 4")
+  expect stamp(tab) == "Accept"
+  if each(true, false) {
+    key_in(tab, "//1")
+  } else {
+    tab.click(css(".commands button", showing: "Release driver"))
+  }
+
+  expect tab.is_visible("Driver released 9:00 AM") and boxes(tab) == ["31", "4", ""]
+}
+
+test "a sign that's held down counts as one press" {
+  sign = each("/", "*", "+")
+  tab = open_tab("/")
+  key_in(tab, "21")
+  hold(tab, sign, 1)
+  expect boxes(tab) == ["21{sign}", "", ""]
+}
+
+test "she is told to press a sign again only while that would take it out" {
+  tab = open_tab("/")
+  key_in(tab, "2+")
+  expect message(tab)
+    == "Refused. A sign can't be part of an entry. Erase the +, or press it again if you meant it."
+  key_in(tab, "1")
+  expect message(tab).ends_with("entry. Erase the +, or press Esc to drop the entry.")
+  tab.reload()
+  expect message(tab) == "Erase the +, or press Esc to drop the entry."
+  key_in(tab, "--")
+  expect message(tab).starts_with("Key the tub")
 }

@@ -28,9 +28,9 @@ test "striking a line out withdraws the stamp, and writing it again brings that 
 
 test "an impossible correction is refused, and dropping it brings back the half-typed line" {
   tab = open_tab("/")
-  key_in(tab, "22 6 1.*1   99 ")
+  key_in(tab, "22 6 1.**1   99 ")
   expect boxes(tab) == ["11", "1", "99"] and message(tab).contains("only 36.50 kg")
-  key_in(tab, "*5")
+  key_in(tab, "**5")
   expect boxes(tab) == ["22", "6", "1.5"] and lines(tab).size == 5
   expect balance(tab) == "44.90 kg, 3.25 kg, 11.85 kg, 60.00 kg"
 }
@@ -49,7 +49,7 @@ test "a void ticket takes no lines until it's brought back" {
   tab = open_tab("/")
   key_in(tab, "*0 0 22 6 2 ")
   expect stamp(tab) == "Void" and message(tab).starts_with("Refused. This ticket is void.")
-  key_in(tab, "*0     ")
+  key_in(tab, "**0     ")
   expect stamp(tab) == "" and lines(tab).last() == "6 22 Textiles 2.00 1.35 0.65"
 }
 

@@ -39,9 +39,9 @@ test "the examples aren't counted against a real truck's route" {
 
 test "a listed ticket is brought out by its number, and - goes back to her typing" {
   tab = open_tab("/")
-  key_in(tab, "21 4/3 -")
+  key_in(tab, "21 4//3 -")
   expect boxes(tab) == ["21", "4", ""]
-  key_in(tab, "/46 ")
+  key_in(tab, "//46 ")
   expect stamp(tab) == "Reject"
 }
 

@@ -6,7 +6,7 @@ with test_tabs, Speaker = SilentSpeaker {}
 
 test "the driver is released only on a stamp, and the ticket then leaves the yard" {
   tab = open_tab("/")
-  key_in(tab, "11 1 12/1")
+  key_in(tab, "11 1 12//1")
   expect message(tab).starts_with("Refused. There's no stamp yet.")
   key_in(tab, ".5 /1")
   expect tab.texts(css("main .stamp span")) == ["Driver released 9:00 AM"]
@@ -53,7 +53,7 @@ test "each of the pad's other keys does what the real one does" {
 
 test "the menu relabels the pad, and closes without losing any of her typing" {
   tab = open_tab("/")
-  key_in(tab, "21/")
+  key_in(tab, "21//")
   expect tab.texts(css(".pad-key.offered")).first() == "1 Release driver"
   (key, tub) = each(("/", "21"), ("escape", "21"), ("-", "21"), ("enter", "21"), ("0", "210"))
   tab.press(key)

@@ -27,7 +27,7 @@ test "a slip that's asked for too early says that it's no result" {
 
 test "a digit that's typed at the slip lands on the ticket" {
   tab = open_tab("/")
-  key_in(tab, "2/21")
+  key_in(tab, "2//21")
   expect boxes(tab) == ["21", "", ""]
 }
 

@@ -6,7 +6,7 @@ with test_tabs, Speaker = SilentSpeaker {}
 
 test "a ticket is parked for a new truck, and comes back with its half-typed line" {
   tab = open_tab("/")
-  key_in(tab, "22 6 2.+ 31 440 50 ")
+  key_in(tab, "22 6 2.++ 31 440 50 ")
   expect range(tab) == "0.0% to 100.0%" and tab.is_visible("No tubs have been weighed yet.")
   key_in(tab, "21 5 12 31")
   expect tab.texts(css(".stubs button")) == [
@@ -15,7 +15,7 @@ test "a ticket is parked for a new truck, and comes back with its half-typed lin
     "No. 9 Truck 440 · Reject",
     "New truck",
   ]
-  key_in(tab, "+8 5")
+  key_in(tab, "++8 5")
   expect boxes(tab) == ["22", "6", "2.5"]
   expect balance(tab) == "44.90 kg, 3.25 kg, 11.85 kg, 60.00 kg"
   tab.click(css(".stubs button", showing: "No. 9"))
@@ -37,9 +37,9 @@ test "a ticket that isn't in the book is refused" {
   expect message(tab) == "Refused. There's no ticket 80." and boxes(tab) == ["80"]
 }
 
-test "hitting + for Enter doesn't throw a correction away" {
+test "trying to park doesn't throw a correction away" {
   tab = open_tab("/")
-  key_in(tab, "*3   3.25+")
+  key_in(tab, "*3   3.25++")
   expect boxes(tab) == ["31", "4", "3.25"] and message(tab).starts_with("Refused. Finish")
   tab.click("New truck")
   key_in(tab, " ")
