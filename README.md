@@ -37,7 +37,8 @@ Backspace, Tab, Escape and the left and right arrows work too, and Num Lock may 
 the current box as a digit would, with a buzz, and Enter won't accept the entry. She erases the sign,
 or presses it again, which takes it out and does its usual work. So with a line half typed, `//1`
 releases the driver and `++7` Enter brings out No. 7. Text that the page filled in isn't her typing,
-and a click on a stub or a menu command needs no second one.
+and a click on a stub or a menu command needs no second one. The hints, the pad and the menu show
+the presses that work just then.
 
 ## Open questions
 

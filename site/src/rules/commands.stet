@@ -42,5 +42,5 @@ pub fn Command.step(self, current: Int?, book: Book, now: Moment) -> Step {
 fn release(before: Ticket, now: Moment) -> Step {
   var ticket = before
   ticket.release_driver(now)
-  written(before, ticket, "Truck {ticket.heading.truck} is released. Press + for the next truck.")
+  written(before, ticket, "Truck {ticket.heading.truck} is released.", hint: :next_truck)
 }

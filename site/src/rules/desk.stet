@@ -272,7 +272,8 @@ fn Desk.leave_for(edit self, step: Step) -> Outcome {
   }
 
   if @mode.is_correction() {
-    return @decline("Finish this correction with Enter, or drop it with *.")
+    @notice = Notice { tone: :refused, text: "", hint: :finish_correction }
+    return :refused
   }
 
   if @mode.is_main_work() and not @form.is_blank() { @drafts[@current] = @form }

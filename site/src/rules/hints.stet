@@ -1,11 +1,37 @@
 // The words that name keys. What a key does depends on what's in the boxes, and a notice stays up
 // while she types, so these are worked out afresh from the desk after every key.
 import ./desk { Desk }
-import ./modes { Notice }
+import ./keys { Key, sign_on }
+import ./modes { Hint, Notice }
+
+// Whether one press of this key would only land in the box.
+pub fn needs_two_presses(key: Key, desk: Desk) -> Bool {
+  sign_on(key) is some(sign) and desk.shows_typing() and not desk.form.ends_in(sign)
+}
+
+pub fn presses(key: Key, desk: Desk) -> Text {
+  sign = sign_on(key) else panic("only a sign can need a second press")
+  if needs_two_presses(key, desk) { "{sign} twice" } else { "{sign}" }
+}
+
+// − leaves a sheet only when it has nothing to erase.
+pub fn back_key(desk: Desk) -> Text {
+  if desk.form.is_blank() { "−" } else { "Esc" }
+}
+
+pub fn hint_text(hint: Hint, desk: Desk) -> Text {
+  match hint {
+    :release => "Press {presses(:menu, desk)} then 1 to release the driver."
+    :next_truck => "Press {presses(:park, desk)} for the next truck."
+    :finish_correction =>
+      "Finish this correction with Enter, or drop it with {presses(:correct, desk)}."
+    :another_tub => "Key another, or {back_key(desk)} to go back."
+  }
+}
 
 pub fn notice_text(notice: Notice, desk: Desk) -> Text {
-  advice = mending_advice(desk) else return notice.text
-  "{notice.text} {advice}"
+  advice = mending_advice(desk) else hint_text(notice.hint else return notice.text, desk)
+  "{notice.text} {advice}".trim()
 }
 
 // What she has to do before Enter will take the entry, if anything.

@@ -32,7 +32,10 @@ pub fn Mode.takes_blank(self) -> Bool {
 
 pub type Tone = done | stamped | withdrawn | refused
 
-pub data Notice { tone: Tone, text: Text }
+// What a notice goes on to suggest. hints.stet words it, for the keys that would do it just then.
+pub type Hint = release | next_truck | finish_correction | another_tub
+
+pub data Notice { tone: Tone, text: Text, hint: Hint? = none }
 
 pub Mode is Json
 
@@ -50,8 +53,8 @@ pub data Step { to: Destination, effect: Effect? = none, notice: Notice? = none 
 pub fn errand(mode: Mode, form: Form = Form.blank(1)) -> Step { Step { to: :errand(mode, form) } }
 
 // Saves a changed ticket, and says so if the change has moved its stamp.
-pub fn written(before: Ticket, after: Ticket, report: Str) -> Step {
-  var notice = Notice { tone: :done, text: report }
+pub fn written(before: Ticket, after: Ticket, report: Str, hint: Hint? = none) -> Step {
+  var notice = Notice { tone: :done, text: report, hint }
   if before.stamp() != after.stamp() {
     if before.stamp() is some(grade) {
       notice.text.add(" The {grade.name} stamp is withdrawn.")
@@ -59,7 +62,8 @@ pub fn written(before: Ticket, after: Ticket, report: Str) -> Step {
     }
 
     if after.stamp() is some(grade) {
-      notice.text.add(" The load is {grade.past}. Press / then 1 to release the driver.")
+      notice.text.add(" The load is {grade.past}.")
+      notice.hint = :release
     }
 
     notice.tone = if before.stamp() is none { :stamped } else { :withdrawn }

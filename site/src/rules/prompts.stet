@@ -5,9 +5,8 @@ import ./corrections { setup_for }
 import ./desk { Desk }
 import ./entries { explained, read_weighing, tub_for }
 import ./form { Form }
-import ./hints { mending_advice }
+import ./hints { back_key, hint_text, mending_advice, presses }
 import ./materials { material_for }
-import ./ticket { Ticket }
 
 pub data Caption { label: Text, echo: Text = "", is_wrong: Bool = false }
 
@@ -34,33 +33,33 @@ fn usual_prompt(desk: Desk, book: Book) -> Prompt {
     }
     :weighing => Prompt {
       title: "Line {lines.size + 1}",
-      help: weighing_help(book.ticket(desk.current)),
+      help: weighing_help(desk, book),
       captions: line_captions(desk.form, book.setup),
     }
     :picking_line => Prompt {
       title: "Correct",
-      help: "Key a line's number, or 0 for the route, truck and sample. * goes back.",
+      help: "Key a line's number, or 0 for the route, truck and sample. {presses(:correct, desk)} goes back.",
       captions: [Caption { label: "Line" }],
     }
     :correcting_line(index) => Prompt {
       title: "Correct line {index + 1}",
-      help: "Type over what's wrong, and Enter keeps the rest. Tub 0 strikes the line out. * goes back.",
+      help: "Type over what's wrong, and Enter keeps the rest. Tub 0 strikes the line out. {presses(:correct, desk)} goes back.",
       captions: line_captions(desk.form, setup_for(lines.get(index), book.setup)),
     }
     :correcting_heading => Prompt {
       title: "Correct heading",
-      help: "Type over what's wrong, and Enter keeps the rest. Route 0 voids the ticket. * goes back.",
+      help: "Type over what's wrong, and Enter keeps the rest. Route 0 voids the ticket. {presses(:correct, desk)} goes back.",
       captions: heading_captions(),
     }
     :parking => Prompt {
       title: "Park",
-      help: "Enter starts a new truck. + goes to the next one waiting. Or key any ticket's number.",
+      help: parking_help(desk),
       captions: [ticket_caption(desk.form, book)],
     }
     :printing => Prompt { title: "Print slip", help: "Enter prints it. − goes back." }
     :comparing(_) | :browsing(_) => Prompt {
       title: "Bring out",
-      help: "Key a ticket's number to see it in full. − goes back.",
+      help: "Key a ticket's number to see it in full. {back_key(desk)} goes back.",
       captions: [ticket_caption(desk.form, book)],
     }
     :removing_examples => Prompt {
@@ -74,25 +73,32 @@ fn usual_prompt(desk: Desk, book: Book) -> Prompt {
     }
     :setting_tubs => Prompt {
       title: "Weigh a tub",
-      help: "Key a new or listed tub and its empty weight, or 0 to take it off the list. − goes back.",
+      help: "Key a new or listed tub and its empty weight, or 0 to take it off the list. {back_key(desk)} goes back.",
       captions: [Caption { label: "Tub" }, Caption { label: "Empty kg" }],
     }
   }
 }
 
-fn weighing_help(out: Ticket?) -> Text {
+fn weighing_help(desk: Desk, book: Book) -> Text {
   usual = "Key the tub, the material and the scale reading, with Enter after each."
-  ticket = out else return usual
+  ticket = book.ticket(desk.current) else return usual
   if ticket.is_void { return explained(:void).reason }
   if ticket.release is not none {
-    return "The driver is released. Sort on if you like, or press + for the next truck."
+    return "The driver is released. Sort on if you like, or press {presses(:park, desk)} for the next truck."
   }
 
-  if ticket.stamp() is not none {
-    return "The load is called. Press / then 1 to release the driver."
-  }
+  if ticket.stamp() is not none { return "The load is called. {hint_text(:release, desk)}" }
 
-  if ticket.is_example { "{usual} Try 11 Enter, 1 Enter, 12.5 Enter." } else { usual }
+  so_far = desk.form.fields.map(field => field.text).join(" ")
+  if ticket.is_example and "11 1 12.5".starts_with(so_far.trim_end()) { "{usual} Try 11 Enter, 1 Enter, 12.5 Enter." } else { usual }
+}
+
+fn parking_help(desk: Desk) -> Text {
+  if desk.form.is_blank() {
+    "Enter starts a new truck. + goes to the next one waiting. Or key any ticket's number."
+  } else {
+    "Enter brings out this ticket. {presses(:park, desk)} goes to the next truck waiting."
+  }
 }
 
 fn heading_captions() -> List<Caption> {

@@ -96,7 +96,7 @@ pub fn change_tub(form: Form, before: Setup) -> Step {
   Step {
     to: :errand(:setting_tubs, Form.blank(2)),
     effect: :set_up(setup, []),
-    notice: Notice { tone: :done, text: "{text} Key another, or − to go back." },
+    notice: Notice { tone: :done, text, hint: :another_tub },
   }
 }
 

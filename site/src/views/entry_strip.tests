@@ -91,3 +91,47 @@ test "she is told to press a sign again only while that would take it out" {
   key_in(tab, "--")
   expect message(tab).starts_with("Key the tub")
 }
+
+test "each hint names presses that work just then, even in a notice that she has typed past" {
+  (keys, hint, presses, outcome) = each(
+    ("11 1 12.5 ", "accepted. Press / then 1 to", "/1", "Driver released 9:00 AM"),
+    ("11 1 12.5 3", "accepted. Press / twice then 1 to", "//1", "Driver released 9:00 AM"),
+    ("11 1 12.5 3-", "accepted. Press / then 1 to", "/1", "Driver released 9:00 AM"),
+    ("11 1 12.5 3***", "called. Press / twice then 1 to", "//1", "Driver released 9:00 AM"),
+    ("11 1 12.5 /1", "Press + for the next", "+", "Park"),
+    ("11 1 12.5 3//1", "Press + twice for the next", "++", "Park"),
+    ("+1 3", "press + twice for the next", "++", "Park"),
+    ("+", ". + goes to the next", "+", "No. 0007"),
+    ("+1", ". + twice goes to the next", "++", "No. 0007"),
+    ("+1", "Enter brings out this ticket.", " ", "No. 0001"),
+    ("*", ". * goes back", "*", "Line 6"),
+    ("*1", ". * twice goes back", "**", "Line 6"),
+    ("*1 ", ". * goes back", "*", "Line 6"),
+    ("*1 2", ". * twice goes back", "**", "Line 6"),
+    ("*0 2", ". * twice goes back", "**", "Line 6"),
+    ("*1 +", "Refused. Finish this correction with Enter, or drop it with *.", "*", "Line 6"),
+    ("*1 2++", "drop it with * twice.", "**", "Line 6"),
+    ("/4", ". − goes back", "-", "Line 6"),
+    ("/631 .6 ", "Key another, or − to go back.", "-", "Line 6"),
+  )
+  tab = open_tab("/")
+  key_in(tab, keys)
+  expect message(tab).contains(hint)
+  key_in(tab, presses)
+  expect tab.is_visible(outcome)
+}
+
+test "a sheet offers Esc as the way back once − would erase" {
+  tab = open_tab("/")
+  key_in(tab, each("/31", "/41", "/63", "/631 .6 3"))
+  expect message(tab).contains(" Esc ") and not message(tab).contains("−")
+  tab.press("escape")
+  expect tab.is_visible("Line 6")
+}
+
+test "the example's keys are offered only while she is following them" {
+  (keys, is_offered) = each(("", true), ("11 1 12", true), ("11 4", false))
+  tab = open_tab("/")
+  key_in(tab, keys)
+  expect message(tab).contains("Try 11 Enter") == is_offered
+}

@@ -37,6 +37,7 @@
 }
 
 .pad-key b { font-size: 1.3rem; font-weight: 700; }
+.pad-key small { position: absolute; top: 0.5rem; right: 0.35rem; color: var(--yellow); font: inherit; }
 .pad-key:nth-child(-n + 6) { --cap: #475854; color: #f4f2ea; }
 .clean { --cap: #c6e3c4; }
 .dirty { --cap: #f4c1b8; }

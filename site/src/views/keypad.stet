@@ -1,6 +1,7 @@
 // A picture of the number pad that says what each key does now. It can be tapped too.
 import ../cabinet
 import ../rules/commands { command_for }
+import ../rules/hints { needs_two_presses }
 import ../rules/keys { Key }
 import ../rules/materials { Material }
 import ../station
@@ -54,6 +55,7 @@ view PadKey(pressed: Key, place: HtmlName, face: Str, legend: Str, ...button) {
     ...
   >
     <b>{face}</b>" "<span>{legend}</span>
+    if needs_two_presses(pressed, station.desk) { " " <small>"twice"</small> }
     if station.last_key == pressed { <i key={station.key_count}></i> }
   </button>
 }

@@ -8,6 +8,7 @@ import ../rules/grading { Limits }
 import ../rules/history { LoadPage, LoadRow, average_share, earlier_loads, page_of, track_record }
 import ../rules/materials { Material }
 import ../rules/ticket { Ticket }
+import ../station
 import ./gauge { RowGauge }
 import ./masthead { Masthead }
 
@@ -82,7 +83,10 @@ view LoadTable(page: LoadPage, current: Int?, limits: Limits) {
     }
   </data_table.Table>
   if page.count > 1 {
-    <p class="printed">"Page {page.number} of {page.count} · Enter turns the page"</p>
+    <p class="printed">
+      "Page {page.number} of {page.count}"
+      if station.desk.form.is_blank() { " · Enter turns the page" }
+    </p>
   }
 }
 

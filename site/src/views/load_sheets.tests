@@ -56,6 +56,9 @@ test "a full page of loads fits a small laptop, and Enter turns to the rest" {
   expect rows.all(row => row.y + row.height <= table.y + table.height)
   key_in(tab, " ")
   expect tab.texts(css(".loads td:first-child")) == ["9"]
+  expect tab.is_visible("Page 2 of 2 · Enter turns the page")
+  key_in(tab, "9")
+  expect tab.is_visible("Page 2 of 2")
 }
 
 test "the comparison's bars are as tall as their figures" {

@@ -7,7 +7,7 @@ h2.printed { margin: 0 0.5rem 0.4rem; color: #aebdb6; }
 .commands button:hover { background: #ffffff1a; }
 
 kbd { width: 1.45rem; padding: 0; border: 0; border-radius: 0.25rem; color: #f4f2ea; background: #475854; box-shadow: inset 0 -2px #0004; font: 700 0.95rem/1.45rem var(--font-form); text-align: center; }
-kbd + kbd { margin-right: 0.45rem; color: #20241f; background: #e9e5d8; }
+kbd:last-of-type { margin-right: 0.45rem; color: #20241f; background: #e9e5d8; }
 
 .tubs { display: grid; grid-template-columns: repeat(3, 1fr); gap: 0.2rem 0.5rem; margin: 0 0.5rem; font: 0.95rem var(--font-typed); }
 .tubs div { display: flex; gap: 0.5rem; }

@@ -2,16 +2,20 @@
 import ../cabinet
 import ../rules/amounts { kilos }
 import ../rules/commands { menu }
+import ../rules/hints { needs_two_presses }
 import ../station
 import ./keypad { Keypad }
 
 pub view Sidebar() {
+  live opener: Text = if needs_two_presses(:menu, station.desk) { "//" } else { "/" }
+
   <aside>
     <Keypad/>
     <section class="commands" class.is-open={station.desk.is_menu_open} aria-label="Menu">
       for command in menu(cabinet.book) {
         <button type="button" class="plain" tabindex="-1" on.click={station.run(command)}>
-          <kbd>"/"</kbd><kbd>"{command.digit}"</kbd>" {command.label}"
+          if not station.desk.is_menu_open { <kbd>{@opener}</kbd> }
+          <kbd>"{command.digit}"</kbd>" {command.label}"
         </button>
       }
     </section>

@@ -38,10 +38,10 @@ test "the pad on the screen types as the real one does, and Enter doesn't press 
 test "each of the pad's other keys does what the real one does" {
   (label, key) = each(
     ("Esc Clear", "escape"),
-    ("/ Menu", "/"),
-    ("* Correct", "*"),
+    ("/ Menu twice", "/"),
+    ("* Correct twice", "*"),
     ("− Erase", "-"),
-    ("+ Park, next truck", "+"),
+    ("+ Park, next truck twice", "+"),
     (".", "."),
   )
   (clicked, typed) = (open_tab("/"), open_tab("/"))
@@ -68,4 +68,19 @@ test "Tab and a click move among the boxes, and Escape clears them" {
   expect boxes(tab) == ["21", "5", "3"]
   tab.press("escape")
   expect boxes(tab) == ["", "", ""]
+}
+
+test "the pad and the menu show the presses that would work just then" {
+  (keys, release, signs) = each(
+    ("", "/1", "/ Menu; * Correct; + Park, next truck"),
+    ("31", "//1", "/ Menu twice; * Correct twice; + Park, next truck twice"),
+    ("31/", "/1", "/ Menu; * Correct twice; + Park, next truck twice"),
+    ("31//", "1", "/ Menu; * Correct; + Park, next truck"),
+  )
+  tab = open_tab("/")
+  key_in(tab, "11 1 12.5 {keys}")
+  expect tab.texts(css(".pad-key")).filter(label => "/*+".has(label[0])).join("; ") == signs
+  expect tab.texts(css(".commands button:first-child kbd")).join("") == release
+  key_in(tab, release)
+  expect tab.is_visible("Driver released 9:00 AM")
 }
