@@ -1,4 +1,4 @@
-// Slips of the finger. The page opens on example No. 8.
+// Slipped fingers and missed buzzes. The page opens on example No. 8.
 import test_tabs { BrowserTab, css, open_tab }
 import ../helpers { SilentSpeaker, boxes, hold, key_in, lines, message, range, stamp }
 import ../sound { Speaker }
@@ -134,4 +134,26 @@ test "the example's keys are offered only while she is following them" {
   tab = open_tab("/")
   key_in(tab, keys)
   expect message(tab).contains("Try 11 Enter") == is_offered
+}
+
+test "her next tub doesn't join a refused line, even after parking or a reload" {
+  tab = open_tab("/")
+  for at, keys in ["21 4 0 11 ", " ", "++7 +8  ", " "] {
+    if at == 3 { tab.reload() }
+    key_in(tab, keys)
+    expect lines(tab).size == 5 and range(tab) == "5.5% to 25.2%" and stamp(tab) == ""
+    expect boxes(tab) == ["21", "4", "011"]
+    expect message(tab).starts_with("Refused.") and message(tab).contains("Erase first")
+  }
+
+  key_in(tab, "---2.4 ")
+  expect lines(tab).last() == "6 21 Film, bags 2.40 1.40 1.00" and range(tab) == "7.1% to 25.2%"
+}
+
+test "her first tub doesn't join a refused sample's weight" {
+  tab = open_tab("/")
+  key_in(tab, "+ 1 1 0 21 ")
+  expect tab.is_visible("New ticket") and boxes(tab) == ["1", "1", "021"]
+  key_in(tab, "---60 ")
+  expect tab.is_visible("No. 0009") and tab.texts(css("main .particulars dd"))[2] == "60.00"
 }
