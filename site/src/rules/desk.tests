@@ -1,6 +1,7 @@
 import ./book { Setup }
 import ./examples { example_tickets }
 import ./grading { Grade }
+import ./hints { notice_text }
 import ./keys { key_for }
 import ./lines { Weighing }
 import ./materials { Material }
@@ -206,6 +207,47 @@ test "the page's text comes back from under her signs, with another tab's change
   bench.desk.catch_up(bench.book)
   bench.key_in("/-+")
   expect bench.boxes() == ["22", "4", "9.00"]
+}
+
+// Each kind of entry that saves something, as far as the Enter that's refused.
+const refused_entries: List<Text> = [
+  "21 4 0 ", "2 4 3 ", "+ 1 1 0 ", "+ 0 1 6 ", "*1   0 ", "*0   1 ", "/525  ", "/5 1 ", "/60 2 ",
+  "/67 . ",
+]
+
+type Move = add_digit | erase | enter | step_back | open_menu | turn_away | reload
+
+test "what's typed on top of a refused entry is saved only once she has erased" (
+  moves: List<Move>,
+) {
+  var bench = after("21 4 3 " + refused_entries[each(0..refused_entries.size)])
+  var has_added = false, has_erased = false
+  for move in moves {
+    before = bench.desk.form
+    match move {
+      :add_digit => bench.key_in("1")
+      :erase => bench.key_in("-")
+      :step_back => bench.press(:previous)
+      :open_menu => if bench.desk.shows_typing() { bench.key_in("//-") }
+      :turn_away => if bench.desk.mode.is_main_work() { bench.key_in("++-") }
+      :reload => bench.desk = json.decode<Desk>(json.encode(bench.desk))
+      :enter => {
+        for _ in before.fields { bench.press(:next) }
+        outcome = bench.desk.press(:enter, bench.book, Clock.now())
+        if outcome is :typed { continue }
+        must_erase = has_added and not has_erased
+        expect outcome is :refused or not must_erase
+        notice = bench.desk.notice else panic("she is told how each entry ends")
+        expect notice_text(notice, bench.desk).contains("Erase first") == must_erase
+        if outcome is :done(_) { return }
+        (has_added, has_erased) = (must_erase, false)
+      }
+    }
+
+    if bench.desk.form.is_blank() { return }
+    if move is :add_digit { has_added = true }
+    if move is :erase and bench.desk.form.fields != before.fields { has_erased = true }
+  }
 }
 
 fn with_examples() -> Bench {
