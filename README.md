@@ -40,13 +40,10 @@ releases the driver and `++7` Enter brings out No. 7. Text that the page filled 
 and a click on a stub or a menu command needs no second one. The hints, the pad and the menu show
 the presses that work just then.
 
-## Open questions
-
-This can put a wrong stamp on a load, so settle it before the page is used on real trucks.
-
-- **Should a refused line need mending before it's entered again?** Keys typed after a refusal are
-  added to it, so that none is lost. If she misses the buzz, a refused reading of `0` and her next tub,
-  `11`, are written as 11 kg. The alternative is to refuse Enter until she has erased something.
+**A missed buzz.** Keys typed after a refused entry still land. But once she has added any, Enter
+refuses that entry until she has erased something since the last refusal, and Escape clears it. This
+goes for every entry that saves something, and outlasts parking and a reload. An entry that she
+hasn't added to can be tried again with a bare Enter. A sign pressed twice neither adds nor erases.
 
 ## The rules that it keeps
 
@@ -124,6 +121,8 @@ These are only tested:
   closes it and does its usual work, except that Enter won't print or remove the examples. The menu
   takes the boxes off the screen, so there `*` and `+` work at one press.
 - A sign replaces text that the page filled in, as a digit does. Pressing it again puts that text back.
+- After a refusal, typing over the page's text counts as adding. Erasing a sign with `-` counts as
+  erasing, but a `-` that only steps back a box or closes the menu doesn't.
 - A correction has to be finished or dropped before she parks the ticket or runs a menu command.
 - New limits apply to waiting trucks, and the old ones stay on their tickets, struck through. Released
   loads keep their limits.

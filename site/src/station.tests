@@ -13,6 +13,19 @@ test "a reload keeps the tickets, and what was half typed on each" {
   expect stamp(tab) == "Accept" and boxes(tab) == ["22", "6", ""]
 }
 
+test "a half-typed line that an earlier version of the page saved can be finished" {
+  tab = open_tab("/")
+  fields = ["21", "4", "2"].map(text => `{"text":"` + text + `","is_prefilled":false}`).join(",")
+  tab.store(
+    :tab,
+    "desk",
+    `{"current":7,"mode":"weighing","form":{"at":2,"fields":[` + fields + `]}}`,
+  )
+  tab.reload()
+  key_in(tab, ".5 ")
+  expect lines(tab).last() == "4 21 Film, bags 2.50 1.40 1.10"
+}
+
 test "two tabs can't both sort the last of the pile" {
   (first, second) = (open_tab("/"), open_tab("/"))
   key_in(first, "11 1 12.5")

@@ -10,9 +10,9 @@ import ./keyed
 import ./keys { Key, sign_on }
 import ./modes { Effect, Mode, Notice, Step, errand }
 import ./promises {
-  finishes_entry, has_landed, has_stale_draft, holds_sign, keeps_boxes, keeps_half_typed,
-  keeps_typing, loses_only, picks_command, releases_driver, repeated_sign, spares_book, spares_tubs,
-  stray_sign, works_on_line, writes_right_limits,
+  finishes_entry, has_landed, has_stale_draft, keeps_boxes, keeps_half_typed, keeps_typing,
+  loses_only, needs_mending, picks_command, releases_driver, repeated_sign, spares_book,
+  spares_tubs, stray_sign, tracks_refusal, works_on_line, writes_right_limits,
 }
 import ./settings { limits_form }
 import ./submit { submit }
@@ -80,7 +80,7 @@ pub fn Desk.press(edit self, key: Key, book: Book, now: Moment) -> Outcome {
     result is :typed and not @is_menu_open and has_landed(character, old self, self)
   }
 
-  // So does one sign in the middle of her typing. It runs no command, and no Enter accepts it.
+  // So does one sign in the middle of her typing. It runs no command.
   claim if stray_sign(old self, key) is some(sign) {
     result is :stray
       and @notice?.tone == :refused
@@ -88,13 +88,16 @@ pub fn Desk.press(edit self, key: Key, book: Book, now: Moment) -> Outcome {
       and has_landed(sign, old self, self)
   }
 
-  claim if key is :enter and holds_sign(old @form) { result is not :done(_) }
+  // No Enter accepts a sign, or what she has typed on top of a refused entry without erasing.
+  claim if key is :enter and needs_mending(old @form) { result is not :done(_) }
+  claim tracks_refusal(old self, key, result, self)
 
   // A half-typed line outlasts every key that isn't meant for it, and comes back as she left it.
   claim every number: Int? {
     works_on_line(old self, key, book, number) or keeps_half_typed(old self, self, number)
   }
 
+  // A sign's second press takes only that sign out of it.
   claim if repeated_sign(old self, key) is some(sign) and old @mode is :opening | :weighing {
     loses_only(sign, old self, self)
   }
@@ -111,9 +114,8 @@ pub fn Desk.press(edit self, key: Key, book: Book, now: Moment) -> Outcome {
   }
 
   // The last Enter writes what's in the boxes, unless she has to mend that or it's impossible.
-  spec needs_mending = holds_sign(old @form)
-  spec may_enter = key is :enter and not needs_mending
-  claim if needs_mending and finishes_entry(old self, key) { result is :refused }
+  spec may_enter = key is :enter and not needs_mending(old @form)
+  claim if needs_mending(old @form) and finishes_entry(old self, key) { result is :refused }
   claim if may_enter and old @mode is :weighing and keyed.is_filled_in(old @form) {
     keyed.adds_line(old self, book, result)
   }
@@ -138,7 +140,8 @@ pub fn Desk.press(edit self, key: Key, book: Book, now: Moment) -> Outcome {
   // A line that's showing has no copy put aside, so once it's written it can't go in again.
   claim if not has_stale_draft(old self) { not has_stale_draft(self) }
   claim if key is :enter and old @mode is :weighing and result is :done(_) {
-    has_stale_draft(old self) or (@mode is :weighing and @form.is_blank() and @form.at == 0)
+    has_stale_draft(old self)
+      or (@mode is :weighing and @form.is_blank() and @form.at == 0 and @form.standing is :untried)
   }
 
   // Besides those Enters, only /1 writes a ticket, and no key harms one that's on file.
@@ -199,6 +202,30 @@ pub fn Desk.shows_typing(self) -> Bool {
 }
 
 fn Desk.enter(edit self, book: Book, now: Moment) -> Outcome {
+  // These repeat the hardest of press's claims, whose proof is too long to find in one piece.
+  claim if not needs_mending(old @form)
+      and old @mode is :weighing
+      and keyed.is_filled_in(old @form) {
+    keyed.adds_line(old self, book, result)
+  }
+
+  claim if not needs_mending(old @form) and keyed.is_finished_correction(old @form) {
+    match old @mode {
+      :correcting_line(index) => keyed.corrects_line(index, old self, book, result)
+      :correcting_heading => keyed.corrects_heading(old self, book, result)
+      else => true
+    }
+  }
+
+  claim every number: Int? {
+    works_on_line(old self, :enter, book, number) or keeps_half_typed(old self, self, number)
+  }
+
+  claim if not has_stale_draft(old self) { not has_stale_draft(self) }
+  claim spares_book(old self, book, result)
+  claim spares_tubs(old self, book, result)
+  claim writes_right_limits(book, result)
+
   // An empty box holds the cursor, so a doubled Enter can't shift the next line along by a box.
   if @form.text(@form.at).is_empty() and not @mode.takes_blank() { return :typed }
   if not @form.is_at_end() and not (@mode.is_correction() and asks_to_strike(@form)) {
@@ -206,6 +233,7 @@ fn Desk.enter(edit self, book: Book, now: Moment) -> Outcome {
     return :typed
   }
 
+  if @form.standing is :added_to { return @decline("You've typed on top of a refused entry.") }
   if @form.fields.find_where(field => field.sign() is not none) is some(box) {
     return @refuse(mistake(box, no_signs))
   }
@@ -229,6 +257,7 @@ pub fn Desk.run(edit self, command: Command, book: Book, now: Moment) -> Outcome
 
   claim spares_book(old self, book, result)
   claim spares_tubs(old self, book, result)
+  claim writes_right_limits(book, result)
   claim every number: Int? { keeps_half_typed(old self, self, number) }
   claim if not has_stale_draft(old self) { not has_stale_draft(self) }
 
@@ -282,6 +311,7 @@ fn Desk.leave_for(edit self, step: Step) -> Outcome {
 
 fn Desk.refuse(edit self, found: Mistake) -> Outcome {
   @form.go_to(found.box)
+  if @mode.saves_boxes() { @form.standing = :refused }
   @decline(found.reason)
 }
 

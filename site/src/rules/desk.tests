@@ -250,6 +250,21 @@ test "what's typed on top of a refused entry is saved only once she has erased" 
   }
 }
 
+test "a - that only steps back or closes the menu hasn't erased anything" {
+  var bench = after("21 4 ")
+  for key in [Key.previous, :erase, :next] { bench.press(key) }
+  bench.key_in(each("3 - 4  ", "3 4//-  "))
+  expect bench.boxes() == ["21", "4", "3"] and bench.ticket().lines.is_empty()
+}
+
+test "Escape clears a refused entry, and the next one owes nothing to it" {
+  expect after("21 4 0 11 x21 4 3 ") == after("21 4 3 ")
+}
+
+test "a refused number that only picks a ticket can be added to" {
+  expect after("+ 2 2 60 +0 1 ").desk.current == 1
+}
+
 fn with_examples() -> Bench {
   book = Book { tickets: example_tickets(Clock.now()), setup: Setup {} }
   Bench { desk: Desk.at_newest(book), book }

@@ -18,9 +18,15 @@ pub fn Field.sign(self) -> Char? {
   Char(try signs.first_where(sign => @text.has(sign)))
 }
 
-pub data Form { fields: List<Field>, at: Size = 0 } where at < fields.size
+// Whether Enter has refused the entry since she last erased, and if so, whether she has typed on.
+// She may have missed the buzz, and then what she added was meant for her next entry.
+pub type Standing = untried | refused | added_to
+
+pub data Form { fields: List<Field>, at: Size = 0, standing: Standing = :untried }
+  where at < fields.size
 
 pub Field is Json
+pub Standing is Json
 pub Form is Json
 
 pub fn Form.blank(count: Size) -> Form {
@@ -53,8 +59,10 @@ pub fn Form.write(edit self, key: Char) {
   claim every other in 0..@fields.size { other == @at or @fields[other] == old @fields[other] }
 
   @fields[@at] = Field { text: "{@fields[@at].typed()}{key}" }
+  if @standing is :refused { @standing = :added_to }
 }
 
+// A sign doesn't count as adding to the entry, since no Enter accepts it.
 pub fn Form.write_sign(edit self, sign: Char) {
   field = @fields[@at]
   covered = if field.is_prefilled { some(field.text) } else { field.covered }
@@ -63,6 +71,11 @@ pub fn Form.write_sign(edit self, sign: Char) {
 
 // Leaves the current box as it was before `sign` landed there.
 pub fn Form.take_back(edit self, sign: Char) {
+  require @ends_in(sign)
+  claim @at == old @at and @fields.size == old @fields.size and @standing == old @standing
+  claim old @fields[@at].typed() == "{@fields[@at].typed()}{sign}"
+  claim every other in 0..@fields.size { other == @at or @fields[other] == old @fields[other] }
+
   field = @fields[@at]
   rest = field.text.trim_suffix("{sign}")
   @fields[@at] = if rest.is_empty() and field.covered is some(text) {
@@ -86,6 +99,7 @@ pub fn Form.erase(edit self) {
   if @text(@at).is_empty() { return @go_to(@at - 1) }
   typed = @fields[@at].typed()
   @fields[@at] = Field { text: typed.first_bytes(max(0, typed.size - 1)) }
+  @standing = :untried
 }
 
 // The cursor stays where it is if there's no such box.

@@ -43,6 +43,7 @@ pub fn mending_advice(desk: Desk) -> Text? {
     }
   }
 
+  if desk.form.standing is :added_to { return "Erase first, or press Esc to drop the entry." }
   sign = try desk.form.fields.filter_map(field => field.sign()).first()
   "Erase the {sign}, or press Esc to drop the entry."
 }

@@ -44,12 +44,21 @@ spec fn weighing_keyed(form: Form, book: Book, replaces: Weighing?) -> Weighing?
 // The ticket that's out gains just the line in the boxes, or else that line is an impossible one.
 pub spec fn adds_line(desk: Desk, book: Book, outcome: Outcome) -> Bool {
   before = book.ticket(desk.current) else return outcome is :refused
-  keyed = weighing_keyed(desk.form, book, none) else return outcome is :refused
-  sorted = sorted_weight(before.lines) + keyed.gross - keyed.tare
-  if before.is_void or sorted > before.heading.sample { return outcome is :refused }
+  match outcome {
+    :done(some(:write(after))) => gains_line(desk.form, book, before, after)
+    :refused => gains_line(desk.form, book, before, none)
+    else => false
+  }
+}
 
-  :done(some(:write(after))) = outcome else return false
-  after.number == desk.current
+// `written` is the ticket to save, or none if the line is refused.
+pub spec fn gains_line(form: Form, book: Book, before: Ticket, written: Ticket?) -> Bool {
+  keyed = weighing_keyed(form, book, none) else return written is none
+  sorted = sorted_weight(before.lines) + keyed.gross - keyed.tare
+  if before.is_void or sorted > before.heading.sample { return written is none }
+
+  after = written else return false
+  after.number == before.number
     and after.lines == before.lines + [Line { current: keyed }]
     and sorted_weight(after.lines) == sorted
     and has_same_terms(before, after)

@@ -25,6 +25,11 @@ pub fn Mode.is_correction(self) -> Bool { self is :correcting_line(_) | :correct
 
 pub fn Mode.has_boxes(self) -> Bool { self is not :printing | :removing_examples }
 
+// Any other boxes only pick a line or a ticket.
+pub fn Mode.saves_boxes(self) -> Bool {
+  @is_main_work() or @is_correction() or self is :setting_limits | :setting_tubs
+}
+
 // Whether Enter means something here even when the box is empty.
 pub fn Mode.takes_blank(self) -> Bool {
   not @has_boxes() or self is :parking | :comparing(_) | :browsing(_)

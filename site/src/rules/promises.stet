@@ -2,7 +2,7 @@
 // judge, and none of this is built into the page.
 import ./book { Book, Tub }
 import ./desk { Desk, Outcome }
-import ./form { Form }
+import ./form { Form, Standing }
 import ./keyed
 import ./keys { Key }
 import ./settings { applies_limits, is_in_yard }
@@ -59,10 +59,36 @@ pub spec fn keeps_boxes(before: Desk, key: Key, after: Form) -> Bool {
   gains(sign, after, before.form)
 }
 
-pub spec fn holds_sign(form: Form) -> Bool {
-  any field in form.fields {
+pub spec fn needs_mending(form: Form) -> Bool {
+  form.standing is :added_to or any field in form.fields {
     field.text.has('/') or field.text.has('*') or field.text.has('+')
   }
+}
+
+// While an entry stays out, only a refused Enter, a digit or a real erasure changes its standing.
+pub spec fn tracks_refusal(before: Desk, key: Key, outcome: Outcome, after: Desk) -> Bool {
+  (was, now) = (standing_at_cursor(before), after.form.standing)
+  if key is :character(_) and outcome is :typed {
+    return if was is :untried { now is :untried } else { now is :added_to }
+  }
+
+  is_cleared = key is :cancel and not before.is_menu_open
+  has_left = is_cleared or outcome is :done(_) or after.mode != before.mode
+  if has_left or not before.mode.has_boxes() { return true }
+
+  only_picks = before.mode is :picking_line | :parking | :comparing(_) | :browsing(_)
+  match key {
+    :enter if outcome is :refused and was is :untried and not only_picks => now is :refused
+    :erase if not before.is_menu_open and not before.form.fields[before.form.at].text.is_empty() =>
+      now is :untried
+    else => now == was
+  }
+}
+
+// Of the entry that a digit would land in.
+spec fn standing_at_cursor(desk: Desk) -> Standing {
+  if desk.mode.has_boxes() { return desk.form.standing }
+  desk.drafts.get(desk.current)?.standing else :untried
 }
 
 // What she has typed toward a ticket's next line, whether it's showing or put aside.
@@ -78,17 +104,18 @@ pub spec fn keeps_half_typed(before: Desk, after: Desk, number: Int?) -> Bool {
 
 // The line that was showing is as it was before `sign` landed, unless the sign was all of it.
 pub spec fn loses_only(sign: Char, before: Desk, after: Desk) -> Bool {
-  if half_typed(after, before.current) is some(line) and gains(sign, line, before.form) {
-    return true
-  }
-
-  every at, field in before.form.fields {
+  was_all_of_it = every at, field in before.form.fields {
     if at == before.form.at { field.text == "{sign}" } else { field.text.is_empty() }
   }
+
+  if was_all_of_it { return true }
+  line = half_typed(after, before.current) else return false
+  gains(sign, line, before.form) and line.standing == before.form.standing
 }
 
 pub spec fn keeps_typing(before: Form, after: Form) -> Bool {
   after.at == before.at
+    and after.standing == before.standing
     and after.fields.size == before.fields.size
     and every at, field in before.fields {
       after.fields[at].typed() == field.typed()

@@ -90,7 +90,11 @@ fn weighing_help(desk: Desk, book: Book) -> Text {
   if ticket.stamp() is not none { return "The load is called. {hint_text(:release, desk)}" }
 
   so_far = desk.form.fields.map(field => field.text).join(" ")
-  if ticket.is_example and "11 1 12.5".starts_with(so_far.trim_end()) { "{usual} Try 11 Enter, 1 Enter, 12.5 Enter." } else { usual }
+  if ticket.is_example and "11 1 12.5".starts_with(so_far.trim_end()) {
+    "{usual} Try 11 Enter, 1 Enter, 12.5 Enter."
+  } else {
+    usual
+  }
 }
 
 fn parking_help(desk: Desk) -> Text {

@@ -4,11 +4,15 @@ import ./book { Book }
 import ./corrections
 import ./entries { mistake, read_heading, read_weighing, ticket_out }
 import ./form { Form }
+import ./keyed
 import ./modes { Mode, Step, errand, written }
 import ./settings
 import ./ticket { Ticket }
 
 pub fn submit(mode: Mode, form: Form, current: Int?, book: Book, now: Moment) -> Step {
+  // The only way back to a line is through its ticket, which brings back what she had typed there.
+  claim if succeeds and result.to is :errand(next, _) { not next.is_main_work() }
+
   match mode {
     :opening => open_ticket(form, book, now)
     :weighing => add_line(form, ticket_out(current, book), book)
@@ -39,6 +43,12 @@ fn open_ticket(form: Form, book: Book, now: Moment) -> Step {
 }
 
 fn add_line(form: Form, before: Ticket, book: Book) -> Step {
+  claim if succeeds {
+    result.effect is some(:write(after)) and keyed.gains_line(form, book, before, after)
+  } else {
+    keyed.gains_line(form, book, before, none)
+  }
+
   weighing = read_weighing(form, book.setup)
   var ticket = before
   ticket.add(weighing)

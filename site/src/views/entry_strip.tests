@@ -1,6 +1,6 @@
 // Slipped fingers and missed buzzes. The page opens on example No. 8.
 import test_tabs { BrowserTab, css, open_tab }
-import ../helpers { SilentSpeaker, boxes, hold, key_in, lines, message, range, stamp }
+import ../helpers { SilentSpeaker, balance, boxes, hold, key_in, lines, message, range, stamp }
 import ../sound { Speaker }
 
 with test_tabs, Speaker = SilentSpeaker {}
@@ -156,4 +156,16 @@ test "her first tub doesn't join a refused sample's weight" {
   expect tab.is_visible("New ticket") and boxes(tab) == ["1", "1", "021"]
   key_in(tab, "---60 ")
   expect tab.is_visible("No. 0009") and tab.texts(css("main .particulars dd"))[2] == "60.00"
+}
+
+test "a refused line that she hasn't added to goes in at a bare Enter, once there's room for it" {
+  tab = open_tab("/")
+  key_in(tab, "11 1 16.2 ")
+  expect message(tab)
+    == "Refused. That's 13.00 kg net, but only 11.85 kg of the sample is left for it."
+  key_in(tab, "**0   62 ")
+  expect boxes(tab) == ["11", "1", "16.2"]
+  key_in(tab, " ")
+  expect balance(tab) == "57.90 kg, 3.25 kg, 0.85 kg, 62.00 kg"
+  expect range(tab) == "5.3% to 6.7%" and stamp(tab) == "Accept"
 }
