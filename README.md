@@ -67,14 +67,22 @@ Of each key:
 
 - A digit or a point lands in the current box, after what was typed there, unless it picks a command
   from the open menu. In a new line or ticket, an Enter before the last changes no text.
+- While a box on the screen holds her typing, `/`, `*` or `+` lands in the same way, unless the current
+  box ends in that sign. It saves nothing, opens no menu, and turns to no other ticket or line.
+- No Enter accepts an entry that has a sign in any box.
+- Once Enter has refused an entry that saves something, and she has added a digit or a point, no Enter
+  accepts it until she has erased something or dropped it. A line keeps that mark while it's put aside.
 - The last Enter adds one line to the ticket that's out: the tub, material and reading in the boxes,
   less that tub's empty weight. It's refused exactly when a box is wrong, the net weight doesn't fit,
-  or the ticket is void or gone. Once the line is written, the boxes are empty.
+  she has to erase first, or the ticket is void or gone. Once the line is written, the boxes are empty.
 - A new ticket, a line's correction and the heading's likewise get just what's in the boxes, and are
-  refused only if that's impossible. The line that's corrected is the one that she numbered.
-- A refused key saves nothing, and leaves the boxes' text alone.
-- A half-typed line outlasts parking, corrections and the menu, and comes back as she left it.
-- `/1` releases the driver exactly when there's a stamp, no release yet and no correction under way.
+  refused only if that's impossible or she has to erase first. The line that's corrected is the one
+  that she numbered.
+- A refused key saves nothing, and leaves her typing alone, apart from a sign that it adds or takes out.
+- A half-typed line outlasts parking, corrections and the menu, and comes back as she left it, less
+  the sign that she pressed twice.
+- The menu's `1` releases the driver exactly when there's a stamp, no release yet and no correction
+  under way.
 - Only new limits and removing the examples reach a ticket that isn't out. A new ticket replaces none.
 - New limits go to every ticket that isn't void and whose driver has never been released, and leave
   its lines and heading alone. A void one gets them if it's brought back. Once a driver has been
@@ -101,13 +109,15 @@ These are only tested:
   read back, in one tab or two. test/fast_typing.mjs sends the built site some 400 keys with no pause,
   lines and slips before its tickets have loaded, and each digit with Num Lock off, wherever the focus
   is. Keys that are pressed before the page's script starts, or in the print dialog, never reach it.
-- Erasing, the arrows, held keys, and which ticket `+` brings out.
+- Erasing, Escape, the arrows, held keys, and which ticket `+` brings out.
+- That a sign's second press does its usual work, and puts back any text of the page's that it covered.
+- That an entry which she has just begun isn't marked as refused.
 - What a correction's boxes start with, and that those she leaves alone follow another tab's changes.
 - Reading new limits and tubs from the boxes. Removing the examples spares her own tickets and
   settings, and their numbers aren't used again.
 - Whole sessions: generated key sequences are compared with a plain model of two tickets.
 - All that's drawn or printed, the strike-through included, the comparison's figures, the wording of
-  messages, and which sound is asked for.
+  messages and hints, and which sound is asked for.
 
 ## Smaller rules
 
@@ -117,7 +127,7 @@ These are only tested:
 - A load that's exactly on a limit gets the better grade. Percentages are rounded up, so that the
   figure always agrees with the stamp. Each grade has a third of the gauge, so its scale is uneven.
 - Only digits, the point and erasing repeat when they're held, and only until they close a menu or sheet.
-- After `/`, another `/`, `-` or Escape just closes the menu. Any other key that isn't on the menu
+- With the menu open, `/`, `-` or Escape just closes it. Any other key that isn't on the menu
   closes it and does its usual work, except that Enter won't print or remove the examples. The menu
   takes the boxes off the screen, so there `*` and `+` work at one press.
 - A sign replaces text that the page filled in, as a digit does. Pressing it again puts that text back.
@@ -137,6 +147,7 @@ These are only tested:
 
 - With nothing typed, a slip onto `/`, `*` or `+` can't be told from a command, so one press runs it.
   The same goes for a slip that hits one sign twice.
+- Erasing anything counts as having looked. The page can't tell whether she erased the right keys.
 - The page is for one person. Tabs share the tickets, but if two change one ticket or open a new one
   at almost the same moment, one save is lost with no warning. That happened at 50 ms apart, and not
   at 200 ms.
@@ -148,6 +159,7 @@ These are only tested:
 
 site/src/rules has no vars or views. Start at desk.stet, which turns a key into a change, and
 ticket.stet. station.stet carries changes out, cabinet.stet saves them, and views/ draws them.
+hints.stet words the hints from the desk as it stands.
 keyed.stet and promises.stet define the terms of the desk's claims. They repeat some of the code on
 purpose, so that one slip can't change both.
 
