@@ -10,9 +10,9 @@ import ./keyed
 import ./keys { Key, sign_on }
 import ./modes { Effect, Mode, Notice, Step, errand }
 import ./promises {
-  finishes_entry, has_landed, has_stale_draft, keeps_boxes, keeps_half_typed, keeps_typing,
-  loses_only, needs_mending, picks_command, releases_driver, repeated_sign, spares_book,
-  spares_tubs, stray_sign, tracks_refusal, works_on_line, writes_right_limits,
+  finishes_entry, has_fresh_line, has_landed, has_stale_draft, keeps_boxes, keeps_half_typed,
+  keeps_typing, loses_only, needs_mending, picks_command, releases_driver, repeated_sign,
+  spares_book, spares_tubs, stray_sign, tracks_refusal, works_on_line, writes_right_limits,
 }
 import ./settings { limits_form }
 import ./submit { submit }
@@ -140,8 +140,7 @@ pub fn Desk.press(edit self, key: Key, book: Book, now: Moment) -> Outcome {
   // A line that's showing has no copy put aside, so once it's written it can't go in again.
   claim if not has_stale_draft(old self) { not has_stale_draft(self) }
   claim if key is :enter and old @mode is :weighing and result is :done(_) {
-    has_stale_draft(old self)
-      or (@mode is :weighing and @form.is_blank() and @form.at == 0 and @form.standing is :untried)
+    has_stale_draft(old self) or has_fresh_line(self)
   }
 
   // Besides those Enters, only /1 writes a ticket, and no key harms one that's on file.
@@ -222,6 +221,10 @@ fn Desk.enter(edit self, book: Book, now: Moment) -> Outcome {
   }
 
   claim if not has_stale_draft(old self) { not has_stale_draft(self) }
+  claim if old @mode is :weighing and result is :done(_) {
+    has_stale_draft(old self) or has_fresh_line(self)
+  }
+
   claim spares_book(old self, book, result)
   claim spares_tubs(old self, book, result)
   claim writes_right_limits(book, result)

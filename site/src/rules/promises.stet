@@ -127,6 +127,13 @@ pub spec fn has_stale_draft(desk: Desk) -> Bool {
   desk.mode is :opening | :weighing and desk.drafts.has(desk.current)
 }
 
+pub spec fn has_fresh_line(desk: Desk) -> Bool {
+  desk.mode is :weighing
+    and desk.form.at == 0
+    and desk.form.standing is :untried
+    and every field in desk.form.fields { field.text.is_empty() }
+}
+
 // The key types in this ticket's line, moves about in it, clears it or enters it.
 pub spec fn works_on_line(desk: Desk, key: Key, book: Book, number: Int?) -> Bool {
   if desk.current != number { return false }

@@ -2,16 +2,19 @@
 import ./amounts { kilos }
 import ./book { Book }
 import ./corrections
+import ./desk { Desk }
 import ./entries { mistake, read_heading, read_weighing, ticket_out }
 import ./form { Form }
 import ./keyed
 import ./modes { Mode, Step, errand, written }
+import ./promises { spares_tubs }
 import ./settings
 import ./ticket { Ticket }
 
 pub fn submit(mode: Mode, form: Form, current: Int?, book: Book, now: Moment) -> Step {
   // The only way back to a line is through its ticket, which brings back what she had typed there.
   claim if succeeds and result.to is :errand(next, _) { not next.is_main_work() }
+  claim if succeeds { spares_tubs(Desk { mode, form }, book, :done(result.effect)) }
 
   match mode {
     :opening => open_ticket(form, book, now)
