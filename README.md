@@ -30,6 +30,8 @@ that's the tub, the material and the scale reading. The pad on the screen shows 
 | `/3` `/4` | Compares the route's earlier loads; lists all tickets |
 | `/5` `/6` | Sets the limits, which start at 10% and 20%; sets the tubs' empty weights |
 | `/7` `/8` | Turns the sound off or on; removes the examples |
+| `/9` | Closes out a sample that ends a little short, or reopens one that's closed |
+| `/0` | Sets the allowance for new tickets, which starts at 1.0% |
 
 Backspace, Tab, Escape and the left and right arrows work too, and Num Lock may be off.
 
@@ -44,6 +46,25 @@ the presses that work just then.
 refuses that entry until she has erased something since the last refusal, and Escape clears it. This
 goes for every entry that saves something, and outlasts parking and a reload. An entry that she
 hasn't added to can be tried again with a bare Enter. A sign pressed twice neither adds nor erases.
+
+**The allowance.** Tubs rarely add up to the sample exactly, so a ticket allows a share of its sample
+either way: from 0 to 5.0%, with one decimal at most. It keeps the percentage that it was opened with,
+and shows it in kilograms, rounded down, which follow a corrected sample. The examples have 1.0%, and
+so do tickets that were saved before there was an allowance.
+
+**A little over.** A line or a correction fits unless the standing lines would weigh more than the
+sample plus its allowance. Lines count in the order of their numbers until the sample is used up, so
+the last may count for part of their net weight, or none. That's worked out afresh after a correction.
+The balance, range, stamp, worst contaminants and comparison all go by what the lines count for. The
+ticket and the slip show what's over beside the allowance.
+
+**A little short.** When her table is bare, `/9` writes all that's unsorted on a row, "Lost in
+sorting". That counts as sorted and is no contaminant, so the range closes on its low end and there's
+a stamp. It's refused with nothing unsorted or more than the allowance, on a void ticket and during a
+correction. The page never closes out by itself, and closing out releases no driver. A closed ticket
+takes no new lines until `/9` reopens it, which strikes the loss through. A correction that changes a
+line's net weight or the sample reopens it too, if it's written. Other corrections, new limits and
+voiding leave it closed. Reopening withdraws the stamp only if the result then differs.
 
 ## The rules that it keeps
 
@@ -123,7 +144,9 @@ These are only tested:
 
 - Weights are kilograms with two decimals, up to 999.99. A finer reading is refused and not rounded,
   and so is one that's no heavier than its empty tub.
-- A last tub that's over what's left is refused, even by the few grams of a scale's rounding.
+- Zeros after the last decimal don't make a figure finer, so an allowance of `1.50` is 1.5%.
+- A loss has no line number, so `*` can't pick it. Its row stays under the line that it followed.
+- With no stamp, the hint offers closing out whenever that would work, unless she has an entry to mend.
 - A load that's exactly on a limit gets the better grade. Percentages are rounded up, so that the
   figure always agrees with the stamp. Each grade has a third of the gauge, so its scale is uneven.
 - Only digits, the point and erasing repeat when they're held, and only until they close a menu or sheet.
@@ -148,6 +171,8 @@ These are only tested:
 - With nothing typed, a slip onto `/`, `*` or `+` can't be told from a command, so one press runs it.
   The same goes for a slip that hits one sign twice.
 - Erasing anything counts as having looked. The page can't tell whether she erased the right keys.
+- Within the allowance, the order of the last tubs can decide a borderline load.
+- The page can't tell whether her table is really bare. Whatever she closes out counts as no contaminant.
 - The page is for one person. Tabs share the tickets, but if two change one ticket or open a new one
   at almost the same moment, one save is lost with no warning. That happened at 50 ms apart, and not
   at 200 ms.
