@@ -79,7 +79,9 @@ view Sheet() {
       book={cabinet.book}
       turns={turns}
     />
-    (:setting_limits | :setting_tubs, _) => <SetupSheet setup={cabinet.book.setup}/>
+    (:setting_limits | :setting_tubs | :setting_allowance, _) => <SetupSheet
+      setup={cabinet.book.setup}
+    />
     (:printing, some(ticket)) => <Slip ticket={ticket}/>
     (_, some(ticket)) => <TicketSheet
       key={ticket.number}

@@ -72,6 +72,8 @@ test "however long she holds the key that brings her back, her line is as she le
     ("//6", "-"),
     ("//6", "escape"),
     ("//8", "-"),
+    ("//0", "-"),
+    ("//0", "enter"),
   )
   tab = open_tab("/")
   key_in(tab, "22 6 2.5{away}")

@@ -21,7 +21,7 @@ pub live trouble: Text? = if @tickets.is_unavailable {
 } else if not @tickets.unreadable.is_empty() {
   "These saved tickets can't be read, and are left out: {@tickets.unreadable.join(", ")}."
 } else if @setup.is_unreadable {
-  "The saved limits and tubs can't be read, so check the ones that are shown."
+  "The saved limits and tubs can't be read, so check the ones that are shown, and the allowance."
 } else {
   none
 }

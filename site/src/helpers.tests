@@ -33,3 +33,6 @@ pub fn stamp(tab: BrowserTab) -> Text { tab.texts(css("main .stamp strong")).joi
 
 // Clean, contaminants, unsorted and the sample.
 pub fn balance(tab: BrowserTab) -> Text { tab.texts(css("main .balance dd")).join(", ") }
+
+// Each of the heading's figures, after its label.
+pub fn particulars(tab: BrowserTab) -> List<Text> { tab.texts(css("main .particulars div")) }

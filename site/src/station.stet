@@ -32,7 +32,10 @@ task sit_down {
 
 task follow_other_tabs {
   run while @is_ready
-  restart on @ticket, cabinet.book.tickets.size, cabinet.book.setup.limits
+  restart on @ticket,
+    cabinet.book.tickets.size,
+    cabinet.book.setup.limits,
+    cabinet.book.setup.allowance
 
   @desk.catch_up(cabinet.book)
 }

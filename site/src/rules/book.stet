@@ -1,5 +1,6 @@
 // All of the plant's tickets, and the settings that new work is done under.
 import json { Json }
+import ./allowance { Allowance, first_allowance }
 import ./amounts { Weight }
 import ./examples { example_count }
 import ./grading { Limits }
@@ -16,6 +17,7 @@ const first_tubs: List<Tub> = [
 
 pub data Setup {
   limits: Limits = Limits { accept: 100, downgrade: 200 },
+  allowance: Allowance = first_allowance,
   tubs: List<Tub> = first_tubs,
   has_sound: Bool = true,
   wants_examples: Bool = true,

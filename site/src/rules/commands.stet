@@ -2,7 +2,7 @@
 import ./book { Book }
 import ./entries { no_ticket, ticket_out }
 import ./modes { Step, errand, written }
-import ./settings { limits_form, toggle_sound }
+import ./settings { allowance_form, limits_form, toggle_sound }
 import ./ticket { Ticket }
 import ./form { Form }
 
@@ -15,6 +15,7 @@ pub table Command | digit: Char | label: Str {
   tubs            | '6'         | "Tubs"
   sound           | '7'         | "Sound on or off"
   remove_examples | '8'         | "Remove examples"
+  allowance       | '0'         | "Allowance"
 }
 
 pub fn menu(book: Book) -> List<Command> {
@@ -36,6 +37,7 @@ pub fn Command.step(self, current: Int?, book: Book, now: Moment) -> Step {
     :tubs => errand(:setting_tubs, form: Form.blank(2))
     :sound => toggle_sound(current, book.setup)
     :remove_examples => errand(:removing_examples)
+    :allowance => errand(:setting_allowance, form: allowance_form(book.setup.allowance))
   }
 }
 

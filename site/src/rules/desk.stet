@@ -14,7 +14,7 @@ import ./promises {
   keeps_typing, loses_only, needs_mending, picks_command, releases_driver, repeated_sign,
   spares_book, spares_tubs, stray_sign, tracks_refusal, works_on_line, writes_right_limits,
 }
-import ./settings { limits_form }
+import ./settings { allowance_form, limits_form }
 import ./submit { submit }
 import ./ticket { Refusal }
 
@@ -54,6 +54,7 @@ pub fn Desk.catch_up(edit self, book: Book) {
 
   @drafts.retain((number, _) => number is none or book.ticket(number) is not none)
   if @mode is :setting_limits { @form.refresh(limits_form(book.setup.limits)) }
+  if @mode is :setting_allowance { @form.refresh(allowance_form(book.setup.allowance)) }
   if @current is none { return }
   ticket = book.ticket(@current) else return @bring_out(none)
   if @mode is :correcting_heading { @form.refresh(heading_form(ticket.heading)) }

@@ -103,7 +103,7 @@ test "the menu doesn't swallow a point" {
 }
 
 test "nor does it swallow an Enter, or a digit that isn't on the menu" {
-  keys = each("21 4 2//0.5 ", "21 4 2//9 ", "21// 4 5 ", "21 4 5.// 11 1 9 ")
+  keys = each("21 4 2//9 ", "21// 4 5 ", "21 4 5.// 11 1 9 ")
   expect after(keys) == after(keys.replace("/", ""))
 }
 
@@ -150,7 +150,7 @@ test "a correction is dropped if its line is no longer on file" {
 // Each set of boxes, with some of her typing in it. In the last three, the cursor has moved on to
 // text that the page filled in.
 const entries_under_way: List<Text> = [
-  "21 4 2", "21 ", "+ 1 1 6", "*1", "*1   4", "*0   7", "+1", "/31", "/41", "/5 3", "/67 2",
+  "21 4 2", "21 ", "+ 1 1 6", "*1", "*1   4", "*0   7", "+1", "/31", "/41", "/5 3", "/67 2", "/02",
   "*1 22 ", "*0 15 ", "/55 ",
 ]
 
@@ -212,7 +212,7 @@ test "the page's text comes back from under her signs, with another tab's change
 // Each kind of entry that saves something, as far as the Enter that's refused.
 const refused_entries: List<Text> = [
   "21 4 0 ", "2 4 3 ", "+ 1 1 0 ", "+ 0 1 6 ", "*1   0 ", "*0   1 ", "/525  ", "/5 1 ", "/60 2 ",
-  "/67 . ",
+  "/67 . ", "/05.1 ", "/0. ",
 ]
 
 type Move = add_digit | erase | enter | step_back | open_menu | turn_away | reload
@@ -288,8 +288,12 @@ test "a change comes out the same however much of it was keyed before another ta
   their_boxes: [Bool; 3],
   head_start: u8,
 ) {
-  (opener, my_texts, their_texts) =
-    each(("*1 ", "31 5 7", "32 6 8"), ("*0 ", "15 208 70", "16 209 80"), ("/5", "5 25", "6 26"))
+  (opener, my_texts, their_texts) = each(
+    ("*1 ", "31 5 7", "32 6 8"),
+    ("*0 ", "15 208 70", "16 209 80"),
+    ("/5", "5 25", "6 26"),
+    ("/0", "2", "3"),
+  )
   mine = typed_over(my_texts.words().list().map(it => "{it}"), my_boxes)
   theirs = typed_over(their_texts.words().list().map(it => "{it}"), their_boxes)
   pause = head_start % mine.size

@@ -98,7 +98,7 @@ pub fn example_tickets(now: Moment) -> List<Ticket> {
 fn Example.written_up(self, number: Int, now: Moment) -> Ticket {
   setup = Setup {}
   heading = Heading { route: @route, truck: @truck, sample: @sample }
-  var ticket = Ticket(number, now - @age, heading, setup.limits, is_example: true)
+  var ticket = Ticket(number, now - @age, heading, setup.limits, setup.allowance, is_example: true)
   for (code, material, net) in @tubs {
     tub = setup.tub(code) else panic("an example uses a tub that isn't listed")
     weighing = Weighing { tub: tub.code, material, gross: net + tub.tare, tare: tub.tare }

@@ -114,13 +114,14 @@ pub spec fn corrects_heading(desk: Desk, book: Book, outcome: Outcome) -> Bool {
     and after.lines == before.lines
 }
 
-// A new ticket has the heading in the boxes, the plant's limits and a number of its own.
+// A new ticket has the heading in the boxes, the plant's limits and allowance, and its own number.
 pub spec fn opens_ticket(desk: Desk, book: Book, outcome: Outcome) -> Bool {
   keyed = heading_keyed(desk.form) else return outcome is :refused
 
   :done(some(:write(opened))) = outcome else return false
   opened.heading == keyed
     and opened.limits == book.setup.limits
+    and opened.allowance == book.setup.allowance
     and opened.lines.is_empty()
     and not (opened.is_void or opened.is_example)
     and not book.unreadable.has(opened.number)

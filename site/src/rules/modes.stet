@@ -17,6 +17,7 @@ pub type Mode =
   | setting_limits
   | setting_tubs
   | removing_examples
+  | setting_allowance
 
 // Every other mode is an errand, after which she finds her half-typed line as she left it.
 pub fn Mode.is_main_work(self) -> Bool { self is :opening | :weighing }
@@ -27,7 +28,9 @@ pub fn Mode.has_boxes(self) -> Bool { self is not :printing | :removing_examples
 
 // Any other boxes only pick a line or a ticket.
 pub fn Mode.saves_boxes(self) -> Bool {
-  @is_main_work() or @is_correction() or self is :setting_limits | :setting_tubs
+  @is_main_work()
+    or @is_correction()
+    or self is :setting_limits | :setting_tubs | :setting_allowance
 }
 
 // Whether Enter means something here even when the box is empty.

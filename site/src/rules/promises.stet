@@ -10,7 +10,7 @@ import ./ticket { keeps_record }
 
 pub spec fn picks_command(desk: Desk, key: Key, book: Book) -> Bool {
   last = if book.setup.wants_examples { Char('8') } else { Char('7') }
-  desk.is_menu_open and key is :character(digit) and '1' <= digit <= last
+  desk.is_menu_open and key is :character(digit) and '0' <= digit <= last
 }
 
 // The key is in the box that had the cursor. A sheet with no boxes gives way to the ticket's own.

@@ -71,6 +71,11 @@ fn usual_prompt(desk: Desk, book: Book) -> Prompt {
       help: "Type over a limit, or press Enter to keep it.",
       captions: [Caption { label: "Accept up to %" }, Caption { label: "Downgrade up to %" }],
     }
+    :setting_allowance => Prompt {
+      title: "Allowance",
+      help: "Type over the allowance, or press Enter to keep it. {back_key(desk)} goes back.",
+      captions: [Caption { label: "% of the sample" }],
+    }
     :setting_tubs => Prompt {
       title: "Weigh a tub",
       help: "Key a new or listed tub and its empty weight, or 0 to take it off the list. {back_key(desk)} goes back.",

@@ -1,4 +1,5 @@
-// Changing the limits, the tubs and the sound.
+// Changing the limits, the allowance, the tubs and the sound.
+import ./allowance { Allowance, max_allowance }
 import ./amounts { Share, kilos, percent, read_share, whole_share }
 import ./book { Book, Setup, Tub }
 import ./entries { mistake, weight_in }
@@ -74,6 +75,20 @@ pub fn change_limits(form: Form, current: Int?, book: Book) -> Step {
 fn limit_in(form: Form, box: Size) -> Share {
   if read_share(form.text(box)) is some(share) and 0 < share < whole_share { return share }
   fail mistake(box, "A limit is from 0.1% to 99.9%, with at most one decimal.")
+}
+
+pub fn allowance_form(allowance: Allowance) -> Form { Form.prefilled([percent(allowance)]) }
+
+// This changes no ticket, since each keeps the allowance that it was opened with.
+pub fn change_allowance(form: Form, current: Int?, before: Setup) -> Step {
+  wrong =
+    mistake(0, "The allowance is from 0% to {percent(max_allowance)}%, with at most one decimal.")
+  allowance = Allowance.of(read_share(form.text(0)) else fail wrong) else fail wrong
+  Step {
+    to: :ticket(current),
+    effect: :set_up(Setup { ..before, allowance }, []),
+    notice: Notice { tone: :done, text: "New tickets get an allowance of {percent(allowance)}%." },
+  }
 }
 
 // This stays on the list of tubs, since they're usually weighed several at a time.

@@ -30,6 +30,7 @@ pub fn submit(mode: Mode, form: Form, current: Int?, book: Book, now: Moment) ->
     :browsing(turns) if form.is_blank() => errand(:browsing(turns + 1))
     :parking | :comparing(_) | :browsing(_) => fetch(form.text(0), book)
     :setting_limits => settings.change_limits(form, current, book)
+    :setting_allowance => settings.change_allowance(form, current, book.setup)
     :setting_tubs => settings.change_tub(form, book.setup)
   }
 }
@@ -40,7 +41,8 @@ fn fetch(typed: Str, book: Book) -> Step {
 }
 
 fn open_ticket(form: Form, book: Book, now: Moment) -> Step {
-  ticket = Ticket(book.next_number(), now, read_heading(form), book.setup.limits)
+  heading = read_heading(form)
+  ticket = Ticket(book.next_number(), now, heading, book.setup.limits, book.setup.allowance)
   report = "Ticket {ticket.number} is open, with {kilos(ticket.heading.sample)} kg to sort."
   written(ticket, ticket, report)
 }

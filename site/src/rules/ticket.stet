@@ -1,5 +1,6 @@
 // One truck's ticket. Only this file can change one, so its claims hold whatever the page does.
 import json { Json }
+import ./allowance { Allowance, allowed_weight, first_allowance }
 import ./amounts { Weight }
 import ./grading { Grade, Limits, Tally }
 import ./lines { Line, Weighing, dirty_weight, net_of, sorted_weight, tally_of }
@@ -25,6 +26,7 @@ pub type Ticket {
   pub readonly opened: Moment,
   pub readonly heading: Heading,
   pub readonly limits: Limits,
+  pub readonly allowance: Allowance = first_allowance,
   pub readonly lines: List<Line> = [],
   pub readonly struck_headings: List<Heading> = [],
   pub readonly struck_limits: List<Limits> = [],
@@ -55,10 +57,14 @@ pub fn Ticket.new(
   opened: Moment,
   heading: Heading,
   limits: Limits,
+  allowance: Allowance,
   is_example: Bool = false,
 ) -> Ticket {
-  Ticket { number, opened, heading, limits, is_example }
+  Ticket { number, opened, heading, limits, allowance, is_example }
 }
+
+// The most that the tubs may be over the sample, or that may be written off as lost.
+pub fn Ticket.allowed(self) -> Weight { allowed_weight(@heading.sample, @allowance) }
 
 pub fn Ticket.tally(self) -> Tally {
   // Sorted plus unsorted always equals the sample.
@@ -169,8 +175,8 @@ pub fn Ticket.make_void(edit self) {
 
 // All that a ticket has ever said is still on it, in order, whether it stands or is struck through.
 pub spec fn keeps_record(before: Ticket, after: Ticket) -> Bool {
-  (after.number, after.opened, after.is_example)
-      == (before.number, before.opened, before.is_example)
+  (after.number, after.opened, after.allowance, after.is_example)
+      == (before.number, before.opened, before.allowance, before.is_example)
     and before.withdrawn.is_prefix_of(after.withdrawn)
     and (before.struck_headings + [before.heading]).is_prefix_of(
       after.struck_headings + [after.heading]

@@ -8,7 +8,7 @@ fn tub_of(material: Material, net: Weight) -> Weighing {
 }
 
 fn ticket_with(tubs: [Weighing]) -> Ticket {
-  var ticket = Ticket(1, Clock.now(), heading, limits)
+  var ticket = Ticket(1, Clock.now(), heading, limits, 10)
   for tub in tubs { ticket.add(tub) }
   ticket
 }

@@ -1,7 +1,7 @@
 // The top of a sheet. `children` goes at its right.
 import icons { Icon }
 import locale
-import ../rules/amounts { kilos }
+import ../rules/amounts { kilos, percent }
 import ../rules/ticket { Ticket }
 
 pub view Masthead(title: Str, copy_name: Str, children: view()) {
@@ -20,6 +20,10 @@ pub view Particulars(ticket: Ticket) {
     <Particular label="Route" versions={headings.map(it => "{it.route}")}/>
     <Particular label="Truck" versions={headings.map(it => "{it.truck}")}/>
     <Particular label="Sample kg" versions={headings.map(it => kilos(it.sample))}/>
+    <Particular
+      label="Allowance {percent(ticket.allowance)}%"
+      versions={["{kilos(ticket.allowed())} kg"]}
+    />
     <Particular label="Opened" versions={[locale.date_time(ticket.opened)]}/>
     if ticket.is_example { <Particular label="Note" versions={["Example"]}/> }
   </dl>

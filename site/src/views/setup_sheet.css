@@ -7,4 +7,5 @@ dl div { padding: 0.5rem 0.8rem; border: 1px solid var(--rule); background: var(
 dt.printed { font-size: 0.95rem; }
 
 .limits { grid-template-columns: repeat(auto-fit, minmax(14rem, 1fr)); font-size: 1.8rem; }
+.allowance div { display: flex; flex-wrap: wrap; gap: 0 1rem; align-items: baseline; font-size: 1.25rem; }
 .tub-list { grid-template-columns: repeat(auto-fill, minmax(8.5rem, 1fr)); font-size: 1.25rem; }

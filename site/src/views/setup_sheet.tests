@@ -63,13 +63,14 @@ test "she is told when new limits call a parked truck's load" {
 }
 
 test "her settings outlast each other's changes, in any order, and a reload" {
-  changes: List<Text> = ["/631 .6 -", "/58 16 ", "/7", "/8 "]
+  changes: List<Text> = ["/631 .6 -", "/58 16 ", "/7", "/8 ", "/02.5 "]
   first = each(0..changes.size)
   tab = open_tab("/")
   key_in(tab, changes[first..].join("") + changes[..first].join(""))
   tab.reload()
   key_in(tab, "/7")
-  expect message(tab) == "Sound is on." and tab.count(css(".commands button")) == 7
+  expect message(tab) == "Sound is on." and tab.count(css(".commands button")) == 8
   key_in(tab, "/5")
   expect boxes(tab) == ["8.0", "16.0"] and tab.texts(css(".tub-list div")).has("Tub 31 0.60 kg")
+  expect tab.texts(css(".allowance dd")) == ["up to 2.5% of the sample"]
 }

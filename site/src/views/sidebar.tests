@@ -54,8 +54,8 @@ test "each of the pad's other keys does what the real one does" {
 test "the menu relabels the pad, and closes without losing any of her typing" {
   tab = open_tab("/")
   key_in(tab, "21//")
-  expect tab.texts(css(".pad-key.offered")).first() == "1 Release driver"
-  (key, tub) = each(("/", "21"), ("escape", "21"), ("-", "21"), ("enter", "21"), ("0", "210"))
+  expect tab.texts(css(".pad-key.offered"))[..2] == ["0 Allowance", "1 Release driver"]
+  (key, tub) = each(("/", "21"), ("escape", "21"), ("-", "21"), ("enter", "21"), (".", "21."))
   tab.press(key)
   expect boxes(tab) == [tub, "", ""] and tab.count(css(".pad-key.offered")) == 0
 }
