@@ -23,7 +23,7 @@ test "an impossible weight is refused, and can be mended where it stands" {
   tab = open_tab("/")
   key_in(tab, "22 3 25 ")
   expect message(tab)
-    == "Refused. That's 23.65 kg net, but only 11.85 kg of the sample is left for it."
+    == "Refused. The tubs would be 11.80 kg over the sample, and the allowance is 0.60 kg."
   expect boxes(tab) == ["22", "3", "25"] and lines(tab).size == 5
   expect balance(tab) == "44.90 kg, 3.25 kg, 11.85 kg, 60.00 kg"
   key_in(tab, "-.5 ")

@@ -1,4 +1,4 @@
-import test_tabs { BrowserTab, css }
+import test_tabs { BrowserTab, css, open_tab }
 import ./rules/modes { Tone }
 import ./sound { Speaker }
 
@@ -13,6 +13,13 @@ pub fn key_in(tab: BrowserTab, keys: Str) {
   for key in keys.chars {
     tab.press(if key == ' ' { "enter" } else { "{key}" })
   }
+}
+
+// A fresh page, with a new ticket out for a sample of 60 kg.
+pub fn on_ticket_9() -> BrowserTab {
+  tab = open_tab("/")
+  key_in(tab, "+ 1 1 60 ")
+  tab
 }
 
 pub fn hold(tab: BrowserTab, key: Str, repeats: Int) {

@@ -18,7 +18,8 @@ pub fn share_of(part: Weight, whole: Weight) -> Share {
   (part * whole_share + whole - 1) / whole
 }
 
-pub fn kilos(weight: Weight) -> Text { "{weight / 100}.{(weight % 100).zero_pad(2)}" }
+// A total of several tubs may be more than any one Weight.
+pub fn kilos(weight: Size) -> Text { "{weight / 100}.{(weight % 100).zero_pad(2)}" }
 
 pub fn percent(share: Share) -> Text { "{share / 10}.{share % 10}" }
 

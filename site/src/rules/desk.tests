@@ -84,7 +84,7 @@ test "a wrong line stays as it was typed, with the cursor on what's wrong" {
     ("21 44 3.9", 1, "There's no material 44."),
     ("21 4 3..9", 2, "A weight is up to 999.99 kg, with at most two decimals."),
     ("21 4 1.4", 2, "Tub 21 weighs 1.40 kg empty, so the scale has to show more than that."),
-    ("21 4 61.41", 2, "That's 60.01 kg net, but only 60.00 kg of the sample is left for it."),
+    ("21 4 62.01", 2, "The tubs would be 0.61 kg over the sample, and the allowance is 0.60 kg."),
   )
   bench = after("{line} ")
   expect bench.boxes().join(" ") == line and bench.desk.form.at == box

@@ -43,10 +43,7 @@ pub fn read_heading(form: Form) -> Heading {
 
 pub fn explained(refusal: Refusal) -> Mistake {
   mistake(weight_box, match refusal {
-    :heavier_than_pile(net, pile) =>
-      "That's {kilos(net)} kg net, but only {kilos(pile)} kg of the sample is left for it."
-    :lighter_than_sorted(sorted) =>
-      "{kilos(sorted)} kg is already sorted, so the sample can't weigh less."
+    :too_far_over(over, allowed) => "The tubs would be {kilos(over)} kg over the sample, and the allowance is {kilos(allowed)} kg."
     :not_stamped => "There's no stamp yet. The pile could still change the result."
     :already_released => "The driver has already been released."
     :void => "This ticket is void. Correct line 0 to bring it back."

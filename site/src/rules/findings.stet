@@ -1,6 +1,6 @@
 // Which contaminants a ticket has turned up.
 import ./amounts { Share, Weight, share_of }
-import ./lines { Line, sorted_weight }
+import ./lines { Line, left_after }
 import ./materials { Material }
 import ./ticket { Ticket }
 
@@ -15,15 +15,27 @@ spec fn weighed_as(material: Material, line: Line) -> Int {
   if weighing.material == material { weighing.gross - weighing.tare } else { 0 }
 }
 
+spec fn counted_as(material: Material, sample: Weight, lines: [Line]) -> Int {
+  last = lines.last() else return 0
+  earlier = lines[..lines.size - 1]
+  counted_as(material, sample, earlier)
+    + min(weighed_as(material, last), left_after(sample, earlier))
+}
+
+// This goes by what the lines count for, so it leaves out whatever is over the sample.
 pub fn weight_found(ticket: Ticket, material: Material) -> Weight {
-  claim result == ticket.lines.sum(line => weighed_as(material, line))
+  claim result == counted_as(material, ticket.heading.sample, ticket.lines)
   claim never panics
 
-  var total = 0
+  sample = ticket.heading.sample
+  var total = 0, left = Int(sample)
   for at, line in ticket.lines {
-    invariant 0 <= total <= sorted_weight(ticket.lines[..at])
+    invariant left == left_after(sample, ticket.lines[..at])
+    invariant 0 <= total <= sample - left
+      and total == counted_as(material, sample, ticket.lines[..at])
 
-    total += part_in(line, material)
+    total += min(part_in(line, material), left)
+    left -= min(line.net(), left)
   }
 
   total

@@ -1,10 +1,11 @@
 // What the boxes say, and so what an Enter has to write. These are the terms of the desk's claims.
 // They call none of the code that reads the boxes, so a slip there can't change them too.
+import ./allowance { Allowance, allowed_weight }
 import ./amounts { weight_meant }
 import ./book { Book, Tub }
 import ./desk { Desk, Outcome }
 import ./form { Form }
-import ./lines { Line, Weighing, sorted_weight }
+import ./lines { Line, Weighing, net_weight }
 import ./materials { Material }
 import ./ticket { Code, Heading, Ticket }
 
@@ -54,13 +55,15 @@ pub spec fn adds_line(desk: Desk, book: Book, outcome: Outcome) -> Bool {
 // `written` is the ticket to save, or none if the line is refused.
 pub spec fn gains_line(form: Form, book: Book, before: Ticket, written: Ticket?) -> Bool {
   keyed = weighing_keyed(form, book, none) else return written is none
-  sorted = sorted_weight(before.lines) + keyed.gross - keyed.tare
-  if before.is_void or sorted > before.heading.sample { return written is none }
+  total = net_weight(before.lines) + keyed.gross - keyed.tare
+  if before.is_void or is_too_far_over(total, before.heading, before.allowance) {
+    return written is none
+  }
 
   after = written else return false
   after.number == before.number
     and after.lines == before.lines + [Line { current: keyed }]
-    and sorted_weight(after.lines) == sorted
+    and net_weight(after.lines) == total
     and has_same_terms(before, after)
     and after.release == before.release
 }
@@ -89,8 +92,10 @@ pub spec fn corrects_line(index: Size, desk: Desk, book: Book, outcome: Outcome)
   }
 
   if keyed is none and not strikes(desk.form) { return outcome is :refused }
-  sorted = sorted_weight(before.lines) - net_keyed(line.current) + net_keyed(keyed)
-  if before.is_void or sorted > before.heading.sample { return outcome is :refused }
+  total = net_weight(before.lines) - net_keyed(line.current) + net_keyed(keyed)
+  if before.is_void or is_too_far_over(total, before.heading, before.allowance) {
+    return outcome is :refused
+  }
 
   :done(some(:write(after))) = outcome else return false
   after.number == desk.current
@@ -105,7 +110,9 @@ pub spec fn corrects_heading(desk: Desk, book: Book, outcome: Outcome) -> Bool {
   before = book.ticket(desk.current) else return outcome is :refused
   wanted = if strikes(desk.form) { some(before.heading) } else { heading_keyed(desk.form) }
   keyed = wanted else return outcome is :refused
-  if keyed.sample < sorted_weight(before.lines) { return outcome is :refused }
+  if is_too_far_over(net_weight(before.lines), keyed, before.allowance) {
+    return outcome is :refused
+  }
 
   :done(some(:write(after))) = outcome else return false
   after.number == desk.current
@@ -126,6 +133,10 @@ pub spec fn opens_ticket(desk: Desk, book: Book, outcome: Outcome) -> Bool {
     and not (opened.is_void or opened.is_example)
     and not book.unreadable.has(opened.number)
     and every other in book.tickets { other.number < opened.number }
+}
+
+spec fn is_too_far_over(total: Int, heading: Heading, allowance: Allowance) -> Bool {
+  total > heading.sample + allowed_weight(heading.sample, allowance)
 }
 
 spec fn last_version(line: Line) -> Weighing? {

@@ -57,24 +57,32 @@ pub fn Line.dirt(self) -> Weight {
   if @current is some(weighing) and weighing.material.is_contaminant { weighing.net() } else { 0 }
 }
 
-pub spec fn sorted_weight(lines: [Line]) -> Int { lines.sum(line => Int(line.net())) }
+pub spec fn net_weight(lines: [Line]) -> Int { lines.sum(line => Int(line.net())) }
 
-pub spec fn dirty_weight(lines: [Line]) -> Int { lines.sum(line => Int(line.dirt())) }
+// What these lines leave of the sample, which is the most that the next one can count for.
+pub spec fn left_after(sample: Weight, lines: [Line]) -> Int { max(0, sample - net_weight(lines)) }
 
+pub spec fn dirty_weight(sample: Weight, lines: [Line]) -> Int {
+  last = lines.last() else return 0
+  earlier = lines[..lines.size - 1]
+  dirty_weight(sample, earlier) + min(last.dirt(), left_after(sample, earlier))
+}
+
+// The lines count in order, until the sample is used up.
 pub fn tally_of(sample: Weight, lines: [Line]) -> Tally {
-  proved require sample > 0 and sorted_weight(lines) <= sample
-  claim result.sample == sample and result.dirty == dirty_weight(lines)
-  claim sorted_weight(lines) + result.unsorted == sample
+  proved require sample > 0
+  claim result.sample == sample and result.dirty == dirty_weight(sample, lines)
+  claim result.unsorted == left_after(sample, lines)
   claim never panics
 
-  var clean = 0, dirty = 0
+  var dirty = 0, unsorted = Int(sample)
   for at, line in lines {
-    invariant clean >= 0 and clean + dirty == sorted_weight(lines[..at])
-    invariant dirty >= 0 and dirty == dirty_weight(lines[..at])
+    invariant unsorted == left_after(sample, lines[..at])
+    invariant 0 <= dirty <= sample - unsorted and dirty == dirty_weight(sample, lines[..at])
 
-    clean += line.net() - line.dirt()
-    dirty += line.dirt()
+    dirty += min(line.dirt(), unsorted)
+    unsorted -= min(line.net(), unsorted)
   }
 
-  Tally { sample, clean, dirty, unsorted: sample - clean - dirty }
+  Tally { sample, clean: sample - dirty - unsorted, dirty, unsorted }
 }

@@ -1,10 +1,11 @@
 // A ticket's lines as they're listed: one row for each thing that a line has ever said.
 import fields
 import ./amounts { Share, kilos }
-import ./lines { Line, Weighing }
+import ./lines { Line, Weighing, left_after }
 import ./ticket { Ticket }
 
 // `best` and `worst` are the range as it stood after this line. A struck row has none.
+// `counted` is what a standing line counts for, if that's less than its net weight.
 pub data LineRow {
   id: Text,
   line: Int,
@@ -14,6 +15,7 @@ pub data LineRow {
   tare: Text,
   net: Text,
   is_contaminant: Bool,
+  counted: Text? = none,
   is_struck: Bool = false,
   best: Share? = none,
   worst: Share? = none,
@@ -46,7 +48,7 @@ pub fn line_rows(ticket: Ticket) -> List<LineRow> {
   claim result.size
     == ticket.lines.sum(line => line.struck.size + if line.current is none { 0 } else { 1 })
 
-  var rows = List<LineRow>()
+  var rows = List<LineRow>(), pile = ticket.heading.sample
   for at, line in ticket.lines {
     for version, weighing in line.struck {
       rows.push(LineRow { ..row_for(at + 1, version, weighing), is_struck: true })
@@ -55,7 +57,9 @@ pub fn line_rows(ticket: Ticket) -> List<LineRow> {
     weighing = line.current else continue
     so_far = ticket.tally_after(at + 1)
     row = row_for(at + 1, line.struck.size, weighing)
-    rows.push(LineRow { ..row, best: so_far.best(), worst: so_far.worst() })
+    counted = if weighing.net() > pile { some(kilos(pile)) } else { none }
+    rows.push(LineRow { ..row, counted, best: so_far.best(), worst: so_far.worst() })
+    pile = so_far.unsorted
   }
 
   rows

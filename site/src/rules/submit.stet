@@ -1,11 +1,12 @@
 // What the last Enter does in each mode. These only read, so a refusal can't leave work half done.
-import ./amounts { kilos }
+import ./amounts { Weight, kilos }
 import ./book { Book }
 import ./corrections
 import ./desk { Desk }
 import ./entries { mistake, read_heading, read_weighing, ticket_out }
 import ./form { Form }
 import ./keyed
+import ./lines { Weighing }
 import ./modes { Mode, Step, errand, written }
 import ./promises { spares_tubs }
 import ./settings
@@ -57,6 +58,10 @@ fn add_line(form: Form, before: Ticket, book: Book) -> Step {
   weighing = read_weighing(form, book.setup)
   var ticket = before
   ticket.add(weighing)
-  report = "Line {ticket.lines.size}: {weighing.material.label}, {kilos(weighing.net())} kg net."
-  written(before, ticket, report)
+  written(before, ticket, line_report(ticket.lines.size, weighing, before.tally().unsorted))
+}
+
+fn line_report(number: Int, weighing: Weighing, pile: Weight) -> Text {
+  report = "Line {number}: {weighing.material.label}, {kilos(weighing.net())} kg net"
+  if weighing.net() > pile { "{report}, which counts for {kilos(pile)} kg." } else { "{report}." }
 }

@@ -3,7 +3,7 @@ import json { Json }
 import ./allowance { Allowance, allowed_weight, first_allowance }
 import ./amounts { Weight }
 import ./grading { Grade, Limits, Tally }
-import ./lines { Line, Weighing, dirty_weight, net_of, sorted_weight, tally_of }
+import ./lines { Line, Weighing, dirty_weight, net_of, net_weight, tally_of }
 
 // The number of a route or a truck.
 pub type Code = Int where 1 <= it <= 999_999
@@ -14,12 +14,7 @@ pub data Release { grade: Grade, at: Moment }
 // A stamp that a correction took back, and when the driver was released on it, if at all.
 pub data Withdrawal { grade: Grade, released_at: Moment? }
 
-pub type Refusal =
-  | heavier_than_pile(net: Weight, pile: Weight)
-  | lighter_than_sorted(sorted: Weight)
-  | not_stamped
-  | already_released
-  | void
+pub type Refusal = too_far_over(over: Size, allowed: Weight) | not_stamped | already_released | void
 
 pub type Ticket {
   pub readonly number: Int,
@@ -36,8 +31,8 @@ pub type Ticket {
   pub readonly is_void: Bool = false,
   pub readonly is_example: Bool = false,
 }
-  // No more is ever sorted than was in the sample.
-  claim sorted_weight(@lines) <= @heading.sample
+  // The tubs are never over the sample by more than the allowance.
+  claim net_weight(@lines) <= @heading.sample + allowed_weight(@heading.sample, @allowance)
   // A ticket never says that the driver was released on a grade that its lines don't bear out.
   claim if @release is some(release) {
     not @is_void and tally_of(@heading.sample, @lines).verdict(@limits) == release.grade
@@ -68,9 +63,9 @@ pub fn Ticket.allowed(self) -> Weight { allowed_weight(@heading.sample, @allowan
 
 pub fn Ticket.tally(self) -> Tally {
   // Sorted plus unsorted always equals the sample.
-  claim sorted_weight(@lines) + result.unsorted == @heading.sample
-  claim result.clean + result.dirty == sorted_weight(@lines)
-  claim result.dirty == dirty_weight(@lines)
+  claim result.clean + result.dirty + result.unsorted == @heading.sample
+  claim result.clean + result.dirty == min(net_weight(@lines), @heading.sample)
+  claim result.dirty == dirty_weight(@heading.sample, @lines)
   claim never panics
 
   tally_of(@heading.sample, @lines)
@@ -79,10 +74,31 @@ pub fn Ticket.tally(self) -> Tally {
 // The tally of just the first `count` lines.
 pub fn Ticket.tally_after(self, count: Size) -> Tally {
   require count <= @lines.size
-  claim result.sample == @heading.sample and result.dirty == dirty_weight(@lines[..count])
-  claim result.clean + result.dirty == sorted_weight(@lines[..count])
+  claim result.sample == @heading.sample
+    and result.dirty == dirty_weight(@heading.sample, @lines[..count])
+  claim result.clean + result.dirty == min(net_weight(@lines[..count]), @heading.sample)
 
   tally_of(@heading.sample, @lines[..count])
+}
+
+// The part of the lines' net weight that counts for nothing.
+pub fn Ticket.over(self) -> Weight {
+  claim @tally().clean + @tally().dirty + result == net_weight(@lines)
+  claim result * 1000 <= @heading.sample * @allowance
+
+  max(0, @total_net() - @heading.sample)
+}
+
+fn Ticket.total_net(self) -> Int {
+  claim result == net_weight(@lines)
+
+  @lines.sum(line => Int(line.net()))
+}
+
+// Fails unless lines that weigh `total` in all would fit `sample`.
+fn Ticket.check_fit(self, total: Int, sample: Weight) {
+  allowed = allowed_weight(sample, @allowance)
+  if total > sample + allowed { fail Refusal.too_far_over(total - sample, allowed) }
 }
 
 // The stamp is worked out and never stored, so it can't outlast the figures that earned it.
@@ -100,7 +116,8 @@ pub fn Ticket.has_driver_gone(self) -> Bool {
 }
 
 pub fn Ticket.add(edit self, weighing: Weighing) {
-  claim succeeds == (not @is_void and weighing.net() <= old @tally().unsorted)
+  claim succeeds
+    == (not @is_void and net_weight(old @lines) + weighing.net() <= @heading.sample + @allowed())
   claim if fails { identical(self, old self) }
   claim if succeeds { @lines == old @lines + [Line { current: weighing }] }
   claim identical(self, Ticket { ..old self, lines: @lines })
@@ -109,8 +126,7 @@ pub fn Ticket.add(edit self, weighing: Weighing) {
   claim if old @stamp() is some(grade) { @stamp() == grade }
 
   if @is_void { fail Refusal.void }
-  pile = @tally().unsorted
-  if weighing.net() > pile { fail Refusal.heavier_than_pile(weighing.net(), pile) }
+  @check_fit(@total_net() + weighing.net(), @heading.sample)
   @lines.push(Line { current: weighing })
 }
 
@@ -118,7 +134,8 @@ pub fn Ticket.add(edit self, weighing: Weighing) {
 pub fn Ticket.correct(edit self, index: Size, replacement: Weighing?) {
   require index < @lines.size
   spec was = old @lines[index]
-  claim succeeds == (not @is_void and net_of(replacement) <= old @tally().unsorted + was.net())
+  spec total = net_weight(old @lines) - was.net() + net_of(replacement)
+  claim succeeds == (not @is_void and total <= @heading.sample + @allowed())
   claim if fails { identical(self, old self) } else { @lines[index].current == replacement }
   claim if succeeds and was.current is some(wrong) and was.current != replacement {
     @lines[index].struck == was.struck + [wrong]
@@ -130,8 +147,7 @@ pub fn Ticket.correct(edit self, index: Size, replacement: Weighing?) {
   claim every other in 0..@lines.size { other == index or @lines[other] == old @lines[other] }
 
   if @is_void { fail Refusal.void }
-  pile = @tally().unsorted + @lines[index].net()
-  if net_of(replacement) > pile { fail Refusal.heavier_than_pile(net_of(replacement), pile) }
+  @check_fit(@total_net() - @lines[index].net() + net_of(replacement), @heading.sample)
   if replacement == @lines[index].current { return }
   var lines = @lines
   lines[index] = @lines[index].corrected(replacement)
@@ -141,13 +157,13 @@ pub fn Ticket.correct(edit self, index: Size, replacement: Weighing?) {
 
 // This also brings a void ticket back.
 pub fn Ticket.correct_heading(edit self, heading: Heading) {
-  claim succeeds == (heading.sample >= sorted_weight(@lines))
+  claim succeeds
+    == (net_weight(@lines) <= heading.sample + allowed_weight(heading.sample, @allowance))
   claim if fails { identical(self, old self) } else { @heading == heading and not @is_void }
   claim if @heading != old @heading { @struck_headings == old @struck_headings + [old @heading] }
   claim @lines == old @lines and @limits == old @limits
 
-  sorted = @heading.sample - @tally().unsorted
-  if heading.sample < sorted { fail Refusal.lighter_than_sorted(sorted) }
+  @check_fit(@total_net(), heading.sample)
   @withdraw_unless(tally_of(heading.sample, @lines).verdict(@limits))
   if heading != @heading { @struck_headings.push(@heading) }
   if @is_void { @struck_voids += 1 }

@@ -18,11 +18,11 @@ test "each tub moves its net weight out of the pile" {
   expect ticket.tally() == Tally { sample: 6000, clean: 2500, dirty: 150, unsorted: 3350 }
 }
 
-test "a tub may take all of the pile, and not ten grams more" {
+test "a tub may take all of the pile and the allowance, and not ten grams more" {
   var ticket = ticket_with([tub_of(:paper, 2000)])
-  expect ticket.add(tub_of(:cans, 4001)) fails Refusal.heavier_than_pile(4001, 4000)
-  ticket.add(tub_of(:cans, 4000))
-  expect ticket.tally().unsorted == 0
+  expect ticket.add(tub_of(:cans, 4061)) fails Refusal.too_far_over(61, 60)
+  ticket.add(tub_of(:cans, 4060))
+  expect ticket.tally().unsorted == 0 and ticket.over() == 60
 }
 
 test "the driver is released once, and only on a stamp" {
@@ -37,14 +37,15 @@ test "the driver is released once, and only on a stamp" {
 test "a saved ticket that doesn't add up isn't read" {
   saved = json.encode(ticket_with([tub_of(:paper, 2000)]))
   expect json.try_decode<Ticket>(saved) is not none
-  expect json.try_decode<Ticket>(saved.replace("6000", "1999")) is none
+  expect json.try_decode<Ticket>(saved.replace("6000", "1981")) is not none
+  expect json.try_decode<Ticket>(saved.replace("6000", "1980")) is none
 }
 
 test "a correction may use the weight that its line gives back" {
   var ticket = ticket_with([tub_of(:paper, 2000), tub_of(:cans, 3000)])
-  expect ticket.correct(0, tub_of(:paper, 3001)) fails Refusal.heavier_than_pile(3001, 3000)
-  ticket.correct(0, tub_of(:paper, 3000))
-  expect ticket.lines[0] == Line { current: tub_of(:paper, 3000), struck: [tub_of(:paper, 2000)] }
+  expect ticket.correct(0, tub_of(:paper, 3061)) fails Refusal.too_far_over(61, 60)
+  ticket.correct(0, tub_of(:paper, 3060))
+  expect ticket.lines[0] == Line { current: tub_of(:paper, 3060), struck: [tub_of(:paper, 2000)] }
 }
 
 test "a correction that changes nothing strikes nothing" {
@@ -71,12 +72,12 @@ test "a correction can swap one stamp for another" {
   expect ticket.stamp() == :reject and ticket.withdrawn.map(it => it.grade) == [Grade.accept]
 }
 
-test "a heavier sample reopens the result, and one lighter than what's sorted is refused" {
+test "a heavier sample reopens the result, and one too light for its tubs is refused" {
   var ticket = ticket_with([tub_of(:paper, 5500)])
-  expect ticket.correct_heading(Heading {
-    ..heading,
-    sample: 5499,
-  }) fails Refusal.lighter_than_sorted(5500)
+  expect ticket.correct_heading(Heading { ..heading, sample: 5445 }) fails Refusal.too_far_over(
+    55,
+    54,
+  )
 
   ticket.correct_heading(Heading { ..heading, sample: 7000 })
   expect ticket.stamp() is none and ticket.struck_headings == [heading]

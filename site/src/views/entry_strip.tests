@@ -1,15 +1,11 @@
 // Slipped fingers and missed buzzes. The page opens on example No. 8.
-import test_tabs { BrowserTab, css, open_tab }
-import ../helpers { SilentSpeaker, balance, boxes, hold, key_in, lines, message, range, stamp }
+import test_tabs { css, open_tab }
+import ../helpers {
+  SilentSpeaker, balance, boxes, hold, key_in, lines, message, on_ticket_9, range, stamp,
+}
 import ../sound { Speaker }
 
 with test_tabs, Speaker = SilentSpeaker {}
-
-fn on_ticket_9() -> BrowserTab {
-  tab = open_tab("/")
-  key_in(tab, "+ 1 1 60 ")
-  tab
-}
 
 test "a weight with a stray / in it is refused, and can be mended" {
   tab = on_ticket_9()
@@ -162,7 +158,7 @@ test "a refused line that she hasn't added to goes in at a bare Enter, once ther
   tab = open_tab("/")
   key_in(tab, "11 1 16.2 ")
   expect message(tab)
-    == "Refused. That's 13.00 kg net, but only 11.85 kg of the sample is left for it."
+    == "Refused. The tubs would be 1.15 kg over the sample, and the allowance is 0.60 kg."
   key_in(tab, "**0   62 ")
   expect boxes(tab) == ["11", "1", "16.2"]
   key_in(tab, " ")

@@ -29,16 +29,17 @@ test "striking a line out withdraws the stamp, and writing it again brings that 
 test "an impossible correction is refused, and dropping it brings back the half-typed line" {
   tab = open_tab("/")
   key_in(tab, "22 6 1.**1   99 ")
-  expect boxes(tab) == ["11", "1", "99"] and message(tab).contains("only 36.50 kg")
+  expect boxes(tab) == ["11", "1", "99"] and message(tab).contains("59.30 kg over")
   key_in(tab, "**5")
   expect boxes(tab) == ["22", "6", "1.5"] and lines(tab).size == 5
   expect balance(tab) == "44.90 kg, 3.25 kg, 11.85 kg, 60.00 kg"
 }
 
-test "the sample's weight is line 0, and can't go below what's sorted" {
+test "the sample's weight is line 0, and can't go far below what's sorted" {
   tab = open_tab("/")
-  key_in(tab, "*0   48 ")
-  expect message(tab) == "Refused. 48.15 kg is already sorted, so the sample can't weigh less."
+  key_in(tab, "*0   47 ")
+  expect message(tab)
+    == "Refused. The tubs would be 1.15 kg over the sample, and the allowance is 0.47 kg."
   key_in(tab, "--50 ")
   expect tab.texts(css(".particulars dd"))[..3] == ["14", "207", "60.00 50.00"]
   expect tab.texts(css(".particulars del")) == ["60.00"]

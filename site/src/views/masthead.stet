@@ -24,6 +24,9 @@ pub view Particulars(ticket: Ticket) {
       label="Allowance {percent(ticket.allowance)}%"
       versions={["{kilos(ticket.allowed())} kg"]}
     />
+    if ticket.over() > 0 {
+      <Particular label="Over" versions={["{kilos(ticket.over())} kg"]}/>
+    }
     <Particular label="Opened" versions={[locale.date_time(ticket.opened)]}/>
     if ticket.is_example { <Particular label="Note" versions={["Example"]}/> }
   </dl>

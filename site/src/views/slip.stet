@@ -19,6 +19,10 @@ pub view Slip(ticket: Ticket) {
     <Result ticket={ticket}/>
     <p class="grounds">
       {grounds(ticket)}
+      if ticket.over() > 0 {
+        " The tubs came to {kilos(ticket.over())} kg over the sample, which isn't counted."
+        " The allowance is {kilos(ticket.allowed())} kg."
+      }
       if corrected > 0 {
         " The ticket has {corrected.with_noun("corrected line", "corrected lines")}."
       }
