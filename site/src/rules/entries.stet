@@ -44,6 +44,10 @@ pub fn read_heading(form: Form) -> Heading {
 pub fn explained(refusal: Refusal) -> Mistake {
   mistake(weight_box, match refusal {
     :too_far_over(over, allowed) => "The tubs would be {kilos(over)} kg over the sample, and the allowance is {kilos(allowed)} kg."
+    :too_far_short(unsorted, allowed) =>
+      "{kilos(unsorted)} kg is unsorted, and the allowance for closing out is {kilos(allowed)} kg."
+    :nothing_unsorted => "Nothing is unsorted, so there's nothing to close out."
+    :closed => "This sample is closed out."
     :not_stamped => "There's no stamp yet. The pile could still change the result."
     :already_released => "The driver has already been released."
     :void => "This ticket is void. Correct line 0 to bring it back."

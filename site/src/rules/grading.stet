@@ -19,9 +19,9 @@ pub fn Limits.grade(self, share: Share) -> Grade {
   if share <= @accept { :accept } else if share <= @downgrade { :downgrade } else { :reject }
 }
 
-// Where every part of a sample is.
-pub data Tally { sample: Weight, clean: Weight, dirty: Weight, unsorted: Weight }
-  where sample > 0 and clean + dirty + unsorted == sample
+// Where every part of a sample is. What's lost in sorting counts as sorted, and is no contaminant.
+pub data Tally { sample: Weight, clean: Weight, dirty: Weight, lost: Weight = 0, unsorted: Weight }
+  where sample > 0 and clean + dirty + lost + unsorted == sample
 
 // The contamination if all that's unsorted proves clean.
 pub fn Tally.best(self) -> Share {
@@ -32,7 +32,7 @@ pub fn Tally.best(self) -> Share {
 
 // The contamination if all that's unsorted proves dirty.
 pub fn Tally.worst(self) -> Share {
-  claim (result - 1) * @sample < (@sample - @clean) * 1000 <= result * @sample
+  claim (result - 1) * @sample < (@sample - @clean - @lost) * 1000 <= result * @sample
 
   share_of(@dirty + @unsorted, @sample)
 }
@@ -59,16 +59,18 @@ pub fn Tally.verdict(self, limits: Limits) -> Grade? {
   if grade == limits.grade(@worst()) { grade } else { none }
 }
 
-// How much more of the pile has to prove clean, and how much dirty.
+// How much more of the pile has to prove clean or be lost, and how much dirty.
 pub data Shortfall { clean: Weight, dirty: Weight }
 
 // The least that would call the load as `grade`, or none if that's out of reach.
 pub fn Tally.shortfall(self, grade: Grade, limits: Limits) -> Shortfall? {
   claim every later: Tally {
-    if later.sample == @sample and later.clean >= @clean and later.dirty >= @dirty {
+    if later.sample == @sample
+        and later.clean + later.lost >= @clean + @lost
+        and later.dirty >= @dirty {
       (later.verdict(limits) == grade)
         == (result is some(more)
-          and later.clean >= @clean + more.clean
+          and later.clean + later.lost >= @clean + @lost + more.clean
           and later.dirty >= @dirty + more.dirty)
     }
   }

@@ -68,21 +68,24 @@ pub spec fn dirty_weight(sample: Weight, lines: [Line]) -> Int {
   dirty_weight(sample, earlier) + min(last.dirt(), left_after(sample, earlier))
 }
 
-// The lines count in order, until the sample is used up.
-pub fn tally_of(sample: Weight, lines: [Line]) -> Tally {
+// The lines count in order, until the sample is used up. If it's closed out, what they leave is
+// lost.
+pub fn tally_of(sample: Weight, lines: [Line], is_closed: Bool = false) -> Tally {
   proved require sample > 0
   claim result.sample == sample and result.dirty == dirty_weight(sample, lines)
-  claim result.unsorted == left_after(sample, lines)
+  claim result.lost + result.unsorted == left_after(sample, lines)
+  claim if is_closed { result.unsorted == 0 } else { result.lost == 0 }
   claim never panics
 
-  var dirty = 0, unsorted = Int(sample)
+  var dirty = 0, left = Int(sample)
   for at, line in lines {
-    invariant unsorted == left_after(sample, lines[..at])
-    invariant 0 <= dirty <= sample - unsorted and dirty == dirty_weight(sample, lines[..at])
+    invariant left == left_after(sample, lines[..at])
+    invariant 0 <= dirty <= sample - left and dirty == dirty_weight(sample, lines[..at])
 
-    dirty += min(line.dirt(), unsorted)
-    unsorted -= min(line.net(), unsorted)
+    dirty += min(line.dirt(), left)
+    left -= min(line.net(), left)
   }
 
-  Tally { sample, clean: sample - dirty - unsorted, dirty, unsorted }
+  lost = if is_closed { left } else { 0 }
+  Tally { sample, clean: sample - dirty - left, dirty, lost, unsorted: left - lost }
 }

@@ -14,7 +14,17 @@ pub data Release { grade: Grade, at: Moment }
 // A stamp that a correction took back, and when the driver was released on it, if at all.
 pub data Withdrawal { grade: Grade, released_at: Moment? }
 
-pub type Refusal = too_far_over(over: Size, allowed: Weight) | not_stamped | already_released | void
+// What was still unsorted when she closed out the sample, and how many lines it had then.
+pub data Loss { weight: Weight, after_line: Size } where weight > 0
+
+pub type Refusal =
+  | too_far_over(over: Size, allowed: Weight)
+  | too_far_short(unsorted: Weight, allowed: Weight)
+  | nothing_unsorted
+  | closed
+  | not_stamped
+  | already_released
+  | void
 
 pub type Ticket {
   pub readonly number: Int,
@@ -23,6 +33,8 @@ pub type Ticket {
   pub readonly limits: Limits,
   pub readonly allowance: Allowance = first_allowance,
   pub readonly lines: List<Line> = [],
+  pub readonly loss: Loss? = none,
+  pub readonly struck_losses: List<Loss> = [],
   pub readonly struck_headings: List<Heading> = [],
   pub readonly struck_limits: List<Limits> = [],
   pub readonly struck_voids: Size = 0,
@@ -33,18 +45,28 @@ pub type Ticket {
 }
   // The tubs are never over the sample by more than the allowance.
   claim net_weight(@lines) <= @heading.sample + allowed_weight(@heading.sample, @allowance)
+  // A loss is within the allowance too. It's just what the tubs are short by, so they aren't over.
+  claim if @loss is some(loss) {
+    loss.weight <= allowed_weight(@heading.sample, @allowance)
+      and net_weight(@lines) + loss.weight == @heading.sample
+  }
   // A ticket never says that the driver was released on a grade that its lines don't bear out.
   claim if @release is some(release) {
-    not @is_void and tally_of(@heading.sample, @lines).verdict(@limits) == release.grade
+    not @is_void
+      and tally_of(@heading.sample, @lines, is_closed: @loss is not none).verdict(@limits)
+        == release.grade
   }
   // A correction outlasts every later change, even by a method that has yet to be written.
   claim every method { keeps_record(old self, self) }
   // No stamp goes without a trace. release_driver claims that it changes only the release.
   claim every pub method except [release_driver] { accounts_for_stamp(old self, self) }
+  // No other change closes out a sample.
+  claim every pub method except [close_out] { @loss is none or @loss == old @loss }
 
 pub Heading is Json
 pub Release is Json
 pub Withdrawal is Json
+pub Loss is Json
 pub Ticket is Json
 
 pub fn Ticket.new(
@@ -62,13 +84,15 @@ pub fn Ticket.new(
 pub fn Ticket.allowed(self) -> Weight { allowed_weight(@heading.sample, @allowance) }
 
 pub fn Ticket.tally(self) -> Tally {
-  // Sorted plus unsorted always equals the sample.
-  claim result.clean + result.dirty + result.unsorted == @heading.sample
+  // Sorted weight, loss included, plus unsorted always equals the sample.
+  claim result.clean + result.dirty + result.lost + result.unsorted == @heading.sample
   claim result.clean + result.dirty == min(net_weight(@lines), @heading.sample)
   claim result.dirty == dirty_weight(@heading.sample, @lines)
+  claim result.lost == (@loss?.weight else 0)
+  claim result.lost * 1000 <= @heading.sample * @allowance
   claim never panics
 
-  tally_of(@heading.sample, @lines)
+  tally_of(@heading.sample, @lines, is_closed: @is_closed())
 }
 
 // The tally of just the first `count` lines.
@@ -85,6 +109,7 @@ pub fn Ticket.tally_after(self, count: Size) -> Tally {
 pub fn Ticket.over(self) -> Weight {
   claim @tally().clean + @tally().dirty + result == net_weight(@lines)
   claim result * 1000 <= @heading.sample * @allowance
+  claim result == 0 or @tally().lost == 0
 
   max(0, @total_net() - @heading.sample)
 }
@@ -108,6 +133,8 @@ pub fn Ticket.stamp(self) -> Grade? {
   if @is_void { none } else { @tally().verdict(@limits) }
 }
 
+pub fn Ticket.is_closed(self) -> Bool { @loss is not none }
+
 pub fn Ticket.is_waiting(self) -> Bool { @release is none and not @is_void }
 
 // This stays true if a correction withdraws the stamp that the driver left on.
@@ -117,7 +144,9 @@ pub fn Ticket.has_driver_gone(self) -> Bool {
 
 pub fn Ticket.add(edit self, weighing: Weighing) {
   claim succeeds
-    == (not @is_void and net_weight(old @lines) + weighing.net() <= @heading.sample + @allowed())
+    == (not @is_void
+      and @loss is none
+      and net_weight(old @lines) + weighing.net() <= @heading.sample + @allowed())
   claim if fails { identical(self, old self) }
   claim if succeeds { @lines == old @lines + [Line { current: weighing }] }
   claim identical(self, Ticket { ..old self, lines: @lines })
@@ -126,8 +155,57 @@ pub fn Ticket.add(edit self, weighing: Weighing) {
   claim if old @stamp() is some(grade) { @stamp() == grade }
 
   if @is_void { fail Refusal.void }
+  if @is_closed() { fail Refusal.closed }
   @check_fit(@total_net() + weighing.net(), @heading.sample)
   @lines.push(Line { current: weighing })
+}
+
+// Writes off all that's unsorted as lost in sorting.
+pub fn Ticket.close_out(edit self) {
+  spec was = old @tally()
+  claim succeeds == (not @is_void and 0 < was.unsorted <= @allowed())
+  claim if fails { identical(self, old self) }
+  claim if succeeds {
+    @loss?.weight == was.unsorted and @loss?.after_line == @lines.size
+  }
+
+  claim identical(self, Ticket { ..old self, loss: @loss })
+
+  // The range closes on its low end, so there's a stamp, and it's any that had already landed.
+  claim if succeeds {
+    @tally().best() == was.best() == @tally().worst() and @stamp() is not none
+  }
+
+  claim if old @stamp() is some(grade) { @stamp() == grade }
+
+  if @refusal_to_close() is some(refusal) { fail refusal }
+  @loss = Loss { weight: @tally().unsorted, after_line: @lines.size }
+}
+
+pub fn Ticket.refusal_to_close(self) -> Refusal? {
+  unsorted = @tally().unsorted
+  if @is_void { return :void }
+  if unsorted == 0 { return :nothing_unsorted }
+  if unsorted > @allowed() { :too_far_short(unsorted, @allowed()) } else { none }
+}
+
+// Strikes the loss through, which makes that weight unsorted again.
+pub fn Ticket.reopen(edit self) {
+  require @is_closed()
+  claim succeeds == not @is_void
+  claim if fails { identical(self, old self) } else { is_reopened(old self, self) }
+  claim if succeeds { @tally().unsorted == old @tally().lost }
+  claim @lines == old @lines and @heading == old @heading
+  claim @limits == old @limits and @is_void == old @is_void
+
+  if @is_void { fail Refusal.void }
+  @withdraw_unless(tally_of(@heading.sample, @lines).verdict(@limits))
+  strike(edit @loss, edit @struck_losses)
+}
+
+// This takes just the two fields, since a correction calls it while the ticket doesn't add up.
+fn strike(edit loss: Loss?, edit struck: List<Loss>) {
+  if loss.take() is some(undone) { struck.push(undone) }
 }
 
 // Strikes a line through, and writes `replacement` under it unless that's none.
@@ -145,13 +223,16 @@ pub fn Ticket.correct(edit self, index: Size, replacement: Weighing?) {
   claim @limits == old @limits and @is_void == old @is_void
   claim @struck_headings == old @struck_headings and @struck_limits == old @struck_limits
   claim every other in 0..@lines.size { other == index or @lines[other] == old @lines[other] }
+  claim reopens_if(@lines[index].net() != was.net(), old self, self)
 
   if @is_void { fail Refusal.void }
   @check_fit(@total_net() - @lines[index].net() + net_of(replacement), @heading.sample)
   if replacement == @lines[index].current { return }
   var lines = @lines
   lines[index] = @lines[index].corrected(replacement)
-  @withdraw_unless(tally_of(@heading.sample, lines).verdict(@limits))
+  is_closed = @is_closed() and net_of(replacement) == @lines[index].net()
+  @withdraw_unless(tally_of(@heading.sample, lines, is_closed).verdict(@limits))
+  if not is_closed { strike(edit @loss, edit @struck_losses) }
   @lines = lines
 }
 
@@ -162,9 +243,12 @@ pub fn Ticket.correct_heading(edit self, heading: Heading) {
   claim if fails { identical(self, old self) } else { @heading == heading and not @is_void }
   claim if @heading != old @heading { @struck_headings == old @struck_headings + [old @heading] }
   claim @lines == old @lines and @limits == old @limits
+  claim reopens_if(@heading.sample != old @heading.sample, old self, self)
 
   @check_fit(@total_net(), heading.sample)
-  @withdraw_unless(tally_of(heading.sample, @lines).verdict(@limits))
+  is_closed = @is_closed() and heading.sample == @heading.sample
+  @withdraw_unless(tally_of(heading.sample, @lines, is_closed).verdict(@limits))
+  if not is_closed { strike(edit @loss, edit @struck_losses) }
   if heading != @heading { @struck_headings.push(@heading) }
   if @is_void { @struck_voids += 1 }
   @heading = heading
@@ -173,7 +257,7 @@ pub fn Ticket.correct_heading(edit self, heading: Heading) {
 
 pub fn Ticket.change_limits(edit self, limits: Limits) {
   claim @limits == limits and @lines == old @lines and @heading == old @heading
-  claim @is_void == old @is_void
+  claim @is_void == old @is_void and has_same_losses(old self, self)
 
   if limits == @limits { return }
   @withdraw_unless(@tally().verdict(limits))
@@ -182,7 +266,7 @@ pub fn Ticket.change_limits(edit self, limits: Limits) {
 }
 
 pub fn Ticket.make_void(edit self) {
-  claim @is_void and @stamp() is none
+  claim @is_void and @stamp() is none and has_same_losses(old self, self)
   claim @lines == old @lines and @heading == old @heading and @limits == old @limits
 
   @withdraw_unless(none)
@@ -199,6 +283,7 @@ pub spec fn keeps_record(before: Ticket, after: Ticket) -> Bool {
     )
     and (before.struck_limits + [before.limits]).is_prefix_of(after.struck_limits + [after.limits])
     and void_marks(before) <= void_marks(after)
+    and keeps_losses(before, after)
     and before.lines.size <= after.lines.size
     and every at, line in before.lines { keeps_versions(line, after.lines[at]) }
 }
@@ -213,6 +298,28 @@ spec fn keeps_versions(before: Line, after: Line) -> Bool {
   } else {
     before.struck.is_prefix_of(after.struck)
   }
+}
+
+spec fn keeps_losses(before: Ticket, after: Ticket) -> Bool {
+  if before.loss is some(was) and not has_same_losses(before, after) {
+    (before.struck_losses + [was]).is_prefix_of(after.struck_losses)
+  } else {
+    before.struck_losses.is_prefix_of(after.struck_losses)
+  }
+}
+
+pub spec fn has_same_losses(before: Ticket, after: Ticket) -> Bool {
+  after.loss == before.loss and after.struck_losses == before.struck_losses
+}
+
+// The ticket is open, and any loss that it had is struck through.
+pub spec fn is_reopened(before: Ticket, after: Ticket) -> Bool {
+  was = before.loss else return has_same_losses(before, after)
+  after.loss is none and after.struck_losses == before.struck_losses + [was]
+}
+
+pub spec fn reopens_if(is_reweighed: Bool, before: Ticket, after: Ticket) -> Bool {
+  if is_reweighed { is_reopened(before, after) } else { has_same_losses(before, after) }
 }
 
 // A stamp either stays, along with its release, or is listed as withdrawn. It never just vanishes.

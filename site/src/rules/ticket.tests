@@ -92,3 +92,70 @@ test "a void ticket takes nothing until its heading is written again" {
   ticket.correct_heading(heading)
   expect ticket.stamp() == :accept
 }
+
+// It's 0.60 kg short, and could be accepted or downgraded until it's closed out.
+fn closed_ticket() -> Ticket {
+  var ticket = ticket_with([tub_of(:film, 580), tub_of(:paper, 5360)])
+  ticket.close_out()
+  ticket
+}
+
+const first_loss = Loss { weight: 60, after_line: 2 }
+
+test "closing out writes off what's unsorted, up to the allowance" {
+  var ticket = ticket_with([tub_of(:film, 580), tub_of(:paper, 5359)])
+  expect ticket.close_out() fails Refusal.too_far_short(61, 60)
+  ticket.add(tub_of(:cans, 1))
+  expect ticket.stamp() is none
+  ticket.close_out()
+  expect ticket.tally() == Tally { sample: 6000, clean: 5360, dirty: 580, lost: 60, unsorted: 0 }
+  expect ticket.stamp() == :accept and ticket.is_waiting()
+  expect ticket.add(tub_of(:cans, 1)) fails Refusal.closed
+}
+
+test "a sample that's used up has nothing to close out" {
+  var ticket = ticket_with([tub_of(:paper, each(6000, 6001))])
+  expect ticket.close_out() fails Refusal.nothing_unsorted
+}
+
+test "a void ticket is neither reopened nor closed out" {
+  var ticket = closed_ticket()
+  ticket.make_void()
+  expect ticket.reopen() fails Refusal.void
+  ticket.correct_heading(Heading { ..heading, sample: 5999 })
+  expect ticket.loss is none and ticket.struck_losses == [first_loss]
+  ticket.make_void()
+  expect ticket.close_out() fails Refusal.void
+}
+
+test "a release outlasts closing out and reopening, if its stamp didn't depend on them" {
+  var ticket = ticket_with([tub_of(:paper, 5990)])
+  ticket.release_driver(Clock.now())
+  ticket.close_out()
+  ticket.reopen()
+  expect ticket.tally().unsorted == 10
+    and ticket.struck_losses == [Loss { weight: 10, after_line: 1 }]
+  expect ticket.release is not none and ticket.withdrawn.is_empty()
+}
+
+test "a correction that reopens a ticket withdraws its stamp only if the result differs" {
+  (paper, stays) = each((5410, true), (5359, false))
+  var ticket = closed_ticket()
+  ticket.release_driver(Clock.now())
+  ticket.correct(1, tub_of(:paper, paper))
+  expect ticket.loss is none and ticket.struck_losses == [first_loss]
+  expect ticket.withdrawn.is_empty() == stays and ticket.is_waiting() != stays
+}
+
+test "a correction that keeps the net weight leaves the ticket closed, even if it moves the stamp" {
+  var ticket = closed_ticket()
+  ticket.correct(1, Weighing { tub: 2, material: :food, gross: 5400, tare: 40 })
+  expect ticket.loss == first_loss and ticket.stamp() == :reject and ticket.withdrawn.size == 1
+}
+
+test "a saved loss that's over the allowance, or isn't what the tubs are short by, isn't read" {
+  saved = json.encode(closed_ticket())
+  expect json.try_decode<Ticket>(saved) == closed_ticket()
+  (right, wrong) = each((`"allowance":10`, `"allowance":9`), (`"weight":60`, `"weight":59`))
+  expect json.try_decode<Ticket>(saved.replace(right, wrong)) is none
+}
