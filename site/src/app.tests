@@ -58,6 +58,7 @@ test "however long she holds the key that brings her back, her line is as she le
   (away, key) = each(
     ("//", "1"),
     ("//", "7"),
+    ("//", "9"),
     ("//", "-"),
     ("++", "-"),
     ("++8", "enter"),

@@ -38,7 +38,7 @@ pub fn range(tab: BrowserTab) -> Text { tab.texts(css("main .range b")).join(" t
 
 pub fn stamp(tab: BrowserTab) -> Text { tab.texts(css("main .stamp strong")).join("") }
 
-// Clean, contaminants, unsorted and the sample.
+// Clean, contaminants, any loss, unsorted and the sample.
 pub fn balance(tab: BrowserTab) -> Text { tab.texts(css("main .balance dd")).join(", ") }
 
 // Each of the heading's figures, after its label.

@@ -1,4 +1,5 @@
 // The menu: / and then a digit.
+import ./amounts { kilos }
 import ./book { Book }
 import ./entries { no_ticket, ticket_out }
 import ./modes { Step, errand, written }
@@ -15,7 +16,17 @@ pub table Command | digit: Char | label: Str {
   tubs            | '6'         | "Tubs"
   sound           | '7'         | "Sound on or off"
   remove_examples | '8'         | "Remove examples"
+  close_or_reopen | '9'         | "Close out sample"
   allowance       | '0'         | "Allowance"
+}
+
+// What the command would do, with this ticket out.
+pub fn Command.label_for(self, ticket: Ticket?) -> Text {
+  if self is :close_or_reopen and ticket is some(out) and out.is_closed() {
+    "Reopen sample"
+  } else {
+    @label
+  }
 }
 
 pub fn menu(book: Book) -> List<Command> {
@@ -37,6 +48,7 @@ pub fn Command.step(self, current: Int?, book: Book, now: Moment) -> Step {
     :tubs => errand(:setting_tubs, form: Form.blank(2))
     :sound => toggle_sound(current, book.setup)
     :remove_examples => errand(:removing_examples)
+    :close_or_reopen => close_or_reopen(ticket_out(current, book))
     :allowance => errand(:setting_allowance, form: allowance_form(book.setup.allowance))
   }
 }
@@ -45,4 +57,19 @@ fn release(before: Ticket, now: Moment) -> Step {
   var ticket = before
   ticket.release_driver(now)
   written(before, ticket, "Truck {ticket.heading.truck} is released.", hint: :next_truck)
+}
+
+fn close_or_reopen(before: Ticket) -> Step {
+  var ticket = before
+  if before.is_closed() {
+    ticket.reopen()
+    written(
+      before,
+      ticket,
+      "The sample is reopened, with {kilos(ticket.tally().unsorted)} kg unsorted.",
+    )
+  } else {
+    ticket.close_out()
+    written(before, ticket, "The sample is closed out, with {kilos(ticket.tally().lost)} kg lost.")
+  }
 }

@@ -10,9 +10,10 @@ import ./keyed
 import ./keys { Key, sign_on }
 import ./modes { Effect, Mode, Notice, Step, errand }
 import ./promises {
-  finishes_entry, has_fresh_line, has_landed, has_stale_draft, keeps_boxes, keeps_half_typed,
-  keeps_typing, loses_only, needs_mending, picks_command, releases_driver, repeated_sign,
-  spares_book, spares_tubs, stray_sign, tracks_refusal, works_on_line, writes_right_limits,
+  closes_or_reopens, finishes_entry, has_fresh_line, has_landed, has_stale_draft, keeps_boxes,
+  keeps_half_typed, keeps_typing, loses_only, needs_mending, picks_command, releases_driver,
+  repeated_sign, spares_book, spares_tubs, stray_sign, tracks_refusal, works_on_line,
+  writes_right_limits,
 }
 import ./settings { allowance_form, limits_form }
 import ./submit { submit }
@@ -144,10 +145,15 @@ pub fn Desk.press(edit self, key: Key, book: Book, now: Moment) -> Outcome {
     has_stale_draft(old self) or has_fresh_line(self)
   }
 
-  // Besides those Enters, only /1 writes a ticket, and no key harms one that's on file.
+  // Besides those Enters, only /1 and /9 write a ticket, and no key harms one that's on file.
   spec asks_release = old @is_menu_open and key == :character('1')
+  spec asks_closing = old @is_menu_open and key == :character('9')
   claim if asks_release { releases_driver(old self, book, result) }
-  claim if result is :done(some(:write(_))) { asks_release or finishes_entry(old self, key) }
+  claim if asks_closing { closes_or_reopens(old self, book, result) }
+  claim if result is :done(some(:write(_))) {
+    asks_release or asks_closing or finishes_entry(old self, key)
+  }
+
   claim spares_book(old self, book, result)
   claim spares_tubs(old self, book, result)
   claim writes_right_limits(book, result)
@@ -253,10 +259,10 @@ fn Desk.enter(edit self, book: Book, now: Moment) -> Outcome {
 }
 
 pub fn Desk.run(edit self, command: Command, book: Book, now: Moment) -> Outcome {
-  claim if command is :release {
-    releases_driver(old self, book, result)
-  } else {
-    result is not :done(some(:write(_)))
+  claim match command {
+    :release => releases_driver(old self, book, result)
+    :close_or_reopen => closes_or_reopens(old self, book, result)
+    else => result is not :done(some(:write(_)))
   }
 
   claim spares_book(old self, book, result)

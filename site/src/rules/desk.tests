@@ -102,8 +102,8 @@ test "the menu doesn't swallow a point" {
   expect ticket.lines.map(line => line.current?.gross else 0) == [550] and ticket.stamp() is none
 }
 
-test "nor does it swallow an Enter, or a digit that isn't on the menu" {
-  keys = each("21 4 2//9 ", "21// 4 5 ", "21 4 5.// 11 1 9 ")
+test "nor does it swallow an Enter" {
+  keys = each("21// 4 5 ", "21 4 5.// 11 1 9 ")
   expect after(keys) == after(keys.replace("/", ""))
 }
 

@@ -7,7 +7,7 @@ import ./desk { Desk, Outcome }
 import ./form { Form }
 import ./lines { Line, Weighing, net_weight }
 import ./materials { Material }
-import ./ticket { Code, Heading, Ticket }
+import ./ticket { Code, Heading, Ticket, has_same_losses, reopens_if }
 
 // The cursor is in the last box, and that has something in it.
 pub spec fn is_filled_in(form: Form) -> Bool {
@@ -56,7 +56,9 @@ pub spec fn adds_line(desk: Desk, book: Book, outcome: Outcome) -> Bool {
 pub spec fn gains_line(form: Form, book: Book, before: Ticket, written: Ticket?) -> Bool {
   keyed = weighing_keyed(form, book, none) else return written is none
   total = net_weight(before.lines) + keyed.gross - keyed.tare
-  if before.is_void or is_too_far_over(total, before.heading, before.allowance) {
+  if before.is_void
+      or before.loss is not none
+      or is_too_far_over(total, before.heading, before.allowance) {
     return written is none
   }
 
@@ -65,6 +67,7 @@ pub spec fn gains_line(form: Form, book: Book, before: Ticket, written: Ticket?)
     and after.lines == before.lines + [Line { current: keyed }]
     and net_weight(after.lines) == total
     and has_same_terms(before, after)
+    and has_same_losses(before, after)
     and after.release == before.release
 }
 
@@ -102,6 +105,7 @@ pub spec fn corrects_line(index: Size, desk: Desk, book: Book, outcome: Outcome)
     and after.lines.size == before.lines.size
     and after.lines[index].current == keyed
     and has_same_terms(before, after)
+    and reopens_if(net_keyed(keyed) != net_keyed(line.current), before, after)
     and every other, kept in before.lines { other == index or after.lines[other] == kept }
 }
 
@@ -119,6 +123,7 @@ pub spec fn corrects_heading(desk: Desk, book: Book, outcome: Outcome) -> Bool {
     and after.heading == keyed
     and after.is_void == strikes(desk.form)
     and after.lines == before.lines
+    and reopens_if(keyed.sample != before.heading.sample, before, after)
 }
 
 // A new ticket has the heading in the boxes, the plant's limits and allowance, and its own number.
@@ -130,6 +135,7 @@ pub spec fn opens_ticket(desk: Desk, book: Book, outcome: Outcome) -> Bool {
     and opened.limits == book.setup.limits
     and opened.allowance == book.setup.allowance
     and opened.lines.is_empty()
+    and opened.loss is none
     and not (opened.is_void or opened.is_example)
     and not book.unreadable.has(opened.number)
     and every other in book.tickets { other.number < opened.number }

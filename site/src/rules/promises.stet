@@ -5,12 +5,15 @@ import ./desk { Desk, Outcome }
 import ./form { Form, Standing }
 import ./keyed
 import ./keys { Key }
+import ./lines { net_weight }
 import ./settings { applies_limits, is_in_yard }
-import ./ticket { keeps_record }
+import ./ticket { has_same_losses, is_reopened, keeps_record }
 
 pub spec fn picks_command(desk: Desk, key: Key, book: Book) -> Bool {
-  last = if book.setup.wants_examples { Char('8') } else { Char('7') }
-  desk.is_menu_open and key is :character(digit) and '0' <= digit <= last
+  desk.is_menu_open
+    and key is :character(digit)
+    and '0' <= digit <= '9'
+    and (digit != '8' or book.setup.wants_examples)
 }
 
 // The key is in the box that had the cursor. A sheet with no boxes gives way to the ticket's own.
@@ -202,5 +205,29 @@ pub spec fn releases_driver(desk: Desk, book: Book, outcome: Outcome) -> Bool {
   after.number == desk.current
     and after.release?.grade == grade
     and after.lines == before.lines
+    and has_same_losses(before, after)
     and keyed.has_same_terms(before, after)
+}
+
+// A closed ticket is reopened. An open one loses just what its tubs are short by, if that's
+// allowed.
+pub spec fn closes_or_reopens(desk: Desk, book: Book, outcome: Outcome) -> Bool {
+  before = book.ticket(desk.current) else return outcome is :refused
+  short = before.heading.sample - net_weight(before.lines)
+  is_allowed = 0 < short and short * 1000 <= before.heading.sample * before.allowance
+  if before.is_void
+      or desk.mode is :correcting_line(_) | :correcting_heading
+      or (before.loss is none and not is_allowed) {
+    return outcome is :refused
+  }
+
+  :done(some(:write(after))) = outcome else return false
+  after.number == desk.current
+    and after.lines == before.lines
+    and keyed.has_same_terms(before, after)
+    and if before.loss is none {
+      after.loss is some(loss) and loss.weight == short and after.release == before.release
+    } else {
+      is_reopened(before, after)
+    }
 }

@@ -1,15 +1,18 @@
-// A ticket's lines as they're listed: one row for each thing that a line has ever said.
+// A ticket's lines as they're listed: one row for each thing that a line has ever said, and
+// one for each loss.
 import fields
 import ./amounts { Share, kilos }
 import ./lines { Line, Weighing, left_after }
-import ./ticket { Ticket }
+import ./ticket { Loss, Ticket }
 
 // `best` and `worst` are the range as it stood after this line. A struck row has none.
-// `counted` is what a standing line counts for, if that's less than its net weight.
+// `counted` is what a standing line counts for, if that's less than its net weight. A loss has no
+// line or tub, and its `place` is the number of the line above it.
 pub data LineRow {
   id: Text,
-  line: Int,
-  tub: Int,
+  place: Int,
+  line: Int?,
+  tub: Int?,
   material: Text,
   gross: Text,
   tare: Text,
@@ -42,7 +45,11 @@ spec fn lists_line(rows: [LineRow], number: Int, line: Line) -> Bool {
     and if line.current is some(weighing) { is_listed(rows, number, weighing, false) } else { true }
 }
 
-pub fn line_rows(ticket: Ticket) -> List<LineRow> {
+pub fn ticket_rows(ticket: Ticket) -> List<LineRow> {
+  (line_rows(ticket) + loss_rows(ticket)).sorted_by(row => row.place)
+}
+
+fn line_rows(ticket: Ticket) -> List<LineRow> {
   // All that a line has said has a row, struck through unless it stands, and there are no others.
   claim every at, line in ticket.lines { lists_line(result, at + 1, line) }
   claim result.size
@@ -68,6 +75,7 @@ pub fn line_rows(ticket: Ticket) -> List<LineRow> {
 fn row_for(line: Int, version: Int, weighing: Weighing) -> LineRow {
   LineRow {
     id: "{line}-{version}",
+    place: line,
     line,
     tub: weighing.tub,
     material: weighing.material.label,
@@ -75,5 +83,31 @@ fn row_for(line: Int, version: Int, weighing: Weighing) -> LineRow {
     tare: kilos(weighing.tare),
     net: kilos(weighing.net()),
     is_contaminant: weighing.material.is_contaminant,
+  }
+}
+
+fn loss_rows(ticket: Ticket) -> List<LineRow> {
+  struck = ticket.struck_losses
+  var rows =
+    List.filled_by(struck.size, at => LineRow { ..loss_row(at, struck[at]), is_struck: true })
+  if ticket.loss is some(loss) {
+    tally = ticket.tally()
+    rows.push(LineRow { ..loss_row(struck.size, loss), best: tally.best(), worst: tally.worst() })
+  }
+
+  rows
+}
+
+fn loss_row(version: Int, loss: Loss) -> LineRow {
+  LineRow {
+    id: "lost-{version}",
+    place: loss.after_line,
+    line: none,
+    tub: none,
+    material: "Lost in sorting",
+    gross: "",
+    tare: "",
+    net: kilos(loss.weight),
+    is_contaminant: false,
   }
 }

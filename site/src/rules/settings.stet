@@ -7,7 +7,7 @@ import ./form { Form }
 import ./grading { Limits }
 import ./lines { TubCode }
 import ./modes { Notice, Step }
-import ./ticket { Ticket, keeps_record }
+import ./ticket { Ticket, has_same_losses, keeps_record }
 
 pub fn limits_form(limits: Limits) -> Form {
   Form.prefilled([percent(limits.accept), percent(limits.downgrade)])
@@ -31,6 +31,7 @@ spec fn get_only_limits(waiting: [Ticket], changed: [Ticket], limits: Limits) ->
       and after.limits == limits
       and after.lines == waiting[at].lines
       and after.heading == waiting[at].heading
+      and has_same_losses(waiting[at], after)
   }
 }
 

@@ -37,7 +37,9 @@ view DigitKey(material: Material) {
     pressed={:character(material.digit)}
     place="digit-{Int(material)}"
     face="{material.digit}"
-    legend={if @is_material_key { material.label } else { @command?.label else "" }}
+    legend={
+      if @is_material_key { material.label } else { @command?.label_for(station.ticket) else "" }
+    }
     class.clean={@is_material_key and not material.is_contaminant}
     class.dirty={@is_material_key and material.is_contaminant}
     class.offered={@command is not none}

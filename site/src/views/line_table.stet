@@ -1,6 +1,6 @@
 import extra/data_table { column }
 import ../rules/grading { Limits }
-import ../rules/rows { LineRow, line_rows }
+import ../rules/rows { LineRow, ticket_rows }
 import ../rules/ticket { Ticket }
 import ./gauge { RowGauge }
 
@@ -15,14 +15,14 @@ pub view LineTable(ticket: Ticket, marked_line: Int?) {
     column("counted", "Counts for", sortable: false, hidden: ticket.over() == 0, numeric: true),
     column("range", "Range so far", cell_class: "range-cell", has_data: false),
   ]
-  live table = data_table.table(line_rows(ticket), row => row.id, @columns, is_paged: false)
+  live table = data_table.table(ticket_rows(ticket), row => row.id, @columns, is_paged: false)
 
   // She has no hand free to scroll with, so the line that she's working on comes to her.
   task follow_work {
-    restart on ticket.lines, marked_line
+    restart on ticket.lines, ticket.loss, marked_line
 
     rows = @table.records
-    row = rows.last_where(it => it.line == marked_line) else (rows.last() else return)
+    row = rows.last_where(it => is_marked(it, marked_line)) else (rows.last() else return)
     Window.scroll_into_view("line-{row.id}")
   }
 
@@ -43,7 +43,7 @@ pub view LineTable(ticket: Ticket, marked_line: Int?) {
           row={row}
           id="line-{row.id}"
           class.contaminant={row.record.is_contaminant}
-          class.marked={row.record.line == marked_line}
+          class.marked={is_marked(row.record, marked_line)}
         >
           view cell(line, field) {
             <LineCell
@@ -59,11 +59,15 @@ pub view LineTable(ticket: Ticket, marked_line: Int?) {
   </data_table.Table>
 }
 
+fn is_marked(row: LineRow, marked_line: Int?) -> Bool {
+  row.line is not none and row.line == marked_line
+}
+
 view LineCell(line: LineRow, field: Str, text: Str, limits: Limits) {
   if field == "range" {
     (some(best), some(worst)) = (line.best, line.worst) else return
     <RowGauge best={best} worst={worst} limits={limits}/>
-  } else if line.is_struck {
+  } else if line.is_struck and not text.is_empty() {
     <del>{text}</del>
   } else {
     "{text}"

@@ -69,7 +69,7 @@ test "her settings outlast each other's changes, in any order, and a reload" {
   key_in(tab, changes[first..].join("") + changes[..first].join(""))
   tab.reload()
   key_in(tab, "/7")
-  expect message(tab) == "Sound is on." and tab.count(css(".commands button")) == 8
+  expect message(tab) == "Sound is on." and tab.count(css(".commands button")) == 9
   key_in(tab, "/5")
   expect boxes(tab) == ["8.0", "16.0"] and tab.texts(css(".tub-list div")).has("Tub 31 0.60 kg")
   expect tab.texts(css(".allowance dd")) == ["up to 2.5% of the sample"]

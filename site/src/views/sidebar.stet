@@ -15,7 +15,7 @@ pub view Sidebar() {
       for command in menu(cabinet.book) {
         <button type="button" class="plain" tabindex="-1" on.click={station.run(command)}>
           if not station.desk.is_menu_open { <kbd>{@opener}</kbd> }
-          <kbd>"{command.digit}"</kbd>" {command.label}"
+          <kbd>"{command.digit}"</kbd>" {command.label_for(station.ticket)}"
         </button>
       }
     </section>

@@ -19,9 +19,8 @@ pub view Slip(ticket: Ticket) {
     <Result ticket={ticket}/>
     <p class="grounds">
       {grounds(ticket)}
-      if ticket.over() > 0 {
-        " The tubs came to {kilos(ticket.over())} kg over the sample, which isn't counted."
-        " The allowance is {kilos(ticket.allowed())} kg."
+      if discrepancy(ticket) is some(text) {
+        " {text} The allowance is {kilos(ticket.allowed())} kg."
       }
       if corrected > 0 {
         " The ticket has {corrected.with_noun("corrected line", "corrected lines")}."
@@ -64,11 +63,22 @@ fn grounds(ticket: Ticket) -> Text {
   }
 
   unsorted = ticket.tally().unsorted
-  rest = if unsorted == 0 {
+  rest = if ticket.is_closed() {
+    "with the sample closed out"
+  } else if unsorted == 0 {
     "with all of it sorted"
   } else {
     "whatever is in the unsorted {kilos(unsorted)} kg"
   }
 
   "The sample's contamination is {band}, {rest}."
+}
+
+fn discrepancy(ticket: Ticket) -> Text? {
+  if ticket.loss is some(loss) {
+    return "{kilos(loss.weight)} kg was lost in sorting, and counts as no contaminant."
+  }
+
+  if ticket.over() == 0 { return none }
+  "The tubs came to {kilos(ticket.over())} kg over the sample, which isn't counted."
 }

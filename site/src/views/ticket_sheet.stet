@@ -44,6 +44,7 @@ pub view Balance(tally: Tally) {
   <dl class="balance">
     <Term label="Clean" weight={tally.clean}/>
     <Term label="+ Contaminants" weight={tally.dirty}/>
+    if tally.lost > 0 { <Term label="+ Lost" weight={tally.lost}/> }
     <Term label="+ Unsorted" weight={tally.unsorted}/>
     <Term label="= Sample" weight={tally.sample}/>
   </dl>

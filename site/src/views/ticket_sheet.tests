@@ -29,6 +29,8 @@ test "a last tub may be over by the allowance, and counts for what was left" {
     "The sample's contamination is no more than 10.0%, with all of it sorted. The tubs came to "
       + "0.60 kg over the sample, which isn't counted. The allowance is 0.60 kg.",
   ]
+  key_in(tab, "-/9")
+  expect message(tab) == "Refused. Nothing is unsorted, so there's nothing to close out."
   key_in(tab, "31 4 .46 ")
   expect message(tab) == too_far("0.61", "0.60") and lines(tab).size == 6
 }
