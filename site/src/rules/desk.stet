@@ -8,7 +8,7 @@ import ./entries { Mistake, explained, mistake, no_ticket }
 import ./form { Form }
 import ./keyed
 import ./keys { Key, sign_on }
-import ./modes { Effect, Mode, Notice, Step, errand }
+import ./modes { Effect, Hint, Mode, Notice, Step, errand }
 import ./promises {
   closes_or_reopens, finishes_entry, has_fresh_line, has_landed, has_stale_draft, keeps_boxes,
   keeps_half_typed, keeps_typing, loses_only, needs_mending, picks_command, releases_driver,
@@ -322,11 +322,11 @@ fn Desk.leave_for(edit self, step: Step) -> Outcome {
 fn Desk.refuse(edit self, found: Mistake) -> Outcome {
   @form.go_to(found.box)
   if @mode.saves_boxes() { @form.standing = :refused }
-  @decline(found.reason)
+  @decline(found.reason, hint: found.hint)
 }
 
-fn Desk.decline(edit self, reason: Str) -> Outcome {
-  @notice = Notice { tone: :refused, text: reason }
+fn Desk.decline(edit self, reason: Str, hint: Hint? = none) -> Outcome {
+  @notice = Notice { tone: :refused, text: reason, hint }
   :refused
 }
 

@@ -238,7 +238,7 @@ test "what's typed on top of a refused entry is saved only once she has erased" 
         must_erase = has_added and not has_erased
         expect outcome is :refused or not must_erase
         notice = bench.desk.notice else panic("she is told how each entry ends")
-        expect notice_text(notice, bench.desk).contains("Erase first") == must_erase
+        expect notice_text(notice, bench.desk, bench.book).contains("Erase first") == must_erase
         if outcome is :done(_) { return }
         (has_added, has_erased) = (must_erase, false)
       }

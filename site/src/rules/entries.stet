@@ -4,12 +4,13 @@ import ./book { Book, Setup, Tub }
 import ./form { Form }
 import ./lines { Weighing }
 import ./materials { material_for }
+import ./modes { Hint }
 import ./ticket { Code, Heading, Refusal, Ticket }
 
 // Both a line and a heading end with their weight.
 pub const weight_box = 2
 
-pub data Mistake { box: Size, reason: Text }
+pub data Mistake { box: Size, reason: Text, hint: Hint? = none }
 
 pub fn mistake(box: Size, reason: Str) -> Mistake { Mistake { box, reason } }
 
@@ -42,7 +43,7 @@ pub fn read_heading(form: Form) -> Heading {
 }
 
 pub fn explained(refusal: Refusal) -> Mistake {
-  mistake(weight_box, match refusal {
+  reason: Text = match refusal {
     :too_far_over(over, allowed) => "The tubs would be {kilos(over)} kg over the sample, and the allowance is {kilos(allowed)} kg."
     :too_far_short(unsorted, allowed) =>
       "{kilos(unsorted)} kg is unsorted, and the allowance for closing out is {kilos(allowed)} kg."
@@ -51,7 +52,9 @@ pub fn explained(refusal: Refusal) -> Mistake {
     :not_stamped => "There's no stamp yet. The pile could still change the result."
     :already_released => "The driver has already been released."
     :void => "This ticket is void. Correct line 0 to bring it back."
-  })
+  }
+
+  Mistake { box: weight_box, reason, hint: if refusal is :closed { :reopen } else { none } }
 }
 
 fn unknown(noun: Str, typed: Str) -> Text {

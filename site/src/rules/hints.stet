@@ -1,5 +1,6 @@
 // The words that name keys. What a key does depends on what's in the boxes, and a notice stays up
 // while she types, so these are worked out afresh from the desk after every key.
+import ./book { Book }
 import ./desk { Desk }
 import ./keys { Key, sign_on }
 import ./modes { Hint, Notice }
@@ -26,12 +27,21 @@ pub fn hint_text(hint: Hint, desk: Desk) -> Text {
     :finish_correction =>
       "Finish this correction with Enter, or drop it with {presses(:correct, desk)}."
     :another_tub => "Key another, or {back_key(desk)} to go back."
+    :reopen => "Press {presses(:menu, desk)} then 9 to reopen it."
   }
 }
 
-pub fn notice_text(notice: Notice, desk: Desk) -> Text {
-  advice = mending_advice(desk) else hint_text(notice.hint else return notice.text, desk)
+pub fn notice_text(notice: Notice, desk: Desk, book: Book) -> Text {
+  advice = mending_advice(desk) else closing_offer(desk, book) else hint_text(notice.hint else return notice.text, desk)
   "{notice.text} {advice}".trim()
+}
+
+// A line that has just been refused may be a real tub, so she isn't invited to write that off.
+pub fn closing_offer(desk: Desk, book: Book) -> Text? {
+  if desk.mode is not :weighing or desk.form.standing is not :untried { return none }
+  ticket = try book.ticket(desk.current)
+  if ticket.stamp() is not none or ticket.refusal_to_close() is not none { return none }
+  "If your table is bare, press {presses(:menu, desk)} then 9 to close out the sample."
 }
 
 // What she has to do before Enter will take the entry, if anything.

@@ -5,7 +5,7 @@ import ./corrections { setup_for }
 import ./desk { Desk }
 import ./entries { explained, read_weighing, tub_for }
 import ./form { Form }
-import ./hints { back_key, hint_text, mending_advice, presses }
+import ./hints { back_key, closing_offer, hint_text, mending_advice, presses }
 import ./materials { material_for }
 
 pub data Caption { label: Text, echo: Text = "", is_wrong: Bool = false }
@@ -88,6 +88,12 @@ fn weighing_help(desk: Desk, book: Book) -> Text {
   usual = "Key the tub, the material and the scale reading, with Enter after each."
   ticket = book.ticket(desk.current) else return usual
   if ticket.is_void { return explained(:void).reason }
+  if closing_offer(desk, book) is some(offer) { return offer }
+  if ticket.is_closed() {
+    next = hint_text(if ticket.release is none { :release } else { :next_truck }, desk)
+    return "{explained(:closed).reason} {hint_text(:reopen, desk)} {next}"
+  }
+
   if ticket.release is not none {
     return "The driver is released. Sort on if you like, or press {presses(:park, desk)} for the next truck."
   }

@@ -30,7 +30,7 @@ pub view EntryStrip() {
       if station.desk.notice is some(notice) {
         <p class="notice tone-{notice.tone.name}">
           if notice.tone is :refused { <b>"Refused. "</b> }
-          {notice_text(notice, station.desk)}
+          {notice_text(notice, station.desk, cabinet.book)}
         </p>
       } else {
         <p>{@prompt.help}</p>

@@ -63,7 +63,7 @@ test "the slip gives the loss with the allowance, and doesn't call it unsorted" 
 test "a closed ticket refuses a line until it's reopened, and each loss stays where it was written" {
   tab = closed_out()
   key_in(tab, "/131 5 .75 ")
-  expect message(tab).starts_with("Refused. This sample is closed out.")
+  expect message(tab) == "Refused. This sample is closed out. Press / twice then 9 to reopen it."
   key_in(tab, "//9")
   expect struck_losses(tab) == "Lost in sorting 0.60" and balance(tab) == open_balance
   expect amendments(tab) == ["Accept withdrawn (driver released 9:00 AM)"]
@@ -143,4 +143,34 @@ test "a line isn't added to a sample that another tab has just closed out" {
   key_in(first, "/9")
   key_in(second, " ")
   expect balance(second) == closed_balance and boxes(second) == ["31", "5", ".75"]
+}
+
+test "with no stamp, the hint offers closing out, by the presses that work just then" {
+  (keys, named, presses) = each(
+    ("", "/", "/9"),
+    ("+9 ", "/", "/9"),
+    ("/1", "/", "/9"),
+    ("/9/9", "/", "/9"),
+    ("/511  /510  ", "/", "/9"),
+    ("31", "/ twice", "//9"),
+  )
+  tab = a_little_short()
+  key_in(tab, keys)
+  expect message(tab)
+    .ends_with("If your table is bare, press {named} then 9 to close out the sample.")
+  key_in(tab, presses)
+  expect balance(tab) == closed_balance
+}
+
+test "closing out isn't offered with a stamp, where it would be refused, or over a refused line" {
+  tab = a_little_short()
+  key_in(tab, each("31 5 .75 ", "*2   56.79 ", "*0 0 ", "*1 +", "99 5 .75 "))
+  expect not message(tab).contains("close out")
+}
+
+test "a closed ticket's hint says how to reopen it, and what comes next" {
+  (keys, next) = each(("", "/ then 1 to release the driver"), ("/1", "+ for the next truck"))
+  tab = closed_out()
+  key_in(tab, "{keys}+9 ")
+  expect message(tab) == "This sample is closed out. Press / then 9 to reopen it. Press {next}."
 }
