@@ -98,6 +98,7 @@ del { color: #6b6880; font-weight: 400; text-decoration: line-through 2px var(--
   .paper { --margin: 0.7rem; padding: 0; background: var(--paper); }
   .ruled :is(th, td) { padding: 0 0.25rem; }
   .ruled td { font-size: 0.85rem; }
+  .lines td:nth-child(3) { white-space: normal; }
   .lines :is(th, td):last-child { display: none; }
 }
 

@@ -143,6 +143,23 @@ test "every sheet fits across a phone" {
   }
 }
 
+test "what a line counts for fits across a phone" {
+  tab = open_tab("/")
+  tab.resize(390, 800)
+  key_in(tab, "11 1 15.65 ")
+  expect not tab.overflows_horizontally(css(".lines"))
+}
+
+test "a small laptop shows the tubs under the menu, and all of the blue card" {
+  tab = open_tab("/")
+  tab.resize(1366, 650)
+  key_in(tab, "/0")
+  for (outer, inner) in [(css("aside"), css(".tubs")), (css(".blue"), css(".blue > :last-child"))] {
+    (frame, last) = (tab.bounding_box(outer), tab.bounding_box(inner))
+    expect last.y + last.height <= frame.y + frame.height
+  }
+}
+
 test "clicking and typing at random breaks nothing" {
   set_time_limit(120s)
   open_tab("/").run_random_steps(60)

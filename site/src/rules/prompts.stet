@@ -73,7 +73,7 @@ fn usual_prompt(desk: Desk, book: Book) -> Prompt {
     }
     :setting_allowance => Prompt {
       title: "Allowance",
-      help: "Type over the allowance, or press Enter to keep it. {back_key(desk)} goes back.",
+      help: "This is for new tickets only. Type over it, or press Enter to keep it. {back_key(desk)} goes back.",
       captions: [Caption { label: "% of the sample" }],
     }
     :setting_tubs => Prompt {

@@ -1,8 +1,8 @@
 .keypad {
   display: grid;
   grid-auto-columns: minmax(0, 1fr);
-  grid-auto-rows: 4.1rem;
-  grid-template-rows: 3.2rem;
+  grid-auto-rows: 3.75rem;
+  grid-template-rows: 3rem;
   grid-template-areas:
     "cancel  menu    correct erase"
     "digit-7 digit-8 digit-9 park"

@@ -12,7 +12,7 @@ pub view LineTable(ticket: Ticket, marked_line: Int?) {
     column("gross", "Scale", sortable: false, numeric: true),
     column("tare", "Empty", sortable: false, numeric: true),
     column("net", "Net kg", sortable: false, numeric: true),
-    column("counted", "Counts for", sortable: false, hidden: ticket.over() == 0, numeric: true),
+    column("counted", "Counts", sortable: false, hidden: ticket.over() == 0, numeric: true),
     column("range", "Range so far", cell_class: "range-cell", has_data: false),
   ]
   live table = data_table.table(ticket_rows(ticket), row => row.id, @columns, is_paged: false)

@@ -1,5 +1,5 @@
 .blue { overflow-y: auto; }
-h2.printed { margin: 1rem 0 0; border-bottom: 1px solid; font-size: 0.95rem; }
+h2.printed { margin: 0.6rem 0 0; border-bottom: 1px solid; font-size: 0.95rem; }
 p, dd { margin: 0; }
 
 dl { display: grid; gap: 0.5rem; margin: 0; }

@@ -15,11 +15,9 @@ pub view SetupSheet(setup: Setup) {
       <Entry class="grade-reject" term="Reject" text="over {downgrade}%"/>
     </dl>
     <p>"New limits apply to every truck that's still waiting. A released load keeps its own."</p>
-    <h2 class="printed">"Allowance"</h2>
     <dl class="allowance">
-      <Entry term="Over or lost" text="up to {percent(setup.allowance)}% of the sample"/>
+      <Entry term="Allowance, over or lost" text="up to {percent(setup.allowance)}% of the sample"/>
     </dl>
-    <p>"A ticket keeps the percentage that it was opened with."</p>
     <h2 class="printed">"Empty tubs"</h2>
     <dl class="tub-list">
       for tub in setup.tubs { <Entry term="Tub {tub.code}" text="{kilos(tub.tare)} kg"/> }

@@ -15,12 +15,12 @@ test "a last tub may be over by the allowance, and counts for what was left" {
   tab = open_tab("/")
   key_in(tab, "11 1 15.66 ")
   expect message(tab) == too_far("0.61", "0.60") and boxes(tab) == ["11", "1", "15.66"]
-  expect not tab.is_visible("Over") and not tab.is_visible("Counts for")
+  expect not tab.is_visible("Over") and not tab.is_visible("Counts")
   key_in(tab, "-5 ")
   expect message(tab).starts_with("Line 6: Paper, card, 12.45 kg net, which counts for 11.85 kg.")
   expect lines(tab)[4..]
     == ["5 32 Food waste 1.85 0.50 1.35", "6 11 Paper, card 15.65 3.20 12.45 11.85"]
-  expect tab.texts(css(".lines th"))[5..7] == ["Net kg", "Counts for"]
+  expect tab.texts(css(".lines th"))[5..7] == ["Net kg", "Counts"]
   expect balance(tab) == "56.75 kg, 3.25 kg, 0.00 kg, 60.00 kg"
   expect range(tab) == "5.5% to 5.5%" and stamp(tab) == "Accept"
   expect particulars(tab).has("Over 0.60 kg")
