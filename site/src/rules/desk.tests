@@ -1,5 +1,6 @@
 import ./book { Setup }
 import ./examples { example_tickets }
+import ./findings { weight_found }
 import ./grading { Grade }
 import ./hints { notice_text }
 import ./keys { key_for }
@@ -308,66 +309,132 @@ test "a change comes out the same however much of it was keyed before another ta
 // Tubs go by the half kilogram in a sample of 20 kg, so they often land on a limit or overrun.
 type Halves = Int where 1 <= it <= 24
 type LineIndex = Int where 0 <= it <= 3
+type Miss = Int where -3 <= it <= 3
 
 type Job =
   | weigh(Material, Halves)
   | correct(LineIndex, Material, Halves)
+  | relabel(LineIndex, Material)
   | strike(LineIndex)
+  | finish(Material, Miss)
+  | correct_sample(Miss)
+  | close_or_reopen
   | swap_trucks
 
-data ModelLine { halves: Int = 0, is_dirty: Bool = false }
+data ModelLine { material: Material, halves: Int }
 
-table model_grade(dirty_halves: Int) -> Grade {
-  0..=4 => :accept
-  5..=8 => :downgrade
-  else  => :reject
+// Its weights are in half kilograms, and `per_thousand` is its allowance.
+data Model {
+  per_thousand: Int,
+  sample: Int = 40,
+  lines: List<ModelLine> = [],
+  lost: Int? = none,
+  undone: List<Int> = [],
+  withdrawn: List<Grade> = [],
+}
+
+fn model_grade(dirty: Int, sample: Int) -> Grade {
+  if dirty * 10 <= sample { :accept } else if dirty * 5 <= sample { :downgrade } else { :reject }
 }
 
 fn keys_for(material: Material, halves: Int) -> Text {
   "32 {material.digit} {(F64(halves + 1) / 2.0).to_fixed(1)} "
 }
 
+// Does the job whether or not it's possible, and returns its keys. It's none if there's no such
+// line.
+fn Model.attempt(edit self, job: Job) -> Text? {
+  match job {
+    :weigh(material, halves) => @weigh(material, halves)
+    :finish(material, miss) => @weigh(material, max(1, @sample - @total() + miss))
+    :correct(at, material, halves) if at < @lines.size => @correct(at, material, halves)
+    :relabel(at, material) if at < @lines.size => @correct(at, material, @lines[at].halves)
+    :strike(at) if at < @lines.size => @correct(at, :glass, 0)
+    :correct_sample(change) => {
+      if @sample != 40 + change { @reopen() }
+      @sample = 40 + change
+      "*0   {(F64(@sample) / 2.0).to_fixed(1)} "
+    }
+    :close_or_reopen => {
+      if @lost is none { @lost = @sample - @total() } else { @reopen() }
+      "/9"
+    }
+    else => none
+  }
+}
+
+fn Model.weigh(edit self, material: Material, halves: Int) -> Text {
+  @lines.push(ModelLine { material, halves })
+  keys_for(material, halves)
+}
+
+fn Model.correct(edit self, at: Int, material: Material, halves: Int) -> Text {
+  if halves != @lines[at].halves { @reopen() }
+  @lines[at] = ModelLine { material, halves }
+  if halves == 0 { "*{at + 1} 0 " } else { "*{at + 1} {keys_for(material, halves)}" }
+}
+
+fn Model.reopen(edit self) {
+  if @lost.take() is some(halves) { @undone.push(halves) }
+}
+
+fn Model.total(self) -> Int { @lines.sum(line => line.halves) }
+
+fn Model.is_possible(self) -> Bool {
+  allowed = @sample * @per_thousand / 1000
+  lost = @lost else return @total() <= @sample + allowed
+  0 < lost <= allowed and @total() + lost == @sample
+}
+
+// Each half kilogram that counts, in the order of the lines.
+fn Model.counted(self) -> List<Material> {
+  var halves = @lines.flat_map(line => List.filled(line.halves, line.material))
+  halves.truncate(@sample)
+  halves
+}
+
+fn Model.dirty(self) -> Int { @counted().count(material => material.digit >= '4') }
+
+fn Model.unsorted(self) -> Int { @sample - @counted().size - (@lost else 0) }
+
+fn Model.stamp(self) -> Grade? {
+  best = model_grade(@dirty(), @sample)
+  if best == model_grade(@dirty() + @unsorted(), @sample) { best } else { none }
+}
+
 test "two trucks' tickets agree with plain lists of what was keyed" (jobs: List<Job>) {
-  var bench = Bench {}, model = List<ModelLine>(), parked = List<ModelLine>()
-  bench.key_in("1 1 20 + 2 2 20 ")
+  var bench = Bench {}, model = Model { per_thousand: 50 }, parked = Model { per_thousand: 25 }
+  bench.key_in("/02.5 1 1 20 /05 + 2 2 20 /00 ")
   for job in jobs {
-    var wanted = model
-    match job {
-      :weigh(material, halves) => {
-        bench.key_in(keys_for(material, halves))
-        wanted.push(ModelLine { halves, is_dirty: material.digit >= '4' })
-      }
-      :correct(at, material, halves) if at < model.size => {
-        bench.key_in("*{at + 1} {keys_for(material, halves)}")
-        wanted[at] = ModelLine { halves, is_dirty: material.digit >= '4' }
-      }
-      :strike(at) if at < model.size => {
-        bench.key_in("*{at + 1} 0 ")
-        wanted[at] = ModelLine {}
-      }
-      :swap_trucks => {
-        bench.key_in("++")
-        (wanted, parked) = (parked, model)
-      }
-      else => continue
+    if job is :swap_trucks {
+      bench.key_in("++")
+      (model, parked) = (parked, model)
+    } else {
+      var wanted = model
+      bench.key_in(wanted.attempt(job) else continue)
+      if model.stamp() is some(grade) and wanted.stamp() != grade { wanted.withdrawn.push(grade) }
+      expect (bench.desk.notice?.tone == :refused) != wanted.is_possible()
+      if wanted.is_possible() { model = wanted } else { bench.press(:cancel) }
     }
 
-    is_possible = wanted.sum(line => line.halves) <= 40
-    expect (bench.desk.notice?.tone == :refused) != is_possible
-    if is_possible { model = wanted } else { bench.press(:cancel) }
-
-    dirty = model.filter(line => line.is_dirty).sum(line => line.halves)
-    unsorted = 40 - model.sum(line => line.halves)
-    tally = bench.ticket().tally()
-    expect tally.dirty == dirty * 50 and tally.unsorted == unsorted * 50
-    is_settled = model_grade(dirty) == model_grade(dirty + unsorted)
-    expect bench.ticket().stamp() == if is_settled { some(model_grade(dirty)) } else { none }
+    ticket = bench.ticket()
+    tally = ticket.tally()
+    expect tally.dirty == model.dirty() * 50 and tally.unsorted == model.unsorted() * 50
+    expect tally.lost == (model.lost else 0) * 50
+    expect ticket.over() == (model.total() - model.counted().size) * 50
+    expect ticket.struck_losses.map(loss => Int(loss.weight))
+      == model.undone.map(halves => halves * 50)
+    expect ticket.stamp() == model.stamp()
+    expect ticket.withdrawn.map(withdrawal => withdrawal.grade) == model.withdrawn
+    for material in Material.all {
+      expect weight_found(ticket, material) == model.counted().count(it => it == material) * 50
+    }
   }
 }
 
 const bursts: List<Text> = [
   " ", " ", " ", "-", "*", "+", "/", ".", "0", "1", "2", "3", "4", "5", "6", "7", "8", "31 4 5 ",
-  "11 1 12.5 ", "**", "++", "//",
+  "11 1 12.5 ", "**", "++", "//", "9", "/9", "11 1 14.8 ", "31 4 .9 ",
 ]
 
 test "however the pad is mashed, each box has its caption and all of it survives a reload" (
@@ -403,7 +470,7 @@ test "no two tickets ever have the same number, even if the first has been remov
 
 const stamp_movers: List<Text> = [
   "11 1 12.5 ", "21 5 11 ", "* 0 ", "*    ", "*0 0 ", "*0   70 ", "*0   60 ", "/55 11 ", "/526 70 ",
-  "/510 20 ", "++",
+  "/510 20 ", "++", "11 1 12.2 21 5 4 ", "/9",
 ]
 
 test "she hears of every stamp that lands or is withdrawn, on any ticket" (picks: List<u8>) {
