@@ -12,8 +12,8 @@ import ./modes { Effect, Hint, Mode, Notice, Step, errand }
 import ./promises {
   closes_or_reopens, finishes_entry, has_fresh_line, has_landed, has_stale_draft, keeps_boxes,
   keeps_half_typed, keeps_typing, loses_only, needs_mending, picks_command, releases_driver,
-  repeated_sign, spares_book, spares_tubs, stray_sign, tracks_refusal, works_on_line,
-  writes_right_limits,
+  repeated_sign, spares_allowance, spares_book, spares_tubs, stray_sign, tracks_refusal,
+  works_on_line, writes_right_limits,
 }
 import ./settings { allowance_form, limits_form }
 import ./submit { submit }
@@ -156,6 +156,7 @@ pub fn Desk.press(edit self, key: Key, book: Book, now: Moment) -> Outcome {
 
   claim spares_book(old self, book, result)
   claim spares_tubs(old self, book, result)
+  claim spares_allowance(old self, book, result)
   claim writes_right_limits(book, result)
 
   // In the middle of her typing, a sign does its work only when it's pressed again.
@@ -234,6 +235,7 @@ fn Desk.enter(edit self, book: Book, now: Moment) -> Outcome {
 
   claim spares_book(old self, book, result)
   claim spares_tubs(old self, book, result)
+  claim spares_allowance(old self, book, result)
   claim writes_right_limits(book, result)
 
   // An empty box holds the cursor, so a doubled Enter can't shift the next line along by a box.
@@ -267,6 +269,7 @@ pub fn Desk.run(edit self, command: Command, book: Book, now: Moment) -> Outcome
 
   claim spares_book(old self, book, result)
   claim spares_tubs(old self, book, result)
+  claim spares_allowance(old self, book, result)
   claim writes_right_limits(book, result)
   claim every number: Int? { keeps_half_typed(old self, self, number) }
   claim if not has_stale_draft(old self) { not has_stale_draft(self) }

@@ -32,7 +32,9 @@ pub fn hint_text(hint: Hint, desk: Desk) -> Text {
 }
 
 pub fn notice_text(notice: Notice, desk: Desk, book: Book) -> Text {
-  advice = mending_advice(desk) else closing_offer(desk, book) else hint_text(notice.hint else return notice.text, desk)
+  advice = mending_advice(desk)
+    else closing_offer(desk, book)
+    else hint_text(notice.hint else return notice.text, desk)
   "{notice.text} {advice}".trim()
 }
 

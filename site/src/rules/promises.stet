@@ -185,6 +185,12 @@ pub spec fn spares_tubs(desk: Desk, book: Book, outcome: Outcome) -> Bool {
   }
 }
 
+// The plant's allowance changes only in its own box.
+pub spec fn spares_allowance(desk: Desk, book: Book, outcome: Outcome) -> Bool {
+  :done(some(:set_up(setup, _))) = outcome else return true
+  desk.mode is :setting_allowance or setup.allowance == book.setup.allowance
+}
+
 pub spec fn finishes_entry(desk: Desk, key: Key) -> Bool {
   key is :enter and match desk.mode {
     :opening | :weighing => keyed.is_filled_in(desk.form)

@@ -45,7 +45,20 @@ spec fn lists_line(rows: [LineRow], number: Int, line: Line) -> Bool {
     and if line.current is some(weighing) { is_listed(rows, number, weighing, false) } else { true }
 }
 
+spec fn lists_loss(rows: [LineRow], loss: Loss, is_struck: Bool) -> Bool {
+  any row in rows {
+    row.material == "Lost in sorting"
+      and row.net == kilos(loss.weight)
+      and row.is_struck == is_struck
+  }
+}
+
 pub fn ticket_rows(ticket: Ticket) -> List<LineRow> {
+  // Every reading and every loss has a row, struck through unless it stands.
+  claim every at, line in ticket.lines { lists_line(result, at + 1, line) }
+  claim every undone in ticket.struck_losses { lists_loss(result, undone, true) }
+  claim if ticket.loss is some(loss) { lists_loss(result, loss, false) }
+
   (line_rows(ticket) + loss_rows(ticket)).sorted_by(row => row.place)
 }
 
