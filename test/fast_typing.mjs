@@ -158,6 +158,13 @@ try {
     }
   }
 
+  // A new allowance, and a sample that's closed out, reopened and then a little over.
+  await burst("/02 + 5 302 60 21 4 7.2 11 1 56.2 /9");
+  await expectSoon(textsOf("main .balance dd"), "53.00 kg,5.80 kg,1.20 kg,0.00 kg,60.00 kg");
+  await burstUnlocked("31 5 2.85 //9 ");
+  await expectSoon(textsOf("main .balance dd"), "53.00 kg,7.00 kg,0.00 kg,60.00 kg");
+  await expectSoon(textsOf(".lines del"), "Lost in sorting,1.20");
+
   // She asks for a slip and turns to another truck, all before the tickets have loaded.
   await openTyping("+6 /2 +7 ");
   await expectSoon("window.printed.join()", "No. 0006 Reject");
