@@ -70,18 +70,22 @@ voiding leave it closed. Reopening withdraws the stamp only if the result then d
 
 These are proved of the code in site/src/rules, for every input. Of a ticket:
 
-- Sorted plus unsorted weight equals the sample, and no more is ever sorted than the sample had. A line
-  counts as its reading less its empty tub, and one that's struck through counts for nothing.
-- The range runs from the contaminants found to those plus all that's unsorted. Everything but glass,
-  paper, bottles and cans is a contaminant.
+- Sorted weight, loss included, plus unsorted equals the sample. A line counts as its reading less its
+  empty tub, up to what the lines before it have left. One that's struck through counts for nothing.
+- It's never over, or written off as lost, by more than its allowance, and never both. No change to it
+  alters its percentage.
+- The range runs from the contaminants found to those plus all that's unsorted. Every material but
+  glass, paper, bottles and cans is a contaminant, and lost weight isn't one.
 - A stamp is the grade that the sample would get however the rest of the pile turned out. If a ticket
-  that isn't void has no stamp, the pile really could go two ways. Adding a line never moves a stamp.
+  that isn't void has no stamp, the pile really could go two ways.
+- Neither a new line nor closing out moves a stamp that has landed. Closing out always leaves a stamp.
 - What each grade "needs" is exactly what would settle it, and one that's "ruled out" can't be reached.
 - No change to a ticket drops anything that a line, the heading or the limits have said, a withdrawn
-  stamp or a void mark. Each thing that a line has said has a row, marked as struck unless it stands.
-- If a change moves the stamp, the old one is listed as withdrawn. A ticket is marked released only
-  while it has the stamp that it was released on.
-- The list of contaminants has each one that was found, once, with its whole weight, heaviest first.
+  stamp, a loss or a void mark. Each loss, and each thing that a line has said, has a row that's marked
+  as struck unless it stands. Two that say exactly the same could share a row, as far as is proved.
+- If a change moves the stamp, the old one is listed as withdrawn, and otherwise none is. A ticket is
+  marked released only while it has the stamp that it was released on.
+- The list of contaminants has each one that counts, once, with all that it counts for, heaviest first.
 - A real load is compared with all of its route's earlier ones, apart from examples and void tickets.
 
 Of each key:
@@ -95,18 +99,24 @@ Of each key:
   accepts it until she has erased something or dropped it. A line keeps that mark while it's put aside.
 - The last Enter adds one line to the ticket that's out: the tub, material and reading in the boxes,
   less that tub's empty weight. It's refused exactly when a box is wrong, the net weight doesn't fit,
-  she has to erase first, or the ticket is void or gone. Once the line is written, the boxes are empty.
+  she has to erase first, or the ticket is closed, void or gone. Once the line is written, the boxes
+  are empty.
 - A new ticket, a line's correction and the heading's likewise get just what's in the boxes, and are
   refused only if that's impossible or she has to erase first. The line that's corrected is the one
-  that she numbered.
+  that she numbered. A correction that's written reopens a closed ticket exactly when it changes a net
+  weight or the sample.
 - A refused key saves nothing, and leaves her typing alone, apart from a sign that it adds or takes out.
 - A half-typed line outlasts parking, corrections and the menu, and comes back as she left it, less
   the sign that she pressed twice.
 - The menu's `1` releases the driver exactly when there's a stamp, no release yet and no correction
   under way.
+- The menu's `9` reopens a closed ticket, and closes out an open one exactly when something is unsorted
+  and that's within the allowance. It does neither on a void ticket or during a correction. No line,
+  correction, release or change of limits closes one out.
+- A new ticket gets the plant's allowance, and no key changes that from outside its own box.
 - Only new limits and removing the examples reach a ticket that isn't out. A new ticket replaces none.
 - New limits go to every ticket that isn't void and whose driver has never been released, and leave
-  its lines and heading alone. A void one gets them if it's brought back. Once a driver has been
+  its lines, loss and heading alone. A void one gets them if it's brought back. Once a driver has been
   released, no key changes that load's limits, even if a correction reopens it.
 - No key adds, drops or reweighs a tub, other than the one whose code she has keyed on their list.
 
@@ -134,11 +144,13 @@ These are only tested:
 - That a sign's second press does its usual work, and puts back any text of the page's that it covered.
 - That an entry which she has just begun isn't marked as refused.
 - What a correction's boxes start with, and that those she leaves alone follow another tab's changes.
-- Reading new limits and tubs from the boxes. Removing the examples spares her own tickets and
-  settings, and their numbers aren't used again.
+- That tickets and settings from before there was an allowance still open, with 1.0%.
+- Reading new limits, tubs and the allowance from the boxes. Removing the examples spares her own
+  tickets and settings, and their numbers aren't used again.
 - Whole sessions: generated key sequences are compared with a plain model of two tickets.
-- All that's drawn or printed, the strike-through included, the comparison's figures, the wording of
-  messages and hints, and which sound is asked for.
+- All that's drawn or printed, the strike-through included, the order of the rows, what a row says that
+  it counts for, the comparison's figures, the wording and figures of messages and hints, and which
+  sound is asked for.
 
 ## Smaller rules
 
@@ -146,7 +158,8 @@ These are only tested:
   and so is one that's no heavier than its empty tub.
 - Zeros after the last decimal don't make a figure finer, so an allowance of `1.50` is 1.5%.
 - A loss has no line number, so `*` can't pick it. Its row stays under the line that it followed.
-- With no stamp, the hint offers closing out whenever that would work, unless she has an entry to mend.
+- With no stamp, the hint offers closing out whenever that would work, unless she has an entry to
+  mend or has turned to another sheet.
 - A load that's exactly on a limit gets the better grade. Percentages are rounded up, so that the
   figure always agrees with the stamp. Each grade has a third of the gauge, so its scale is uneven.
 - Only digits, the point and erasing repeat when they're held, and only until they close a menu or sheet.
@@ -156,7 +169,8 @@ These are only tested:
 - A sign replaces text that the page filled in, as a digit does. Pressing it again puts that text back.
 - After a refusal, typing over the page's text counts as adding. Erasing a sign with `-` counts as
   erasing, but a `-` that only steps back a box or closes the menu doesn't.
-- A correction has to be finished or dropped before she parks the ticket or runs a menu command.
+- A correction has to be finished or dropped before she parks the ticket or runs a menu command. It
+  begins once she has picked its line.
 - New limits apply to waiting trucks, and the old ones stay on their tickets, struck through. Released
   loads keep their limits.
 - A line keeps the empty weight that it was written with, even through a correction, unless that
