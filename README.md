@@ -82,7 +82,7 @@ These are proved of the code in site/src/rules, for every input. Of a ticket:
 - What each grade "needs" is exactly what would settle it, and one that's "ruled out" can't be reached.
 - No change to a ticket drops anything that a line, the heading or the limits have said, a withdrawn
   stamp, a loss or a void mark. Each loss, and each thing that a line has said, has a row that's marked
-  as struck unless it stands. Two that say exactly the same could share a row, as far as is proved.
+  as struck unless it stands, and there are just that many rows.
 - If a change moves the stamp, the old one is listed as withdrawn, and otherwise none is. A ticket is
   marked released only while it has the stamp that it was released on.
 - The list of contaminants has each one that counts, once, with all that it counts for, heaviest first.
@@ -116,8 +116,8 @@ Of each key:
 - A new ticket gets the plant's allowance, and no key changes that from outside its own box.
 - Only new limits and removing the examples reach a ticket that isn't out. A new ticket replaces none.
 - New limits go to every ticket that isn't void and whose driver has never been released, and leave
-  its lines, loss and heading alone. A void one gets them if it's brought back. Once a driver has been
-  released, no key changes that load's limits, even if a correction reopens it.
+  its lines, loss and heading alone. A void one gets them if it's brought back. Once a driver has
+  been released, no key changes that load's limits, even if a correction reopens it.
 - No key adds, drops or reweighs a tub, other than the one whose code she has keyed on their list.
 
 The proofs stop where the rules hand back a ticket to save or a figure to draw. They take the tickets

@@ -58,6 +58,10 @@ pub fn ticket_rows(ticket: Ticket) -> List<LineRow> {
   claim every at, line in ticket.lines { lists_line(result, at + 1, line) }
   claim every undone in ticket.struck_losses { lists_loss(result, undone, true) }
   claim if ticket.loss is some(loss) { lists_loss(result, loss, false) }
+  spec losses = ticket.struck_losses.size + if ticket.loss is none { 0 } else { 1 }
+  claim result.size
+    == losses
+      + ticket.lines.sum(line => line.struck.size + if line.current is none { 0 } else { 1 })
 
   (line_rows(ticket) + loss_rows(ticket)).sorted_by(row => row.place)
 }
