@@ -31,7 +31,7 @@ that's the tub, the material and the scale reading. The pad on the screen shows 
 | `/5` `/6` | Sets the limits, which start at 10% and 20%; sets the tubs' empty weights |
 | `/7` `/8` | Turns the sound off or on; removes the examples |
 | `/9` | Closes out a sample that ends a little short, or reopens one that's closed |
-| `/0` | Sets the allowance for new tickets, which starts at 1.0% |
+| `/0` | Sets the allowance for new tickets and waiting trucks, which starts at 1.0% |
 
 Backspace, Tab, Escape and the left and right arrows work too, and Num Lock may be off.
 
@@ -48,9 +48,19 @@ goes for every entry that saves something, and outlasts parking and a reload. An
 hasn't added to can be tried again with a bare Enter. A sign pressed twice neither adds nor erases.
 
 **The allowance.** Tubs rarely add up to the sample exactly, so a ticket allows a share of its sample
-either way: from 0 to 5.0%, with one decimal at most. It keeps the percentage that it was opened with,
-and shows it in kilograms, rounded down, which follow a corrected sample. The examples have 1.0%, and
-so do tickets that were saved before there was an allowance.
+either way: from 0 to 5.0%, with one decimal at most. It shows that in kilograms, rounded down, which
+follow a corrected sample. The examples start with 1.0%, and so do tickets that were saved before there
+was an allowance.
+
+**A new allowance.** `/0` also gives it to each ticket that isn't void and whose driver has never been
+released, examples included, and says how many that changed. The old percentage stays on the ticket and
+slip, struck through. No line, total or stamp changes. A void ticket gets the plant's allowance as it's
+brought back, and that correction is judged by it. Once a driver has been released, nothing changes
+that load's percentage, even if a correction reopens it.
+
+**One exception.** No ticket may be over, or written off as lost, by more than its allowance. So one
+that's already over or closed out by more than a lower allowance would permit keeps the percentage that
+it has, and the message names it. So does such a void ticket, if it's brought back with the same sample.
 
 **A little over.** A line or a correction fits unless the standing lines would weigh more than the
 sample plus its allowance. Lines count in the order of their numbers until the sample is used up, so
@@ -157,6 +167,8 @@ These are only tested:
 - Weights are kilograms with two decimals, up to 999.99. A finer reading is refused and not rounded,
   and so is one that's no heavier than its empty tub.
 - Zeros after the last decimal don't make a figure finer, so an allowance of `1.50` is 1.5%.
+- A ticket that kept its percentage goes on by that one, even once a correction has made the plant's
+  fit. `/0` and a bare Enter offers the plant's again, to every waiting truck that lacks it.
 - A loss has no line number, so `*` can't pick it. Its row stays under the line that it followed.
 - With no stamp, the hint offers closing out whenever that would work, unless she has an entry to
   mend or has turned to another sheet.
