@@ -37,6 +37,7 @@ pub type Ticket {
   pub readonly struck_losses: List<Loss> = [],
   pub readonly struck_headings: List<Heading> = [],
   pub readonly struck_limits: List<Limits> = [],
+  pub readonly struck_allowances: List<Allowance> = [],
   pub readonly struck_voids: Size = 0,
   pub readonly withdrawn: List<Withdrawal> = [],
   pub readonly release: Release? = none,
@@ -62,6 +63,10 @@ pub type Ticket {
   claim every pub method except [release_driver] { accounts_for_stamp(old self, self) }
   // No other change closes out a sample.
   claim every pub method except [close_out] { @loss is none or @loss == old @loss }
+  // Once a driver has been released, nothing changes that load's percentage.
+  claim every method {
+    if old @has_driver_gone() { @has_driver_gone() and @allowance == old @allowance }
+  }
 
 pub Heading is Json
 pub Release is Json
@@ -265,6 +270,22 @@ pub fn Ticket.change_limits(edit self, limits: Limits) {
   @limits = limits
 }
 
+// Whether what's over or lost is no more than `allowance` would permit.
+pub fn Ticket.is_within(self, allowance: Allowance) -> Bool {
+  claim result == not has_used_more(self, allowance)
+
+  max(@over(), @loss?.weight else 0) <= allowed_weight(@heading.sample, allowance)
+}
+
+pub fn Ticket.change_allowance(edit self, allowance: Allowance) {
+  require not @has_driver_gone() and @is_within(allowance)
+  claim gets_only_allowance(old self, self, allowance)
+
+  if allowance == @allowance { return }
+  @struck_allowances.push(@allowance)
+  @allowance = allowance
+}
+
 pub fn Ticket.make_void(edit self) {
   claim @is_void and @stamp() is none and has_same_losses(old self, self)
   claim @lines == old @lines and @heading == old @heading and @limits == old @limits
@@ -275,13 +296,16 @@ pub fn Ticket.make_void(edit self) {
 
 // All that a ticket has ever said is still on it, in order, whether it stands or is struck through.
 pub spec fn keeps_record(before: Ticket, after: Ticket) -> Bool {
-  (after.number, after.opened, after.allowance, after.is_example)
-      == (before.number, before.opened, before.allowance, before.is_example)
+  (after.number, after.opened, after.is_example)
+      == (before.number, before.opened, before.is_example)
     and before.withdrawn.is_prefix_of(after.withdrawn)
     and (before.struck_headings + [before.heading]).is_prefix_of(
       after.struck_headings + [after.heading]
     )
     and (before.struck_limits + [before.limits]).is_prefix_of(after.struck_limits + [after.limits])
+    and (before.struck_allowances + [before.allowance]).is_prefix_of(
+      after.struck_allowances + [after.allowance]
+    )
     and void_marks(before) <= void_marks(after)
     and keeps_losses(before, after)
     and before.lines.size <= after.lines.size
@@ -320,6 +344,31 @@ pub spec fn is_reopened(before: Ticket, after: Ticket) -> Bool {
 
 pub spec fn reopens_if(is_reweighed: Bool, before: Ticket, after: Ticket) -> Bool {
   if is_reweighed { is_reopened(before, after) } else { has_same_losses(before, after) }
+}
+
+// The tubs are over the sample, or were closed out short of it, by more than this share of it.
+pub spec fn has_used_more(ticket: Ticket, allowance: Allowance) -> Bool {
+  over = net_weight(ticket.lines) - ticket.heading.sample
+  used = if ticket.loss is none { over } else { -over }
+  used * 1000 > ticket.heading.sample * allowance
+}
+
+// The ticket has this percentage, and the old one is struck through unless it's the same.
+pub spec fn gets_allowance(before: Ticket, after: Ticket, allowance: Allowance) -> Bool {
+  after.allowance == allowance
+    and if allowance == before.allowance {
+      after.struck_allowances == before.struck_allowances
+    } else {
+      after.struck_allowances == before.struck_allowances + [before.allowance]
+    }
+}
+
+// No line, total or stamp changes with it, and nor does anything else.
+pub spec fn gets_only_allowance(before: Ticket, after: Ticket, allowance: Allowance) -> Bool {
+  gets_allowance(before, after, allowance)
+    and identical(after, Ticket { ..before, allowance, struck_allowances: after.struck_allowances })
+    and after.tally() == before.tally()
+    and after.stamp() == before.stamp()
 }
 
 // A stamp either stays, along with its release, or is listed as withdrawn. It never just vanishes.

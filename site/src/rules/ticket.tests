@@ -53,6 +53,7 @@ test "a correction that changes nothing strikes nothing" {
   ticket.correct(0, tub_of(:paper, 2000))
   ticket.correct_heading(heading)
   ticket.change_limits(limits)
+  ticket.change_allowance(10)
   expect ticket == ticket_with([tub_of(:paper, 2000)])
 }
 
@@ -158,4 +159,19 @@ test "a saved loss that's over the allowance, or isn't what the tubs are short b
   expect json.try_decode<Ticket>(saved) == closed_ticket()
   (right, wrong) = each((`"allowance":10`, `"allowance":9`), (`"weight":60`, `"weight":59`))
   expect json.try_decode<Ticket>(saved.replace(right, wrong)) is none
+}
+
+test "each percentage that a ticket has had is kept, in order, and the latest decides what fits" {
+  var ticket = ticket_with([tub_of(:paper, 2000)])
+  for allowance in [20, 10, 10, 15] { ticket.change_allowance(allowance) }
+  expect ticket.struck_allowances == [10, 20, 10]
+  expect ticket.add(tub_of(:cans, 4091)) fails Refusal.too_far_over(91, 90)
+}
+
+test "a ticket is within an allowance that covers what's over or lost, whatever is unsorted" {
+  for ticket in [closed_ticket(), ticket_with([tub_of(:paper, 6060)])] {
+    expect ticket.is_within(10) and not ticket.is_within(9)
+  }
+
+  expect ticket_with([tub_of(:paper, each(5940, 6000))]).is_within(0)
 }
