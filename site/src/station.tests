@@ -79,6 +79,20 @@ test "new limits are saved on a parked ticket too" {
   expect stamp(tab) == "Reject"
 }
 
+test "a new allowance goes by what another tab has done since she opened its box" {
+  (first, second) = (open_tab("/"), open_tab("/"))
+  key_in(first, "/00")
+  key_in(second, "11 1 15.65 +7 11 1 36.7")
+  key_in(first, " ")
+  key_in(second, " ")
+  expect message(first)
+    == "The allowance is 0.0%, and 1 ticket changed. "
+      + "Ticket 8 keeps 1.0%, since it's already 0.60 kg over."
+  expect lines(first).size == 6 and stamp(first) == "Accept"
+  expect message(second)
+    == "Refused. The tubs would be 0.10 kg over the sample, and the allowance is 0.00 kg."
+}
+
 test "limits and tubs that can't be read are reported" {
   tab = open_tab("/")
   tab.store(:unsent, "setup", "damaged")

@@ -309,6 +309,7 @@ test "a change comes out the same however much of it was keyed before another ta
 // Tubs go by the half kilogram in a sample of 20 kg, so they often land on a limit or overrun.
 type Halves = Int where 1 <= it <= 24
 type LineIndex = Int where 0 <= it <= 3
+type AllowedHalves = Int where 0 <= it <= 2
 type Miss = Int where -3 <= it <= 3
 
 type Job =
@@ -320,6 +321,7 @@ type Job =
   | correct_sample(Miss)
   | close_or_reopen
   | swap_trucks
+  | set_allowance(AllowedHalves)
 
 data ModelLine { material: Material, halves: Int }
 
@@ -331,6 +333,7 @@ data Model {
   lost: Int? = none,
   undone: List<Int> = [],
   withdrawn: List<Grade> = [],
+  old_allowances: List<Int> = [],
 }
 
 fn model_grade(dirty: Int, sample: Int) -> Grade {
@@ -378,6 +381,14 @@ fn Model.reopen(edit self) {
   if @lost.take() is some(halves) { @undone.push(halves) }
 }
 
+// Returns whether the ticket changed.
+fn Model.offer(edit self, per_thousand: Int) -> Bool {
+  wanted = Model { ..self, per_thousand, old_allowances: @old_allowances + [@per_thousand] }
+  if per_thousand == @per_thousand or not wanted.is_possible() { return false }
+  self = wanted
+  true
+}
+
 fn Model.total(self) -> Int { @lines.sum(line => line.halves) }
 
 fn Model.is_possible(self) -> Bool {
@@ -403,12 +414,16 @@ fn Model.stamp(self) -> Grade? {
 }
 
 test "two trucks' tickets agree with plain lists of what was keyed" (jobs: List<Job>) {
-  var bench = Bench {}, model = Model { per_thousand: 50 }, parked = Model { per_thousand: 25 }
-  bench.key_in("/02.5 1 1 20 /05 + 2 2 20 /00 ")
+  var bench = Bench {}, model = Model { per_thousand: 50 }, parked = Model { per_thousand: 50 }
+  bench.key_in("/05 1 1 20 + 2 2 20 ")
   for job in jobs {
     if job is :swap_trucks {
       bench.key_in("++")
       (model, parked) = (parked, model)
+    } else if job is :set_allowance(halves) {
+      bench.key_in("/0{(F64(halves) * 2.5).to_fixed(1)} ")
+      changed = [model.offer(halves * 25), parked.offer(halves * 25)].count(it => it)
+      expect (bench.desk.notice?.text else "").contains("and {changed} ticket")
     } else {
       var wanted = model
       bench.key_in(wanted.attempt(job) else continue)
@@ -424,6 +439,8 @@ test "two trucks' tickets agree with plain lists of what was keyed" (jobs: List<
     expect ticket.over() == (model.total() - model.counted().size) * 50
     expect ticket.struck_losses.map(loss => Int(loss.weight))
       == model.undone.map(halves => halves * 50)
+    expect ticket.allowance == model.per_thousand
+    expect ticket.struck_allowances.map(it => Int(it)) == model.old_allowances
     expect ticket.stamp() == model.stamp()
     expect ticket.withdrawn.map(withdrawal => withdrawal.grade) == model.withdrawn
     for material in Material.all {

@@ -156,5 +156,6 @@ spec fn net_keyed(weighing: Weighing?) -> Int {
 pub spec fn has_same_terms(before: Ticket, after: Ticket) -> Bool {
   after.heading == before.heading
     and after.limits == before.limits
+    and after.allowance == before.allowance
     and after.is_void == before.is_void
 }

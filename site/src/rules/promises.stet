@@ -1,13 +1,13 @@
 // The terms of the desk's claims. They're worded from the brief, apart from the code that they
 // judge, and none of this is built into the page.
-import ./book { Book, Tub }
+import ./book { Book, Setup, Tub }
 import ./desk { Desk, Outcome }
 import ./form { Form, Standing }
 import ./keyed
 import ./keys { Key }
 import ./lines { net_weight }
-import ./settings { applies_limits, is_in_yard }
-import ./ticket { has_same_losses, is_reopened, keeps_record }
+import ./settings { applies_allowance, applies_limits, is_in_yard }
+import ./ticket { Ticket, has_same_losses, is_reopened, keeps_record }
 
 pub spec fn picks_command(desk: Desk, key: Key, book: Book) -> Bool {
   desk.is_menu_open
@@ -150,7 +150,8 @@ pub spec fn works_on_line(desk: Desk, key: Key, book: Book, number: Int?) -> Boo
   }
 }
 
-// What's saved drops nothing from a ticket's record, and only new limits reach one that isn't out.
+// What's saved drops nothing from a ticket's record, and only new limits or a new allowance reach
+// one that isn't out.
 pub spec fn spares_book(desk: Desk, book: Book, outcome: Outcome) -> Bool {
   :done(some(effect)) = outcome else return true
   match effect {
@@ -161,6 +162,7 @@ pub spec fn spares_book(desk: Desk, book: Book, outcome: Outcome) -> Bool {
     }
     :set_up(setup, changed) => applies_limits(setup.limits, book, changed)
       or (setup.limits == book.setup.limits and changed.is_empty())
+      or (setup.limits == book.setup.limits and sets_allowance(desk, book, setup, changed))
     :remove_examples => desk.mode is :removing_examples
     :print => true
   }
@@ -185,10 +187,14 @@ pub spec fn spares_tubs(desk: Desk, book: Book, outcome: Outcome) -> Bool {
   }
 }
 
-// The plant's allowance changes only in its own box.
+// The plant's allowance changes only in its own box, and never without reaching the yard.
 pub spec fn spares_allowance(desk: Desk, book: Book, outcome: Outcome) -> Bool {
-  :done(some(:set_up(setup, _))) = outcome else return true
-  desk.mode is :setting_allowance or setup.allowance == book.setup.allowance
+  :done(some(:set_up(setup, changed))) = outcome else return true
+  setup.allowance == book.setup.allowance or sets_allowance(desk, book, setup, changed)
+}
+
+spec fn sets_allowance(desk: Desk, book: Book, setup: Setup, changed: [Ticket]) -> Bool {
+  desk.mode is :setting_allowance and applies_allowance(setup.allowance, book, changed)
 }
 
 pub spec fn finishes_entry(desk: Desk, key: Key) -> Bool {

@@ -7,7 +7,7 @@ import ./form { Form }
 import ./grading { Limits }
 import ./lines { TubCode }
 import ./modes { Notice, Step }
-import ./ticket { Ticket, has_same_losses, keeps_record }
+import ./ticket { Ticket, gets_only_allowance, has_same_losses, has_used_more, keeps_record }
 
 pub fn limits_form(limits: Limits) -> Form {
   Form.prefilled([percent(limits.accept), percent(limits.downgrade)])
@@ -29,6 +29,7 @@ spec fn get_only_limits(waiting: [Ticket], changed: [Ticket], limits: Limits) ->
   changed.size == waiting.size and every at, after in changed {
     keeps_record(waiting[at], after)
       and after.limits == limits
+      and after.allowance == waiting[at].allowance
       and after.lines == waiting[at].lines
       and after.heading == waiting[at].heading
       and has_same_losses(waiting[at], after)
@@ -80,16 +81,60 @@ fn limit_in(form: Form, box: Size) -> Share {
 
 pub fn allowance_form(allowance: Allowance) -> Form { Form.prefilled([percent(allowance)]) }
 
-// This changes no ticket, since each keeps the allowance that it was opened with.
-pub fn change_allowance(form: Form, current: Int?, before: Setup) -> Step {
+// Trucks in the yard get the new allowance, unless they have it or have already used more.
+pub spec fn applies_allowance(allowance: Allowance, book: Book, changed: [Ticket]) -> Bool {
+  get_only_allowance(book.tickets.filter(it => is_due(it, allowance)), changed, allowance)
+}
+
+spec fn is_due(ticket: Ticket, allowance: Allowance) -> Bool {
+  is_in_yard(ticket) and ticket.allowance != allowance and not has_used_more(ticket, allowance)
+}
+
+spec fn get_only_allowance(due: [Ticket], changed: [Ticket], allowance: Allowance) -> Bool {
+  changed.size == due.size and every at, after in changed {
+    gets_only_allowance(due[at], after, allowance)
+  }
+}
+
+pub fn change_allowance(form: Form, current: Int?, book: Book) -> Step {
+  claim if succeeds {
+    result.effect is some(:set_up(setup, tickets))
+      and applies_allowance(setup.allowance, book, tickets)
+  }
+
   wrong =
     mistake(0, "The allowance is from 0% to {percent(max_allowance)}%, with at most one decimal.")
   allowance = Allowance.of(read_share(form.text(0)) else fail wrong) else fail wrong
+
+  var changed = List<Ticket>(), exceptions = ""
+  for before in book.tickets {
+    if before.is_void or before.has_driver_gone() or before.allowance == allowance { continue }
+    if before.is_within(allowance) {
+      var ticket = before
+      ticket.change_allowance(allowance)
+      changed.push(ticket)
+    } else {
+      exceptions.add(" {why_allowance_stays(before)}")
+    }
+  }
+
+  count = changed.size.with_noun("ticket", "tickets")
+  text = "The allowance is {percent(allowance)}%, and {count} changed.{exceptions}"
   Step {
     to: :ticket(current),
-    effect: :set_up(Setup { ..before, allowance }, []),
-    notice: Notice { tone: :done, text: "New tickets get an allowance of {percent(allowance)}%." },
+    effect: :set_up(Setup { ..book.setup, allowance }, changed),
+    notice: Notice { tone: :done, text },
   }
+}
+
+fn why_allowance_stays(ticket: Ticket) -> Text {
+  used = if ticket.loss is some(loss) {
+    "closed out with {kilos(loss.weight)} kg lost"
+  } else {
+    "{kilos(ticket.over())} kg over"
+  }
+
+  "Ticket {ticket.number} keeps {percent(ticket.allowance)}%, since it's already {used}."
 }
 
 // This stays on the list of tubs, since they're usually weighed several at a time.

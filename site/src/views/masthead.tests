@@ -5,12 +5,9 @@ import ../sound { Speaker }
 
 with test_tabs, Speaker = SilentSpeaker {}
 
-test "a ticket keeps the percentage that it was opened with, and its kilograms follow the sample" {
+test "a new ticket gets the plant's percentage, and its kilograms follow the sample" {
   tab = open_tab("/")
-  key_in(tab, "/02.5 ")
-  expect message(tab) == "New tickets get an allowance of 2.5%."
-  expect particulars(tab).has("Allowance 1.0% 0.60 kg")
-  key_in(tab, "+ 1 1 60 /05 ")
+  key_in(tab, "/02.5 + 1 1 60 ")
   tab.reload()
   expect particulars(tab).has("Allowance 2.5% 1.50 kg")
   key_in(tab, "*0 0 *0   59.99 ")
@@ -48,7 +45,7 @@ test "an allowance that she leaves alone doesn't undo another tab's change to it
   key_in(first, "/0")
   key_in(second, "/03 ")
   key_in(first, " ")
-  expect message(first) == "New tickets get an allowance of 3.0%."
+  expect message(first) == "The allowance is 3.0%, and 0 tickets changed."
 }
 
 test "a ticket and settings that were saved before there was an allowance get 1.0%" {

@@ -27,7 +27,10 @@ pub view Result(ticket: Ticket) {
 }
 
 pub view Amendments(ticket: Ticket) {
-  if ticket.withdrawn.is_empty() and ticket.struck_limits.is_empty() and ticket.struck_voids == 0 {
+  if ticket.withdrawn.is_empty()
+      and ticket.struck_limits.is_empty()
+      and ticket.struck_allowances.is_empty()
+      and ticket.struck_voids == 0 {
     return
   }
   <ul class="amendments carbon" aria-label="Amendments">
@@ -41,6 +44,9 @@ pub view Amendments(ticket: Ticket) {
     for _ in 0..ticket.struck_voids { <li><del class="old-stamp">"Void"</del>" lifted"</li> }
     for at, limits in ticket.struck_limits key at {
       <li><del>"Limits {percent(limits.accept)}% and {percent(limits.downgrade)}%"</del></li>
+    }
+    for at, allowance in ticket.struck_allowances key at {
+      <li><del>"Allowance {percent(allowance)}%"</del></li>
     }
   </ul>
 }

@@ -1,5 +1,7 @@
-import test_tabs { css, open_tab }
-import ../helpers { SilentSpeaker, boxes, key_in, lines, message, stamp }
+import test_tabs { BrowserTab, css, open_tab }
+import ../helpers {
+  SilentSpeaker, balance, boxes, key_in, lines, message, on_ticket_9, particulars, range, stamp,
+}
 import ../sound { Speaker }
 
 with test_tabs, Speaker = SilentSpeaker {}
@@ -73,4 +75,129 @@ test "her settings outlast each other's changes, in any order, and a reload" {
   key_in(tab, "/5")
   expect boxes(tab) == ["8.0", "16.0"] and tab.texts(css(".tub-list div")).has("Tub 31 0.60 kg")
   expect tab.texts(css(".allowance dd")) == ["up to 2.5% of the sample"]
+}
+
+fn allowance_on(tab: BrowserTab) -> Text { particulars(tab)[3] }
+
+fn struck(tab: BrowserTab) -> List<Text> { tab.texts(css("main .amendments del")) }
+
+test "a new allowance goes to the waiting trucks, and a released load keeps its own" {
+  tab = open_tab("/")
+  key_in(tab, "/02 ")
+  expect message(tab) == "The allowance is 2.0%, and 2 tickets changed."
+  if each(false, true) { tab.reload() }
+  for sheet in ["", "/2"] {
+    key_in(tab, sheet)
+    expect allowance_on(tab) == "Allowance 2.0% 1.20 kg" and struck(tab) == ["Allowance 1.0%"]
+    expect range(tab) == "5.5% to 25.2%"
+  }
+
+  expect tab.is_visible("Load sample slip")
+  key_in(tab, "+7 ")
+  expect allowance_on(tab) == "Allowance 2.0% 1.23 kg"
+  key_in(tab, "+1 ")
+  expect allowance_on(tab) == "Allowance 1.0% 0.60 kg" and struck(tab).is_empty()
+}
+
+test "a refused line can be tried again under a new allowance" {
+  tab = open_tab("/")
+  key_in(tab, "11 1 15.66 ")
+  expect message(tab).starts_with("Refused.")
+  key_in(tab, "//01.5 ")
+  expect allowance_on(tab) == "Allowance 1.5% 0.90 kg" and boxes(tab) == ["11", "1", "15.66"]
+  key_in(tab, " ")
+  expect lines(tab).last() == "6 11 Paper, card 15.66 3.20 12.46 11.85"
+  expect particulars(tab).has("Over 0.61 kg")
+  expect range(tab) == "5.5% to 5.5%" and stamp(tab) == "Accept"
+}
+
+test "a sample can be closed out once the allowance is raised far enough" {
+  tab = on_ticket_9()
+  key_in(tab, "21 4 7.2 11 1 56.5 /9")
+  refusal = "Refused. 0.90 kg is unsorted, and the allowance for closing out is"
+  expect message(tab) == "{refusal} 0.60 kg." and range(tab) == "9.7% to 11.2%"
+  key_in(tab, "/01.4 ")
+  expect message(tab) == "The allowance is 1.4%, and 3 tickets changed."
+  key_in(tab, "/9")
+  expect message(tab) == "{refusal} 0.84 kg."
+  key_in(tab, "/01.5 ")
+  expect stamp(tab) == ""
+    and message(tab)
+      == "The allowance is 1.5%, and 3 tickets changed. "
+        + "If your table is bare, press / then 9 to close out the sample."
+  key_in(tab, "/9")
+  expect lines(tab).last() == "Lost in sorting 0.90"
+  expect range(tab) == "9.7% to 9.7%" and stamp(tab) == "Accept"
+  expect struck(tab) == ["Allowance 1.0%", "Allowance 1.4%"]
+}
+
+test "a waiting truck's lines go by a lower allowance too" {
+  tab = open_tab("/")
+  key_in(tab, "/00 11 1 15.06 ")
+  expect allowance_on(tab) == "Allowance 0.0% 0.00 kg"
+  expect message(tab)
+    == "Refused. The tubs would be 0.01 kg over the sample, and the allowance is 0.00 kg."
+  key_in(tab, "-5 ")
+  expect lines(tab).last() == "6 11 Paper, card 15.05 3.20 11.85"
+  expect not tab.is_visible("Over") and stamp(tab) == "Accept"
+}
+
+test "a load whose driver has gone keeps its allowance while a correction has it reopened" {
+  tab = on_ticket_9()
+  key_in(tab, "11 1 57.2 /1*1   50 /03 ")
+  expect message(tab) == "The allowance is 3.0%, and 2 tickets changed."
+  expect allowance_on(tab) == "Allowance 1.0% 0.60 kg" and struck(tab) == ["Accept"]
+}
+
+test "a new allowance leaves a closed ticket closed" {
+  tab = on_ticket_9()
+  key_in(tab, "21 4 7.2 11 1 56.8 /9/02 ")
+  expect message(tab) == "The allowance is 2.0%, and 3 tickets changed."
+  expect allowance_on(tab) == "Allowance 2.0% 1.20 kg" and struck(tab) == ["Allowance 1.0%"]
+  expect balance(tab) == "53.60 kg, 5.80 kg, 0.60 kg, 0.00 kg, 60.00 kg" and stamp(tab) == "Accept"
+}
+
+test "an allowance that's kept or refused changes no ticket" {
+  tab = open_tab("/")
+  saved = [7, 8].map(number => tab.stored_file("tickets/{number}")?.text())
+  key_in(tab, "/0 ")
+  expect message(tab) == "The allowance is 1.0%, and 0 tickets changed."
+  key_in(tab, "/05.1 ")
+  expect message(tab).starts_with("Refused.")
+  tab.press("escape")
+  expect allowance_on(tab) == "Allowance 1.0% 0.60 kg" and struck(tab).is_empty()
+  expect saved.all(text => text is not none)
+  expect saved == [7, 8].map(number => tab.stored_file("tickets/{number}")?.text())
+}
+
+// Each way to use 0.30 kg of No. 9's allowance, which is 0.5%, and what a message calls it.
+const ways_to_use: List<(Text, Text)> = [
+  ("21 4 7.2 11 1 57.7 ", "0.30 kg over"),
+  ("21 4 7.2 11 1 57.1 /9", "closed out with 0.30 kg lost"),
+]
+
+test "a ticket that has used more than a lower allowance keeps its own, and she is told" {
+  (keys, used) = ways_to_use[each(0..ways_to_use.size)]
+  tab = on_ticket_9()
+  key_in(tab, keys)
+  before = (lines(tab), balance(tab), stamp(tab))
+  key_in(tab, "/0.4 ")
+  expect message(tab)
+    == "The allowance is 0.4%, and 2 tickets changed. "
+      + "Ticket 9 keeps 1.0%, since it's already {used}."
+  tab.reload()
+  expect allowance_on(tab) == "Allowance 1.0% 0.60 kg" and struck(tab).is_empty()
+  key_in(tab, "/0.5 ")
+  expect message(tab) == "The allowance is 0.5%, and 3 tickets changed."
+  expect allowance_on(tab) == "Allowance 0.5% 0.30 kg"
+  expect (lines(tab), balance(tab), stamp(tab)) == before
+}
+
+test "a ticket that kept its allowance gets the plant's when that's next set, if it fits by then" {
+  tab = open_tab("/")
+  key_in(tab, "11 1 15.65 /00 *6   15 ")
+  expect allowance_on(tab) == "Allowance 1.0% 0.60 kg"
+  key_in(tab, "/0 ")
+  expect message(tab) == "The allowance is 0.0%, and 1 ticket changed."
+  expect allowance_on(tab) == "Allowance 0.0% 0.00 kg"
 }

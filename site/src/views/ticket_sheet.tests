@@ -66,11 +66,11 @@ test "a corrected sample is judged by its own allowance" {
   expect tab.texts(css(".comparison .bar.now"))[..2] == ["4.0", "1.9"]
 }
 
-test "with an allowance of 0%, a new ticket takes nothing over, and an older one still does" {
+test "with an allowance of 0%, a new ticket takes nothing over, and an older one keeps what it took" {
   tab = open_tab("/")
-  key_in(tab, "/05.1 ")
+  key_in(tab, "11 1 15.65 /05.1 ")
   expect message(tab).starts_with("Refused.")
-  key_in(tab, "---0 11 1 15.65 ")
+  key_in(tab, "---0 ")
   expect particulars(tab).has("Allowance 1.0% 0.60 kg") and lines(tab).size == 6
   key_in(tab, "+ 1 1 60 11 1 63.21 ")
   expect particulars(tab).has("Allowance 0.0% 0.00 kg") and message(tab) == too_far("0.01", "0.00")
