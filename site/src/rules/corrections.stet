@@ -5,6 +5,7 @@ import ./entries { mistake, read_heading, read_weighing }
 import ./form { Form }
 import ./lines { Line, Weighing }
 import ./modes { Step, errand, written }
+import ./settings { why_allowance_stays }
 import ./ticket { Heading, Ticket }
 
 // No tub or route is numbered 0, so a 0 in the first box stands for "nothing".
@@ -58,10 +59,16 @@ pub fn correct_heading(form: Form, before: Ticket, setup: Setup) -> Step {
     return written(before, ticket, "Ticket {ticket.number} is void.")
   }
 
-  // A void ticket has missed any change of limits.
-  if before.is_void and not before.has_driver_gone() { ticket.change_limits(setup.limits) }
-  ticket.correct_heading(read_heading(form))
-  written(before, ticket, "The heading is {outcome(before, ticket)}.")
+  // A void ticket has missed any change of limits or allowance.
+  rejoins_yard = before.is_void and not before.has_driver_gone()
+  if rejoins_yard { ticket.change_limits(setup.limits) }
+  ticket.correct_heading(read_heading(form), setup.allowance)
+  var report = "The heading is {outcome(before, ticket)}."
+  if rejoins_yard and ticket.allowance != setup.allowance {
+    report.add(" {why_allowance_stays(ticket)}")
+  }
+
+  written(before, ticket, report)
 }
 
 fn outcome(before: Ticket, after: Ticket) -> Text {

@@ -7,7 +7,7 @@ import ./desk { Desk, Outcome }
 import ./form { Form }
 import ./lines { Line, Weighing, net_weight }
 import ./materials { Material }
-import ./ticket { Code, Heading, Ticket, has_same_losses, reopens_if }
+import ./ticket { Code, Heading, Ticket, allowance_due, gets_allowance, has_same_losses, reopens_if }
 
 // The cursor is in the last box, and that has something in it.
 pub spec fn is_filled_in(form: Form) -> Bool {
@@ -114,13 +114,18 @@ pub spec fn corrects_heading(desk: Desk, book: Book, outcome: Outcome) -> Bool {
   before = book.ticket(desk.current) else return outcome is :refused
   wanted = if strikes(desk.form) { some(before.heading) } else { heading_keyed(desk.form) }
   keyed = wanted else return outcome is :refused
-  if is_too_far_over(net_weight(before.lines), keyed, before.allowance) {
-    return outcome is :refused
+  allowance = if strikes(desk.form) {
+    before.allowance
+  } else {
+    allowance_due(before, keyed, book.setup.allowance)
   }
+
+  if is_too_far_over(net_weight(before.lines), keyed, allowance) { return outcome is :refused }
 
   :done(some(:write(after))) = outcome else return false
   after.number == desk.current
     and after.heading == keyed
+    and gets_allowance(before, after, allowance)
     and after.is_void == strikes(desk.form)
     and after.lines == before.lines
     and reopens_if(keyed.sample != before.heading.sample, before, after)

@@ -127,7 +127,7 @@ pub fn change_allowance(form: Form, current: Int?, book: Book) -> Step {
   }
 }
 
-fn why_allowance_stays(ticket: Ticket) -> Text {
+pub fn why_allowance_stays(ticket: Ticket) -> Text {
   used = if ticket.loss is some(loss) {
     "closed out with {kilos(loss.weight)} kg lost"
   } else {

@@ -126,8 +126,8 @@ fn Ticket.total_net(self) -> Int {
 }
 
 // Fails unless lines that weigh `total` in all would fit `sample`.
-fn Ticket.check_fit(self, total: Int, sample: Weight) {
-  allowed = allowed_weight(sample, @allowance)
+fn check_fit(total: Int, sample: Weight, allowance: Allowance) {
+  allowed = allowed_weight(sample, allowance)
   if total > sample + allowed { fail Refusal.too_far_over(total - sample, allowed) }
 }
 
@@ -161,7 +161,7 @@ pub fn Ticket.add(edit self, weighing: Weighing) {
 
   if @is_void { fail Refusal.void }
   if @is_closed() { fail Refusal.closed }
-  @check_fit(@total_net() + weighing.net(), @heading.sample)
+  check_fit(@total_net() + weighing.net(), @heading.sample, @allowance)
   @lines.push(Line { current: weighing })
 }
 
@@ -231,7 +231,7 @@ pub fn Ticket.correct(edit self, index: Size, replacement: Weighing?) {
   claim reopens_if(@lines[index].net() != was.net(), old self, self)
 
   if @is_void { fail Refusal.void }
-  @check_fit(@total_net() - @lines[index].net() + net_of(replacement), @heading.sample)
+  check_fit(@total_net() - @lines[index].net() + net_of(replacement), @heading.sample, @allowance)
   if replacement == @lines[index].current { return }
   var lines = @lines
   lines[index] = @lines[index].corrected(replacement)
@@ -241,22 +241,30 @@ pub fn Ticket.correct(edit self, index: Size, replacement: Weighing?) {
   @lines = lines
 }
 
-// This also brings a void ticket back.
-pub fn Ticket.correct_heading(edit self, heading: Heading) {
-  claim succeeds
-    == (net_weight(@lines) <= heading.sample + allowed_weight(heading.sample, @allowance))
+// This also brings a void ticket back, with the plant's allowance if it can take that.
+pub fn Ticket.correct_heading(edit self, heading: Heading, plant_allowance: Allowance) {
+  spec due = allowance_due(old self, heading, plant_allowance)
+  claim succeeds == (net_weight(@lines) <= heading.sample + allowed_weight(heading.sample, due))
+  claim if succeeds { gets_allowance(old self, self, due) }
   claim if fails { identical(self, old self) } else { @heading == heading and not @is_void }
   claim if @heading != old @heading { @struck_headings == old @struck_headings + [old @heading] }
   claim @lines == old @lines and @limits == old @limits
   claim reopens_if(@heading.sample != old @heading.sample, old self, self)
 
-  @check_fit(@total_net(), heading.sample)
+  // With a new sample, what was over or lost is worked out afresh, so it can't stand in the way.
+  takes_plants = @is_void
+    and not @has_driver_gone()
+    and (heading.sample != @heading.sample or @is_within(plant_allowance))
+  allowance = if takes_plants { plant_allowance } else { @allowance }
+  check_fit(@total_net(), heading.sample, allowance)
   is_closed = @is_closed() and heading.sample == @heading.sample
   @withdraw_unless(tally_of(heading.sample, @lines, is_closed).verdict(@limits))
   if not is_closed { strike(edit @loss, edit @struck_losses) }
   if heading != @heading { @struck_headings.push(@heading) }
+  if allowance != @allowance { @struck_allowances.push(@allowance) }
   if @is_void { @struck_voids += 1 }
   @heading = heading
+  @allowance = allowance
   @is_void = false
 }
 
@@ -351,6 +359,14 @@ pub spec fn has_used_more(ticket: Ticket, allowance: Allowance) -> Bool {
   over = net_weight(ticket.lines) - ticket.heading.sample
   used = if ticket.loss is none { over } else { -over }
   used * 1000 > ticket.heading.sample * allowance
+}
+
+// What a corrected heading is judged by. A void ticket gets the plant's allowance, unless its
+// driver has been released, or it comes back with a sample on which it has already used more.
+pub spec fn allowance_due(ticket: Ticket, heading: Heading, plant: Allowance) -> Allowance {
+  was_released = any withdrawal in ticket.withdrawn { withdrawal.released_at is not none }
+  clashes = heading.sample == ticket.heading.sample and has_used_more(ticket, plant)
+  if not ticket.is_void or was_released or clashes { ticket.allowance } else { plant }
 }
 
 // The ticket has this percentage, and the old one is struck through unless it's the same.

@@ -201,3 +201,62 @@ test "a ticket that kept its allowance gets the plant's when that's next set, if
   expect message(tab) == "The allowance is 0.0%, and 1 ticket changed."
   expect allowance_on(tab) == "Allowance 0.0% 0.00 kg"
 }
+
+test "a void ticket gets the plant's allowance only as it's brought back" {
+  tab = on_ticket_9()
+  key_in(tab, "*0 0 /02.5 ")
+  expect message(tab).starts_with("The allowance is 2.5%, and 2 tickets changed.")
+  key_in(tab, each("", "*0 0 ", "*0   0 **"))
+  expect allowance_on(tab) == "Allowance 1.0% 0.60 kg" and struck(tab).is_empty()
+  key_in(tab, "*0    ")
+  expect message(tab) == "The heading is corrected."
+  expect allowance_on(tab) == "Allowance 2.5% 1.50 kg" and struck(tab) == ["Void", "Allowance 1.0%"]
+}
+
+test "a void ticket whose driver was released comes back with its own allowance" {
+  tab = on_ticket_9()
+  key_in(tab, "11 1 57.2 /1*0 0 /02.5 *0    ")
+  expect message(tab).starts_with("The heading is corrected. The load is accepted.")
+  expect allowance_on(tab) == "Allowance 1.0% 0.60 kg" and struck(tab) == ["Accept", "Void"]
+}
+
+test "the sample that brings a void ticket back is judged by the plant's allowance" {
+  (allowance, too_light, refusal, lightest, shown) = each(
+    ("2.5", "46.97", "1.18 kg over the sample, and the allowance is 1.17", "46.98", "2.5% 1.17"),
+    ("0", "48.14", "0.01 kg over the sample, and the allowance is 0.00", "48.15", "0.0% 0.00"),
+  )
+  tab = open_tab("/")
+  key_in(tab, "*0 0 /0{allowance} *0   {too_light} ")
+  expect message(tab) == "Refused. The tubs would be {refusal} kg."
+  expect allowance_on(tab) == "Allowance 1.0% 0.60 kg" and stamp(tab) == "Void"
+  key_in(tab, "-----{lightest} ")
+  expect allowance_on(tab) == "Allowance {shown} kg" and stamp(tab) == "Accept"
+}
+
+test "a void ticket that has used more than the plant's allowance comes back as it was" {
+  (keys, used) = ways_to_use[each(0..ways_to_use.size)]
+  tab = on_ticket_9()
+  key_in(tab, keys)
+  before = (lines(tab), balance(tab), stamp(tab))
+  key_in(tab, "*0 0 /0.4 *0 2   ")
+  expect message(tab)
+    .starts_with("The heading is corrected. Ticket 9 keeps 1.0%, since it's already {used}.")
+  tab.reload()
+  expect allowance_on(tab) == "Allowance 1.0% 0.60 kg"
+  expect (lines(tab), balance(tab), stamp(tab)) == before
+}
+
+test "but with a new sample it has to fit the plant's allowance, and gets it" {
+  (keys, _) = ways_to_use[each(0..ways_to_use.size)]
+  tab = on_ticket_9()
+  key_in(tab, "{keys}*0 0 /00 *0   59.69 ")
+  expect message(tab).ends_with("the allowance is 0.00 kg.") and stamp(tab) == "Void"
+  key_in(tab, "-----60.3 ")
+  expect allowance_on(tab) == "Allowance 0.0% 0.00 kg" and struck(tab).last() == "Allowance 1.0%"
+}
+
+test "correcting a heading that isn't void leaves its allowance alone" {
+  tab = open_tab("/")
+  key_in(tab, "11 1 15.65 /00 *0   61 ")
+  expect allowance_on(tab) == "Allowance 1.0% 0.61 kg" and struck(tab).is_empty()
+}
