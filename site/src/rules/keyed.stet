@@ -7,7 +7,9 @@ import ./desk { Desk, Outcome }
 import ./form { Form }
 import ./lines { Line, Weighing, net_weight }
 import ./materials { Material }
-import ./ticket { Code, Heading, Ticket, allowance_due, gets_allowance, has_same_losses, reopens_if }
+import ./ticket {
+  Code, Heading, Ticket, allowance_due, gets_allowance, has_same_losses, reopens_if,
+}
 
 // The cursor is in the last box, and that has something in it.
 pub spec fn is_filled_in(form: Form) -> Bool {

@@ -73,7 +73,7 @@ fn usual_prompt(desk: Desk, book: Book) -> Prompt {
     }
     :setting_allowance => Prompt {
       title: "Allowance",
-      help: "This is for new tickets only. Type over it, or press Enter to keep it. {back_key(desk)} goes back.",
+      help: "This goes to new tickets, and waiting trucks that were never released. Type over it, or press Enter to keep it. {back_key(desk)} goes back.",
       captions: [Caption { label: "% of the sample" }],
     }
     :setting_tubs => Prompt {

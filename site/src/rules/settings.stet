@@ -91,9 +91,8 @@ spec fn is_due(ticket: Ticket, allowance: Allowance) -> Bool {
 }
 
 spec fn get_only_allowance(due: [Ticket], changed: [Ticket], allowance: Allowance) -> Bool {
-  changed.size == due.size and every at, after in changed {
-    gets_only_allowance(due[at], after, allowance)
-  }
+  changed.size == due.size
+    and every at, after in changed { gets_only_allowance(due[at], after, allowance) }
 }
 
 pub fn change_allowance(form: Form, current: Int?, book: Book) -> Step {

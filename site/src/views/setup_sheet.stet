@@ -18,6 +18,10 @@ pub view SetupSheet(setup: Setup) {
     <dl class="allowance">
       <Entry term="Allowance, over or lost" text="up to {percent(setup.allowance)}% of the sample"/>
     </dl>
+    <p>
+      "A new allowance goes to new tickets, waiting trucks, and void tickets as they're brought "
+      "back. A load keeps its own if it was ever released, or has already used more."
+    </p>
     <h2 class="printed">"Empty tubs"</h2>
     <dl class="tub-list">
       for tub in setup.tubs { <Entry term="Tub {tub.code}" text="{kilos(tub.tare)} kg"/> }

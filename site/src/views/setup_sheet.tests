@@ -260,3 +260,15 @@ test "correcting a heading that isn't void leaves its allowance alone" {
   key_in(tab, "11 1 15.65 /00 *0   61 ")
   expect allowance_on(tab) == "Allowance 1.0% 0.61 kg" and struck(tab).is_empty()
 }
+
+test "the box's hint and the blue card say which tickets get a new allowance" {
+  tab = open_tab("/")
+  key_in(tab, "/0")
+  expect message(tab)
+    == "This goes to new tickets, and waiting trucks that were never released. "
+      + "Type over it, or press Enter to keep it. Esc goes back."
+  expect tab.texts(css(".allowance + p")) == [
+    "A new allowance goes to new tickets, waiting trucks, and void tickets as they're brought "
+      + "back. A load keeps its own if it was ever released, or has already used more.",
+  ]
+}
