@@ -322,6 +322,7 @@ type Job =
   | close_or_reopen
   | swap_trucks
   | set_allowance(AllowedHalves)
+  | set_allowance_while_void(AllowedHalves, Miss)
 
 data ModelLine { material: Material, halves: Int }
 
@@ -339,6 +340,8 @@ data Model {
 fn model_grade(dirty: Int, sample: Int) -> Grade {
   if dirty * 10 <= sample { :accept } else if dirty * 5 <= sample { :downgrade } else { :reject }
 }
+
+fn allowance_keys(halves: Int) -> Text { "/0{(F64(halves) * 2.5).to_fixed(1)} " }
 
 fn keys_for(material: Material, halves: Int) -> Text {
   "32 {material.digit} {(F64(halves + 1) / 2.0).to_fixed(1)} "
@@ -381,10 +384,15 @@ fn Model.reopen(edit self) {
   if @lost.take() is some(halves) { @undone.push(halves) }
 }
 
+fn Model.with_allowance(self, per_thousand: Int) -> Model {
+  if per_thousand == @per_thousand { return self }
+  Model { ..self, per_thousand, old_allowances: @old_allowances + [@per_thousand] }
+}
+
 // Returns whether the ticket changed.
 fn Model.offer(edit self, per_thousand: Int) -> Bool {
-  wanted = Model { ..self, per_thousand, old_allowances: @old_allowances + [@per_thousand] }
-  if per_thousand == @per_thousand or not wanted.is_possible() { return false }
+  wanted = @with_allowance(per_thousand)
+  if wanted == self or not wanted.is_possible() { return false }
   self = wanted
   true
 }
@@ -421,9 +429,21 @@ test "two trucks' tickets agree with plain lists of what was keyed" (jobs: List<
       bench.key_in("++")
       (model, parked) = (parked, model)
     } else if job is :set_allowance(halves) {
-      bench.key_in("/0{(F64(halves) * 2.5).to_fixed(1)} ")
+      bench.key_in(allowance_keys(halves))
       changed = [model.offer(halves * 25), parked.offer(halves * 25)].count(it => it)
       expect (bench.desk.notice?.text else "").contains("and {changed} ticket")
+    } else if job is :set_allowance_while_void(halves, change) {
+      bench.key_in("*0 0 {allowance_keys(halves)}")
+      _ = parked.offer(halves * 25)
+      if model.stamp() is some(grade) { model.withdrawn.push(grade) }
+
+      // She tries a sample, and falls back on the one that the ticket had.
+      var wanted = model
+      bench.key_in(wanted.attempt(:correct_sample(change)) else panic("any sample can be keyed"))
+      if wanted.sample != model.sample { wanted = wanted.with_allowance(halves * 25) }
+      expect (bench.desk.notice?.tone == :refused) != wanted.is_possible()
+      if wanted.is_possible() { model = wanted } else { bench.key_in("x*0    ") }
+      _ = model.offer(halves * 25)
     } else {
       var wanted = model
       bench.key_in(wanted.attempt(job) else continue)
@@ -451,7 +471,7 @@ test "two trucks' tickets agree with plain lists of what was keyed" (jobs: List<
 
 const bursts: List<Text> = [
   " ", " ", " ", "-", "*", "+", "/", ".", "0", "1", "2", "3", "4", "5", "6", "7", "8", "31 4 5 ",
-  "11 1 12.5 ", "**", "++", "//", "9", "/9", "11 1 14.8 ", "31 4 .9 ",
+  "11 1 12.5 ", "**", "++", "//", "9", "/9", "11 1 14.8 ", "31 4 .9 ", "/00 ", "/03 ",
 ]
 
 test "however the pad is mashed, each box has its caption and all of it survives a reload" (
