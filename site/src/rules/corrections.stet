@@ -3,6 +3,7 @@ import ./amounts { kilos }
 import ./book { Setup, Tub }
 import ./entries { mistake, read_heading, read_weighing }
 import ./form { Form }
+import ./keyed
 import ./lines { Line, Weighing }
 import ./modes { Step, errand, written }
 import ./settings { why_allowance_stays }
@@ -42,6 +43,13 @@ fn latest(line: Line) -> Weighing? {
 }
 
 pub fn correct_line(index: Size, form: Form, before: Ticket, setup: Setup) -> Step {
+  claim if succeeds {
+    result.effect is some(:write(after))
+      and keyed.gains_correction(index, form, setup, before, after)
+  } else {
+    keyed.gains_correction(index, form, setup, before, none)
+  }
+
   var ticket = before
   if asks_to_strike(form) {
     ticket.correct(index, none)

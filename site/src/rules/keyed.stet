@@ -2,7 +2,7 @@
 // They call none of the code that reads the boxes, so a slip there can't change them too.
 import ./allowance { Allowance, allowed_weight }
 import ./amounts { weight_meant }
-import ./book { Book, Tub }
+import ./book { Book, Setup, Tub }
 import ./desk { Desk, Outcome }
 import ./form { Form }
 import ./lines { Line, Weighing, net_weight }
@@ -30,13 +30,13 @@ spec fn heading_keyed(form: Form) -> Heading? {
 }
 
 // A correction that keeps the tub of the weighing it `replaces` keeps that empty weight too.
-spec fn weighing_keyed(form: Form, book: Book, replaces: Weighing?) -> Weighing? {
+spec fn weighing_keyed(form: Form, setup: Setup, replaces: Weighing?) -> Weighing? {
   [tub_box, material_box, scale_box, ..] = form.fields else return none
   code = try tub_box.text.parse_digits(10)
   tub = if replaces is some(was) and was.tub == code {
     Tub { code: was.tub, tare: was.tare }
   } else {
-    try book.setup.tubs.first_where(it => it.code == code)
+    try setup.tubs.first_where(it => it.code == code)
   }
 
   material = try Material.all.first_where(it => "{it.digit}" == material_box.text)
@@ -56,7 +56,7 @@ pub spec fn adds_line(desk: Desk, book: Book, outcome: Outcome) -> Bool {
 
 // `written` is the ticket to save, or none if the line is refused.
 pub spec fn gains_line(form: Form, book: Book, before: Ticket, written: Ticket?) -> Bool {
-  keyed = weighing_keyed(form, book, none) else return written is none
+  keyed = weighing_keyed(form, book.setup, none) else return written is none
   total = net_weight(before.lines) + keyed.gross - keyed.tare
   if before.is_void
       or before.loss is not none
@@ -89,21 +89,31 @@ pub spec fn picks_line(before: Desk, book: Book, after: Desk) -> Bool {
 // Line `index` says what's in the boxes, or nothing if she struck it, and no other line changes.
 pub spec fn corrects_line(index: Size, desk: Desk, book: Book, outcome: Outcome) -> Bool {
   before = book.ticket(desk.current) else return outcome is :refused
-  line = before.lines.get(index) else return outcome is :refused
-  keyed = if strikes(desk.form) {
-    none
-  } else {
-    weighing_keyed(desk.form, book, last_version(line))
+  match outcome {
+    :done(some(:write(after))) => gains_correction(index, desk.form, book.setup, before, after)
+    :refused => gains_correction(index, desk.form, book.setup, before, none)
+    else => false
   }
+}
 
-  if keyed is none and not strikes(desk.form) { return outcome is :refused }
+// `written` is the ticket to save, or none if the correction is refused.
+pub spec fn gains_correction(
+  index: Size,
+  form: Form,
+  setup: Setup,
+  before: Ticket,
+  written: Ticket?,
+) -> Bool {
+  line = before.lines.get(index) else return written is none
+  keyed = if strikes(form) { none } else { weighing_keyed(form, setup, last_version(line)) }
+  if keyed is none and not strikes(form) { return written is none }
   total = net_weight(before.lines) - net_keyed(line.current) + net_keyed(keyed)
   if before.is_void or is_too_far_over(total, before.heading, before.allowance) {
-    return outcome is :refused
+    return written is none
   }
 
-  :done(some(:write(after))) = outcome else return false
-  after.number == desk.current
+  after = written else return false
+  after.number == before.number
     and after.lines.size == before.lines.size
     and after.lines[index].current == keyed
     and has_same_terms(before, after)

@@ -8,14 +8,18 @@ import ./form { Form }
 import ./keyed
 import ./lines { Weighing }
 import ./modes { Mode, Step, errand, written }
-import ./promises { spares_tubs }
+import ./promises { spares_allowance, spares_book, spares_tubs, writes_right_limits }
 import ./settings
 import ./ticket { Ticket }
 
 pub fn submit(mode: Mode, form: Form, current: Int?, book: Book, now: Moment) -> Step {
   // The only way back to a line is through its ticket, which brings back what she had typed there.
   claim if succeeds and result.to is :errand(next, _) { not next.is_main_work() }
-  claim if succeeds { spares_tubs(Desk { mode, form }, book, :done(result.effect)) }
+  spec desk = Desk { current, mode, form }
+  claim if succeeds { spares_book(desk, book, :done(result.effect)) }
+  claim if succeeds { spares_tubs(desk, book, :done(result.effect)) }
+  claim if succeeds { spares_allowance(desk, book, :done(result.effect)) }
+  claim if succeeds { writes_right_limits(book, :done(result.effect)) }
 
   match mode {
     :opening => open_ticket(form, book, now)
