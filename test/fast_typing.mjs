@@ -165,6 +165,10 @@ try {
   await expectSoon(textsOf("main .balance dd"), "53.00 kg,7.00 kg,0.00 kg,60.00 kg");
   await expectSoon(textsOf(".lines del"), "Lost in sorting,1.20");
 
+  // It's 1.20 kg over, so it takes each of these allowances but 1.9%.
+  await burst("/03 /02.2 /01.9 /02.5 ");
+  await expectSoon(textsOf("main .amendments li:nth-last-child(-n+2)"), "Allowance 3.0%,Allowance 2.2%");
+
   // She asks for a slip and turns to another truck, all before the tickets have loaded.
   await openTyping("+6 /2 +7 ");
   await expectSoon("window.printed.join()", "No. 0006 Reject");

@@ -65,3 +65,16 @@ test "a ticket and settings that were saved before there was an allowance get 1.
   expect particulars(tab).has("Allowance 1.0% 0.50 kg")
   expect balance(tab) == "0.00 kg, 9.00 kg, 41.00 kg, 50.00 kg" and stamp(tab) == "Reject"
 }
+
+test "a waiting ticket that was saved under an older allowance keeps it until /0 is next used" {
+  ticket = `{"number":9,"opened":"2026-03-01T08:00:00Z","limits":{"accept":100,"downgrade":200},`
+    + `"allowance":15,"heading":{"route":1,"truck":1,"sample":5000}}`
+  tab = open_tab("/")
+  tab.store_file("tickets/9", ticket.bytes)
+  tab.reload()
+  key_in(tab, "+9 ")
+  expect particulars(tab).has("Allowance 1.5% 0.75 kg") and tab.count(css(".amendments")) == 0
+  key_in(tab, "/0 ")
+  expect message(tab) == "The allowance is 1.0%, and 1 ticket changed."
+  expect tab.texts(css("main .amendments del")) == ["Allowance 1.5%"]
+}
