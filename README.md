@@ -82,17 +82,17 @@ These are proved of the code in site/src/rules, for every input. Of a ticket:
 
 - Sorted weight, loss included, plus unsorted equals the sample. A line counts as its reading less its
   empty tub, up to what the lines before it have left. One that's struck through counts for nothing.
-- It's never over, or written off as lost, by more than its allowance, and never both. No change to it
-  alters its percentage.
+- It's never over, or written off as lost, by more than its allowance, and never both.
+- Once its driver has been released, no change alters its percentage, even if a correction reopens it.
 - The range runs from the contaminants found to those plus all that's unsorted. Every material but
   glass, paper, bottles and cans is a contaminant, and lost weight isn't one.
 - A stamp is the grade that the sample would get however the rest of the pile turned out. If a ticket
   that isn't void has no stamp, the pile really could go two ways.
 - Neither a new line nor closing out moves a stamp that has landed. Closing out always leaves a stamp.
 - What each grade "needs" is exactly what would settle it, and one that's "ruled out" can't be reached.
-- No change to a ticket drops anything that a line, the heading or the limits have said, a withdrawn
-  stamp, a loss or a void mark. Each loss, and each thing that a line has said, has a row that's marked
-  as struck unless it stands, and there are just that many rows.
+- No change to a ticket drops anything that a line, the heading or the limits have said, a percentage
+  that it has had, a withdrawn stamp, a loss or a void mark. Each loss, and each thing that a line has
+  said, has a row that's marked as struck unless it stands, and there are just that many rows.
 - If a change moves the stamp, the old one is listed as withdrawn, and otherwise none is. A ticket is
   marked released only while it has the stamp that it was released on.
 - The list of contaminants has each one that counts, once, with all that it counts for, heaviest first.
@@ -124,7 +124,14 @@ Of each key:
   and that's within the allowance. It does neither on a void ticket or during a correction. No line,
   correction, release or change of limits closes one out.
 - A new ticket gets the plant's allowance, and no key changes that from outside its own box.
-- Only new limits and removing the examples reach a ticket that isn't out. A new ticket replaces none.
+- A new allowance goes to just the tickets that aren't void, whose drivers have never been released,
+  that don't have it yet, and that aren't already over or closed out by more. It changes their
+  percentage and keeps the old one, and changes no line, total, stamp or anything else on them.
+- A void ticket whose driver has never been released gets the plant's allowance as it's brought back,
+  and is judged by it, unless it keeps its sample and is already over or closed out by more. No other
+  key changes a ticket's percentage.
+- Only new limits, a new allowance and removing the examples reach a ticket that isn't out. A new ticket
+  replaces none.
 - New limits go to every ticket that isn't void and whose driver has never been released, and leave
   its lines, loss and heading alone. A void one gets them if it's brought back. Once a driver has
   been released, no key changes that load's limits, even if a correction reopens it.
@@ -154,7 +161,8 @@ These are only tested:
 - That a sign's second press does its usual work, and puts back any text of the page's that it covered.
 - That an entry which she has just begun isn't marked as refused.
 - What a correction's boxes start with, and that those she leaves alone follow another tab's changes.
-- That tickets and settings from before there was an allowance still open, with 1.0%.
+- That tickets and settings from before there was an allowance still open, with 1.0%, and that later
+  ones open with the percentage that they were saved with.
 - Reading new limits, tubs and the allowance from the boxes. Removing the examples spares her own
   tickets and settings, and their numbers aren't used again.
 - Whole sessions: generated key sequences are compared with a plain model of two tickets.
