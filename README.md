@@ -81,22 +81,26 @@ voiding leave it closed. Reopening withdraws the stamp only if the result then d
 These are proved of the code in site/src/rules, for every input. Of a ticket:
 
 - Sorted weight, loss included, plus unsorted equals the sample. A line counts as its reading less its
-  empty tub, up to what the lines before it have left. One that's struck through counts for nothing.
-- It's never over, or written off as lost, by more than its allowance, and never both.
-- Once its driver has been released, no change alters its percentage, even if a correction reopens it.
+  empty tub, up to what the earlier lines have left of the sample. A struck one counts for nothing.
+- It's never over, or written off as lost, by more than its own allowance, and never both. That
+  allowance may be higher than the plant's.
+- Once its driver has been released, its allowance stays at the same percentage, even if a correction
+  reopens it. Its contamination can still change.
 - The range runs from the contaminants found to those plus all that's unsorted. Every material but
   glass, paper, bottles and cans is a contaminant, and lost weight isn't one.
 - A stamp is the grade that the sample would get however the rest of the pile turned out. If a ticket
   that isn't void has no stamp, the pile really could go two ways.
 - Neither a new line nor closing out moves a stamp that has landed. Closing out always leaves a stamp.
 - What each grade "needs" is exactly what would settle it, and one that's "ruled out" can't be reached.
-- No change to a ticket drops anything that a line, the heading or the limits have said, a percentage
-  that it has had, a withdrawn stamp, a loss or a void mark. Each loss, and each thing that a line has
-  said, has a row that's marked as struck unless it stands, and there are just that many rows.
+- No change drops any of its history: its earlier lines, headings, limits and allowances, withdrawn
+  stamps, losses and void marks.
+- Its list of lines has one row for each version of a line, and one for each loss. Those that no
+  longer stand are marked as struck.
 - If a change moves the stamp, the old one is listed as withdrawn, and otherwise none is. A ticket is
   marked released only while it has the stamp that it was released on.
 - The list of contaminants has each one that counts, once, with all that it counts for, heaviest first.
-- A real load is compared with all of its route's earlier ones, apart from examples and void tickets.
+- A real load is compared with all of its route's earlier ones, sorted or not, apart from examples
+  and void tickets.
 
 Of each key:
 
@@ -106,15 +110,15 @@ Of each key:
   box ends in that sign. It saves nothing, opens no menu, and turns to no other ticket or line.
 - No Enter accepts an entry that has a sign in any box.
 - Once Enter has refused an entry that saves something, and she has added a digit or a point, no Enter
-  accepts it until she has erased something or dropped it. A line keeps that mark while it's put aside.
+  accepts it until she has erased something or dropped it. Parking the line doesn't lift that.
 - The last Enter adds one line to the ticket that's out: the tub, material and reading in the boxes,
   less that tub's empty weight. It's refused exactly when a box is wrong, the net weight doesn't fit,
-  she has to erase first, or the ticket is closed, void or gone. Once the line is written, the boxes
-  are empty.
-- A new ticket, a line's correction and the heading's likewise get just what's in the boxes, and are
-  refused only if that's impossible or she has to erase first. The line that's corrected is the one
-  that she numbered. A correction that's written reopens a closed ticket exactly when it changes a net
-  weight or the sample.
+  she has to erase first, or the ticket is closed, void or no longer on file. Once the line is
+  written, the boxes are empty.
+- A new ticket, a corrected line and a corrected heading likewise get just what's in the boxes. They're
+  refused only if that's impossible, she has to erase first, or the line is on a void ticket.
+- A correction opens on the line that she numbered. Once it's written, it reopens a closed ticket
+  exactly when it changes a net weight or the sample.
 - A refused key saves nothing, and leaves her typing alone, apart from a sign that it adds or takes out.
 - A half-typed line outlasts parking, corrections and the menu, and comes back as she left it, less
   the sign that she pressed twice.
@@ -123,24 +127,27 @@ Of each key:
 - The menu's `9` reopens a closed ticket, and closes out an open one exactly when something is unsorted
   and that's within the allowance. It does neither on a void ticket or during a correction. No line,
   correction, release or change of limits closes one out.
-- A new ticket gets the plant's allowance, and no key changes that from outside its own box.
-- A new allowance goes to just the tickets that aren't void, whose drivers have never been released,
-  that don't have it yet, and that aren't already over or closed out by more. It changes their
-  percentage and keeps the old one, and changes no line, total, stamp or anything else on them.
+- A new ticket gets the plant's allowance, which can be changed only in the box that `/0` opens.
+- A new allowance goes to every ticket that isn't void and whose driver has never been released, unless
+  it has that allowance already, or is over or closed out by more. It goes to no others. The old
+  percentage is kept as struck, and no line, total, stamp or anything else on the ticket changes.
 - A void ticket whose driver has never been released gets the plant's allowance as it's brought back,
   and is judged by it, unless it keeps its sample and is already over or closed out by more. No other
-  key changes a ticket's percentage.
-- Only new limits, a new allowance and removing the examples reach a ticket that isn't out. A new ticket
-  replaces none.
+  key changes the percentage that a ticket allows.
+- A key changes only the ticket that's out, unless it sets the limits or the allowance, or removes the
+  examples. A new ticket never replaces an old one.
 - New limits go to every ticket that isn't void and whose driver has never been released, and leave
   its lines, loss and heading alone. A void one gets them if it's brought back. Once a driver has
   been released, no key changes that load's limits, even if a correction reopens it.
 - No key adds, drops or reweighs a tub, other than the one whose code she has keyed on their list.
 
-The proofs stop where the rules hand back a ticket to save or a figure to draw. They take the tickets
-that they're given to be the latest, and say nothing of a key that panics. The empty boxes also rely
-on a desk that only the rules have changed. A few small helpers, such as `kilos` and `Field.typed`,
-serve both the claims and the code, and are only tested.
+For the limits, the allowance and the tubs, what's proved is how far a change reaches once it's
+accepted. That a valid entry is accepted, and sets the figure that she keyed, is only tested.
+
+The proofs stop where the rules hand back a ticket to save or a figure to draw. They assume that the
+rules are given the latest tickets, and that nothing else has altered the half-typed lines. They say
+nothing of a key that panics. A few small helpers, such as `kilos` and `Field.typed`, serve both the
+claims and the code, and are only tested.
 
 The compiler checks that no handler files a ticket or changes the settings, except by way of
 `station.carry_out` or in adding the examples.
@@ -161,10 +168,11 @@ These are only tested:
 - That a sign's second press does its usual work, and puts back any text of the page's that it covered.
 - That an entry which she has just begun isn't marked as refused.
 - What a correction's boxes start with, and that those she leaves alone follow another tab's changes.
+- That in a correction or a setting, an Enter before the last only moves to the next box.
 - That tickets and settings from before there was an allowance still open, with 1.0%, and that later
   ones open with the percentage that they were saved with.
-- Reading new limits, tubs and the allowance from the boxes. Removing the examples spares her own
-  tickets and settings, and their numbers aren't used again.
+- That removing the examples spares her own tickets and settings, and that their numbers aren't used
+  again.
 - Whole sessions: generated key sequences are compared with a plain model of two tickets.
 - All that's drawn or printed, the strike-through included, the order of the rows, what a row says that
   it counts for, the comparison's figures, the wording and figures of messages and hints, and which
