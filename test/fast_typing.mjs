@@ -1,63 +1,7 @@
 #!/usr/bin/env node
 // A page test lets the page settle after each key, so it can't show that fast typing is safe.
 // This sends keys to the built site in Chromium with no pause at all.
-import assert from "node:assert/strict";
-import { spawn } from "node:child_process";
-import { once } from "node:events";
-import { mkdtemp, readFile, rm } from "node:fs/promises";
-import { createServer } from "node:http";
-import { tmpdir } from "node:os";
-import { extname, join } from "node:path";
-import { setTimeout as sleep } from "node:timers/promises";
-
-const types = { ".html": "text/html", ".js": "text/javascript", ".svg": "image/svg+xml" };
-
-const server = createServer(async (request, response) => {
-  const path = request.url === "/" ? "/index.html" : request.url;
-  const body = await readFile(join(process.env.SITE, path)).catch(() => null);
-  response.writeHead(body ? 200 : 404, { "content-type": types[extname(path)] ?? "text/plain" });
-  response.end(body);
-}).listen(0, "127.0.0.1");
-
-const profile = await mkdtemp(join(tmpdir(), "fast-typing-"));
-const browser = spawn(
-  process.env.CHROME_PATH ?? "chromium",
-  ["--headless", "--no-sandbox", "--remote-debugging-pipe", `--user-data-dir=${profile}`],
-  { stdio: ["ignore", "ignore", "ignore", "pipe", "pipe"], timeout: 240_000 },
-);
-
-// Chromium's debugging pipe carries JSON messages, each ended by a zero byte.
-const replies = [];
-let unread = "";
-let sessionId;
-browser.stdio[4].setEncoding("utf8").on("data", (chunk) => {
-  const messages = (unread + chunk).split("\0");
-  unread = messages.pop();
-  for (const message of messages.map((text) => JSON.parse(text))) replies[message.id]?.(message.result);
-});
-
-function send(method, params = {}) {
-  browser.stdio[3].write(JSON.stringify({ id: replies.length, sessionId, method, params }) + "\0");
-  return new Promise((resolve) => replies.push(resolve));
-}
-
-async function evaluate(expression) {
-  return (await send("Runtime.evaluate", { expression, returnByValue: true }))?.result.value;
-}
-
-async function expectSoon(expression, expected) {
-  for (let tries = 0; tries < 600 && (await evaluate(expression)) !== expected; tries++) await sleep(100);
-  assert.equal(await evaluate(expression), expected);
-}
-
-const textsOf = (selector) => `[...document.querySelectorAll("${selector}")].map(it => it.textContent).join()`;
-
-// A space stands for Enter.
-const namesOf = (keys) => [...keys].map((key) => (key === " " ? "Enter" : key));
-
-function burst(keys) {
-  return Promise.all(namesOf(keys).map((key) => send("Input.dispatchKeyEvent", { type: "keyDown", key })));
-}
+import { burst, evaluate, expectSoon, namesOf, openTab, quit, send, textsOf } from "./chromium.mjs";
 
 // What the pad's keys are called with Num Lock off.
 const unlocked = {
@@ -99,13 +43,7 @@ function typeAhead(earlyKeys, laterKeys) {
 }
 
 async function openTyping(earlyKeys, laterKeys = "") {
-  sessionId = undefined;
-  const { targetId } = await send("Target.createTarget", { url: "about:blank" });
-  ({ sessionId } = await send("Target.attachToTarget", { targetId, flatten: true }));
-  await send("Page.enable");
-  const source = `(${typeAhead})(...${JSON.stringify([earlyKeys, laterKeys].map(namesOf))})`;
-  await send("Page.addScriptToEvaluateOnNewDocument", { source });
-  await send("Page.navigate", { url: `http://127.0.0.1:${server.address().port}/` });
+  await openTab(`(${typeAhead})(...${JSON.stringify([earlyKeys, laterKeys].map(namesOf))})`);
   await expectSoon("window.wasEarly", true);
 }
 
@@ -182,8 +120,5 @@ try {
     await expectSoon(textsOf("[role=textbox]"), "14,,");
   }
 } finally {
-  server.close();
-  browser.kill();
-  await once(browser, "close");
-  await rm(profile, { recursive: true, force: true, maxRetries: 10 });
+  await quit();
 }
