@@ -24,14 +24,20 @@ const browser = spawn(
   { stdio: ["ignore", "ignore", "ignore", "pipe", "pipe"], timeout: 240_000 },
 );
 
+// If the browser dies, the script ends and fails, and doesn't wait for ever.
+browser.on("close", () => server.close());
+
 // Chromium's debugging pipe carries JSON messages, each ended by a zero byte.
 const replies = [];
 let unread = "";
-let sessionId;
+let sessionId, browserContextId;
 browser.stdio[4].setEncoding("utf8").on("data", (chunk) => {
   const messages = (unread + chunk).split("\0");
   unread = messages.pop();
-  for (const message of messages.map((text) => JSON.parse(text))) replies[message.id]?.(message.result);
+  for (const message of messages.map((text) => JSON.parse(text))) {
+    if (message.method === "Page.javascriptDialogOpening") send("Page.handleJavaScriptDialog", { accept: false });
+    replies[message.id]?.(message.result);
+  }
 });
 
 export function send(method, params = {}) {
@@ -40,7 +46,7 @@ export function send(method, params = {}) {
 }
 
 export async function evaluate(expression) {
-  return (await send("Runtime.evaluate", { expression, returnByValue: true }))?.result.value;
+  return (await send("Runtime.evaluate", { expression, returnByValue: true, awaitPromise: true }))?.result.value;
 }
 
 export async function expectSoon(expression, expected) {
@@ -57,18 +63,35 @@ export function burst(keys) {
   return Promise.all(namesOf(keys).map((key) => send("Input.dispatchKeyEvent", { type: "keyDown", key })));
 }
 
+// Tabs that are opened after this have nothing stored yet.
+export async function startAfresh() {
+  sessionId = undefined;
+  if (browserContextId) await send("Target.disposeBrowserContext", { browserContextId });
+  ({ browserContextId } = await send("Target.createBrowserContext"));
+}
+
 // Opens the site in a new tab, which later steps go to. `source` runs before each load of the page.
 export async function openTab(source) {
   sessionId = undefined;
-  const { targetId } = await send("Target.createTarget", { url: "about:blank" });
+  const { targetId } = await send("Target.createTarget", { url: "about:blank", browserContextId });
   ({ sessionId } = await send("Target.attachToTarget", { targetId, flatten: true }));
   await send("Page.enable");
   await send("Page.addScriptToEvaluateOnNewDocument", { source });
   await send("Page.navigate", { url: `http://127.0.0.1:${server.address().port}/` });
 }
 
+// In the middle of a save the browser asks first. That's answered no, so this lets every save finish.
+export async function reload() {
+  await evaluate("window.isOld = true");
+  for (let tries = 0; tries < 100 && (await evaluate("window.isOld")); tries++) {
+    await send("Page.reload");
+    await sleep(200);
+  }
+
+  await expectSoon(`!window.isOld && !!document.querySelector("main")`, true);
+}
+
 export async function quit() {
-  server.close();
   browser.kill();
   await once(browser, "close");
   await rm(profile, { recursive: true, force: true, maxRetries: 10 });
