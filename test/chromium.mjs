@@ -56,8 +56,8 @@ export async function expectSoon(expression, expected) {
 
 export const textsOf = (selector) => `[...document.querySelectorAll("${selector}")].map(it => it.textContent).join()`;
 
-// A space stands for Enter.
-export const namesOf = (keys) => [...keys].map((key) => (key === " " ? "Enter" : key));
+// A space stands for Enter, and an x for Escape.
+export const namesOf = (keys) => [...keys].map((key) => ({ " ": "Enter", x: "Escape" })[key] ?? key);
 
 export function burst(keys) {
   return Promise.all(namesOf(keys).map((key) => send("Input.dispatchKeyEvent", { type: "keyDown", key })));
@@ -78,6 +78,12 @@ export async function openTab(source) {
   await send("Page.enable");
   await send("Page.addScriptToEvaluateOnNewDocument", { source });
   await send("Page.navigate", { url: `http://127.0.0.1:${server.address().port}/` });
+  return sessionId;
+}
+
+export async function turnTo(tab) {
+  sessionId = tab;
+  await send("Page.bringToFront");
 }
 
 // In the middle of a save the browser asks first. That's answered no, so this lets every save finish.

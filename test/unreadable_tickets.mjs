@@ -1,7 +1,7 @@
 #!/usr/bin/env node
 // A page test can't make the browser's storage fail, so this does that to the built site in Chromium.
 import assert from "node:assert/strict";
-import { burst, evaluate, expectSoon, openTab, quit, reload, startAfresh, textsOf } from "./chromium.mjs";
+import { burst, evaluate, expectSoon, openTab, quit, reload, startAfresh, textsOf, turnTo } from "./chromium.mjs";
 
 // This runs in the page. The IndexedDB calls that are listed in window.name fail, since that
 // outlasts a reload and isn't storage.
@@ -36,8 +36,13 @@ const setFailing = (calls) => evaluate(`window.name = "${calls}"`);
 
 async function openFreshPage() {
   await startAfresh();
-  await openTab(`(${rigStorage})()`);
-  await expectSoon(`window.savedTickets && ${savedLines}`, exampleLines);
+  return openAnotherTab();
+}
+
+async function openAnotherTab() {
+  const tab = await openTab(`(${rigStorage})()`);
+  await expectSoon(`!!document.querySelector("main") && savedTickets().then(all => all.length > 0)`, true);
+  return tab;
 }
 
 // The storage recovers as soon as the page has opened.
@@ -84,10 +89,57 @@ async function examplesAreNotReset(calls) {
   await expectSoon(savedLines, exampleLines.replace("8:5", "8:6"));
 }
 
+// Between them, these make every kind of save.
+const jobs = [
+  "+ 3 333 50 ", "+ 4 444 9 21 4 9 /1", "31 4 .9 ", "*1 0 ", "*0 0 ", "++", "/55 15 ", "/02 ", "/631 .6 ", "/7",
+  "/8 ", "+ 5 555 9 21 1 10.35 /9",
+];
+
+let seed = 1;
+const draw = (count) => (seed = (seed * 48271) % 2147483647) % count;
+const shuffled = (items) => items.map((item) => [draw(1e6), item]).sort((a, b) => a[0] - b[0]).map((it) => it[1]);
+
+const everythingSaved = `savedTickets().then(tickets => ({
+  tickets, setup: localStorage["stet-account/:unsent/setup"], desk: sessionStorage.desk,
+}))`;
+
+// However a tab came to miss some tickets, nothing that she keys there changes what's saved. That
+// holds even if another tab's save has since made it read them again.
+async function aFailedReadSavesNothing(calls, failsAsItOpens, readsAgain) {
+  const [tab, other] = [await openFreshPage(), await openAnotherTab()];
+  async function inOtherTab(keys, lastSaved) {
+    await turnTo(other);
+    await burst(keys);
+    await expectSoon(`${savedLines}.then(all => all.split(" ").at(-1))`, lastSaved);
+    await turnTo(tab);
+  }
+
+  await turnTo(tab);
+  await burst("/79");
+  await expectSoon(textsOf("[role=textbox]"), "9,,");
+  await setFailing(calls);
+  await inOtherTab("+ 1 111 60 ", "9:0");
+  if (failsAsItOpens) await reload();
+  await expectSoon(`${warnings} !== ""`, true);
+  await setFailing("");
+  if (readsAgain) await inOtherTab("21 4 5 ", "9:1");
+
+  const before = await evaluate(everythingSaved);
+  await burst(`x${shuffled(jobs).join("x")}x+ 6 666 50 21 4 `);
+  await expectSoon(textsOf("[role=textbox]"), "21,4,");
+  const warned = await evaluate(warnings);
+  await reload();
+  assert.deepEqual(await evaluate(everythingSaved), before);
+  assert.equal(warned, nothingSaved);
+}
+
 try {
   for (const calls of ["open", "get getAll"]) {
     await newTicketsLeaveOldOnesAlone(calls);
     await examplesAreNotReset(calls);
+    for (const failsAsItOpens of [true, false]) {
+      for (const readsAgain of [false, true]) await aFailedReadSavesNothing(calls, failsAsItOpens, readsAgain);
+    }
   }
 } finally {
   await quit();
