@@ -76,6 +76,10 @@ takes no new lines until `/9` reopens it, which strikes the loss through. A corr
 line's net weight or the sample reopens it too, if it's written. Other corrections, new limits and
 voiding leave it closed. Reopening withdraws the stamp only if the result then differs.
 
+**When the tickets can't be read.** If that happens as the page opens, nothing is saved until it's
+reloaded, not even a setting or a half-typed line. She can still weigh, stamp and print, under a warning
+that says so. The same goes if an open page later fails to read them, as after another tab's save.
+
 ## The rules that it keeps
 
 These are proved of the code in site/src/rules, for every input. Of a ticket:
@@ -135,7 +139,7 @@ Of each key:
   and is judged by it, unless it keeps its sample and is already over or closed out by more. No other
   key changes the percentage that a ticket allows.
 - A key changes only the ticket that's out, unless it sets the limits or the allowance, or removes the
-  examples. A new ticket never replaces an old one.
+  examples. A new ticket never takes the number of one that the page has read, or found damaged.
 - New limits go to every ticket that isn't void and whose driver has never been released, and leave
   its lines, loss and heading alone. A void one gets them if it's brought back. Once a driver has
   been released, no key changes that load's limits, even if a correction reopens it.
@@ -164,6 +168,8 @@ These are only tested:
   read back, in one tab or two. test/fast_typing.mjs sends the built site some 400 keys with no pause,
   lines and slips before its tickets have loaded, and each digit with Num Lock off, wherever the focus
   is. Keys that are pressed before the page's script starts, or in the print dialog, never reach it.
+- That no ticket on file is replaced or reset because the page couldn't read it.
+  test/unreadable_tickets.mjs makes reads fail in the built site, and compares what's saved afterward.
 - Erasing, Escape, the arrows, held keys, and which ticket `+` brings out.
 - That a sign's second press does its usual work, and puts back any text of the page's that it covered.
 - That an entry which she has just begun isn't marked as refused.
@@ -220,6 +226,7 @@ These are only tested:
   at 200 ms.
 - Tickets are kept in this browser only, with no export. A half-typed line outlasts a reload, but is
   lost when its tab is closed.
+- A ticket opened while nothing is being saved may repeat an old number.
 - The warning about damaged settings goes when she next changes any setting, even the sound.
 
 ## The code

@@ -89,6 +89,15 @@ async function examplesAreNotReset(calls) {
   await expectSoon(savedLines, exampleLines.replace("8:5", "8:6"));
 }
 
+async function settingsWorkUntilTheReload() {
+  await openFreshPage();
+  await reloadFailing("open");
+  await burst("/02 /611 3 x+ 1 1 60 11 1 13 /8 ");
+  await expectSoon(textsOf(".stubs b"), "No. 9");
+  await expectSoon(textsOf("main .particulars div:nth-child(4) dt"), "Allowance 2.0%");
+  await expectSoon(textsOf("main .balance dd"), "10.00 kg,0.00 kg,50.00 kg,60.00 kg");
+}
+
 // Between them, these make every kind of save.
 const jobs = [
   "+ 3 333 50 ", "+ 4 444 9 21 4 9 /1", "31 4 .9 ", "*1 0 ", "*0 0 ", "++", "/55 15 ", "/02 ", "/631 .6 ", "/7",
@@ -134,6 +143,7 @@ async function aFailedReadSavesNothing(calls, failsAsItOpens, readsAgain) {
 }
 
 try {
+  await settingsWorkUntilTheReload();
   for (const calls of ["open", "get getAll"]) {
     await newTicketsLeaveOldOnesAlone(calls);
     await examplesAreNotReset(calls);

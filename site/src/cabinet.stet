@@ -8,16 +8,28 @@ import ./rules/ticket { Ticket }
 live tickets = storage.records<Ticket>("tickets")
 live setup = storage.slot("setup", Setup {}, area: :unsent)
 
+// Once a read has failed, any ticket might be on file unseen, and a save could replace it. So from
+// then until a reload, her work is held here and nothing is saved, even if a later read succeeds.
+var held_tickets: Map<Text, Ticket>? = none
+var held_setup: Setup? = none
+
+task hold_after_failed_read {
+  run while @tickets.is_unavailable
+
+  if @held_tickets is none { @held_tickets = @tickets.all }
+}
+
 pub live is_loading = @tickets.is_loading
+pub live is_saving = @held_tickets is none and not @tickets.is_unavailable
 
 pub live book = Book {
-  tickets: @tickets.all.values().sorted_by(ticket => ticket.number),
-  setup: @setup.value,
+  tickets: (@held_tickets else @tickets.all).values().sorted_by(ticket => ticket.number),
+  setup: @held_setup else @setup.value,
   unreadable: @tickets.unreadable.filter_map(key => key.to_int()),
 }
 
-pub live trouble: Text? = if @tickets.is_unavailable {
-  "This browser can't store tickets, so they'll be lost when the page is closed."
+pub live trouble: Text? = if not @is_saving {
+  "The saved tickets can't be read, so nothing is being saved. Try reloading the page."
 } else if not @tickets.unreadable.is_empty() {
   "These saved tickets can't be read, and are left out: {@tickets.unreadable.join(", ")}."
 } else if @setup.is_unreadable {
@@ -32,11 +44,27 @@ pub fn add_examples_if_new() {
 }
 
 pub fn remove_examples() {
+  if not @is_saving {
+    @held_setup = Setup { ..@book.setup, wants_examples: false }
+    return change_held(it => it.retain((_, ticket) => not ticket.is_example))
+  }
+
   @setup.change(it => it.wants_examples = false)
   numbers = @book.tickets.filter(ticket => ticket.is_example).map(ticket => ticket.number)
   for number in numbers { @tickets.remove("{number}") }
 }
 
-pub fn set_up(chosen: Setup) { @setup.set(chosen) }
+pub fn set_up(chosen: Setup) {
+  if @is_saving { @setup.set(chosen) } else { @held_setup = chosen }
+}
 
-pub fn file(ticket: Ticket) { @tickets.set("{ticket.number}", ticket) }
+pub fn file(ticket: Ticket) {
+  key = "{ticket.number}"
+  if @is_saving { @tickets.set(key, ticket) } else { change_held(it => it[key] = ticket) }
+}
+
+fn change_held(change: fn(edit Map<Text, Ticket>)) {
+  var held = @held_tickets else @tickets.all
+  change(edit held)
+  @held_tickets = held
+}

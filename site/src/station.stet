@@ -67,7 +67,7 @@ pub fn go_to_box(at: Int) { @desk.form.go_to(at) }
 
 fn conclude(outcome: Outcome) {
   if outcome is :done(some(effect)) { carry_out(effect) }
-  @desk_before_reload.set(@desk)
+  if cabinet.is_saving { @desk_before_reload.set(@desk) }
   if outcome is not :typed and cabinet.book.setup.has_sound and @desk.notice is some(notice) {
     sound.play(notice.tone)
   }
