@@ -272,3 +272,29 @@ test "the box's hint and the blue card say which tickets get a new allowance" {
       + "back. A load keeps its own if it was ever released, or has already used more.",
   ]
 }
+
+test "a line that's keyed straight after reweighing a tub is a line" {
+  tab = open_tab("/")
+  key_in(tab, "/613 3.3 ")
+  told = (message(tab), tab.is_visible("No. 0008"))
+  key_in(tab, "11 1 12.5 ")
+  expect tab.texts(css(".tubs div"))[..3] == ["11 3.20", "12 3.15", "13 3.30"]
+  expect lines(tab).last() == "6 11 Paper, card 12.50 3.20 9.30" and stamp(tab) == "Accept"
+  expect told == ("Tub 13 weighs 3.30 kg empty. It was 3.25 kg.", true)
+}
+
+test "taking a tub off brings her back to her half-typed line" {
+  tab = open_tab("/")
+  key_in(tab, "11 1 12//633 0 ")
+  expect boxes(tab) == ["11", "1", "12"]
+  expect message(tab) == "Tub 33 is off the list. It was 0.40 kg."
+  key_in(tab, ".5 ")
+  expect lines(tab).last() == "6 11 Paper, card 12.50 3.20 9.30"
+}
+
+test "a tub that wasn't listed has no old weight to give" {
+  (keys, told) = each(("7 2 ", "Tub 7 weighs 2.00 kg empty."), ("7 0 ", "Tub 7 is off the list."))
+  tab = open_tab("/")
+  key_in(tab, "/6{keys}")
+  expect message(tab) == told
+}
