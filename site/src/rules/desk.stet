@@ -12,8 +12,8 @@ import ./modes { Effect, Hint, Mode, Notice, Step, errand }
 import ./promises {
   closes_or_reopens, finishes_entry, has_fresh_line, has_landed, has_stale_draft, keeps_boxes,
   keeps_half_typed, keeps_typing, loses_only, needs_mending, picks_command, releases_driver,
-  repeated_sign, spares_allowance, spares_book, spares_tubs, stray_sign, tracks_refusal,
-  works_on_line, writes_right_limits,
+  repeated_sign, returns_to_ticket, spares_allowance, spares_book, spares_tubs, stray_sign,
+  tracks_refusal, works_on_line, writes_right_limits,
 }
 import ./settings { allowance_form, limits_form }
 import ./submit { submit }
@@ -158,6 +158,7 @@ pub fn Desk.press(edit self, key: Key, book: Book, now: Moment) -> Outcome {
   claim spares_tubs(old self, book, result)
   claim spares_allowance(old self, book, result)
   claim writes_right_limits(book, result)
+  claim returns_to_ticket(old self, result, self)
 
   // In the middle of her typing, a sign does its work only when it's pressed again.
   if sign_on(key) is some(sign) and @shows_typing() {
@@ -237,6 +238,7 @@ fn Desk.enter(edit self, book: Book, now: Moment) -> Outcome {
   claim spares_tubs(old self, book, result)
   claim spares_allowance(old self, book, result)
   claim writes_right_limits(book, result)
+  claim returns_to_ticket(old self, result, self)
 
   // An empty box holds the cursor, so a doubled Enter can't shift the next line along by a box.
   if @form.text(@form.at).is_empty() and not @mode.takes_blank() { return :typed }
@@ -271,6 +273,7 @@ pub fn Desk.run(edit self, command: Command, book: Book, now: Moment) -> Outcome
   claim spares_tubs(old self, book, result)
   claim spares_allowance(old self, book, result)
   claim writes_right_limits(book, result)
+  claim returns_to_ticket(old self, result, self)
   claim every number: Int? { keeps_half_typed(old self, self, number) }
   claim if not has_stale_draft(old self) { not has_stale_draft(self) }
 

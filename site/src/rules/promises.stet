@@ -197,6 +197,14 @@ spec fn sets_allowance(desk: Desk, book: Book, setup: Setup, changed: [Ticket]) 
   desk.mode is :setting_allowance and applies_allowance(setup.allowance, book, changed)
 }
 
+// After a save, her next keys go to a line or a new ticket, so they can't be taken for more of the
+// same. A setting leaves her on the ticket that she had out.
+pub spec fn returns_to_ticket(before: Desk, outcome: Outcome, after: Desk) -> Bool {
+  :done(some(effect)) = outcome else return true
+  after.mode is :opening | :weighing
+    and after.current == if effect is :write(ticket) { some(ticket.number) } else { before.current }
+}
+
 pub spec fn finishes_entry(desk: Desk, key: Key) -> Bool {
   key is :enter and match desk.mode {
     :opening | :weighing => keyed.is_filled_in(desk.form)
