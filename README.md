@@ -144,6 +144,8 @@ Of each key:
   its lines, loss and heading alone. A void one gets them if it's brought back. Once a driver has
   been released, no key changes that load's limits, even if a correction reopens it.
 - No key adds, drops or reweighs a tub, other than the one whose code she has keyed on their list.
+- Any key that saves something, a tub included, brings her back to the boxes for a line or a new ticket.
+  After a setting, the same ticket is out.
 
 For the limits, the allowance and the tubs, what's proved is how far a change reaches once it's
 accepted. That a valid entry is accepted, and sets the figure that she keyed, is only tested.
@@ -207,6 +209,7 @@ These are only tested:
   begins once she has picked its line.
 - New limits apply to waiting trucks, and the old ones stay on their tickets, struck through. Released
   loads keep their limits.
+- Saving a tub, or taking one off, leaves their list. The message gives its old weight, if it had one.
 - A line keeps the empty weight that it was written with, even through a correction, unless that
   changes its tub. If the list of tubs was wrong, she strikes the line out and keys a new one.
 - If a correction reopens a load whose driver has gone, the stamp is withdrawn, the ticket says when

@@ -92,7 +92,7 @@ async function examplesAreNotReset(calls) {
 async function settingsWorkUntilTheReload() {
   await openFreshPage();
   await reloadFailing("open");
-  await burst("/02 /611 3 x+ 1 1 60 11 1 13 /8 ");
+  await burst("/02 /611 3 + 1 1 60 11 1 13 /8 ");
   await expectSoon(textsOf(".stubs b"), "No. 9");
   await expectSoon(textsOf("main .particulars div:nth-child(4) dt"), "Allowance 2.0%");
   await expectSoon(textsOf("main .balance dd"), "10.00 kg,0.00 kg,50.00 kg,60.00 kg");

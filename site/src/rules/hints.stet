@@ -26,7 +26,6 @@ pub fn hint_text(hint: Hint, desk: Desk) -> Text {
     :next_truck => "Press {presses(:park, desk)} for the next truck."
     :finish_correction =>
       "Finish this correction with Enter, or drop it with {presses(:correct, desk)}."
-    :another_tub => "Key another, or {back_key(desk)} to go back."
     :reopen => "Press {presses(:menu, desk)} then 9 to reopen it."
   }
 }

@@ -41,7 +41,7 @@ pub fn Mode.takes_blank(self) -> Bool {
 pub type Tone = done | stamped | withdrawn | refused
 
 // What a notice goes on to suggest. hints.stet words it, for the keys that would do it just then.
-pub type Hint = release | next_truck | finish_correction | another_tub | reopen
+pub type Hint = release | next_truck | finish_correction | reopen
 
 pub data Notice { tone: Tone, text: Text, hint: Hint? = none }
 

@@ -136,8 +136,7 @@ pub fn why_allowance_stays(ticket: Ticket) -> Text {
   "Ticket {ticket.number} keeps {percent(ticket.allowance)}%, since it's already {used}."
 }
 
-// This stays on the list of tubs, since they're usually weighed several at a time.
-pub fn change_tub(form: Form, before: Setup) -> Step {
+pub fn change_tub(form: Form, current: Int?, before: Setup) -> Step {
   wrong_code = mistake(0, "A tub's code is a whole number from 1 to 99.")
   code = TubCode.of(form.text(0).parse_digits(10) else fail wrong_code) else fail wrong_code
   tare = weight_in(form, 1)
@@ -147,17 +146,14 @@ pub fn change_tub(form: Form, before: Setup) -> Step {
   if tare > 0 { setup.tubs.push(Tub { code, tare }) }
   setup.tubs.sort_by(tub => tub.code)
 
-  text = if tare > 0 {
+  var text = if tare > 0 {
     "Tub {code} weighs {kilos(tare)} kg empty."
   } else {
     "Tub {code} is off the list."
   }
 
-  Step {
-    to: :errand(:setting_tubs, Form.blank(2)),
-    effect: :set_up(setup, []),
-    notice: Notice { tone: :done, text, hint: :another_tub },
-  }
+  if before.tub(code) is some(was) { text.add(" It was {kilos(was.tare)} kg.") }
+  Step { to: :ticket(current), effect: :set_up(setup, []), notice: Notice { tone: :done, text } }
 }
 
 pub fn toggle_sound(current: Int?, before: Setup) -> Step {

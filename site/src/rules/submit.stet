@@ -36,7 +36,7 @@ pub fn submit(mode: Mode, form: Form, current: Int?, book: Book, now: Moment) ->
     :parking | :comparing(_) | :browsing(_) => fetch(form.text(0), book)
     :setting_limits => settings.change_limits(form, current, book)
     :setting_allowance => settings.change_allowance(form, current, book)
-    :setting_tubs => settings.change_tub(form, book.setup)
+    :setting_tubs => settings.change_tub(form, current, book.setup)
   }
 }
 

@@ -108,7 +108,7 @@ test "each hint names presses that work just then, even in a notice that she has
     ("*1 +", "Refused. Finish this correction with Enter, or drop it with *.", "*", "Line 6"),
     ("*1 2++", "drop it with * twice.", "**", "Line 6"),
     ("/4", ". − goes back", "-", "Line 6"),
-    ("/631 .6 ", "Key another, or − to go back.", "-", "Line 6"),
+    ("/6", ". − goes back", "-", "Line 6"),
   )
   tab = open_tab("/")
   key_in(tab, keys)
@@ -119,7 +119,7 @@ test "each hint names presses that work just then, even in a notice that she has
 
 test "a sheet offers Esc as the way back once − would erase" {
   tab = open_tab("/")
-  key_in(tab, each("/31", "/41", "/63", "/631 .6 3"))
+  key_in(tab, each("/31", "/41", "/63", "/631 .6"))
   expect message(tab).contains(" Esc ") and not message(tab).contains("−")
   tab.press("escape")
   expect tab.is_visible("Line 6")

@@ -32,7 +32,7 @@ test "limits that make no sense are refused" {
 
 test "a reweighed tub counts for new lines, and not for a correction of an old one" {
   tab = open_tab("/")
-  key_in(tab, "/631 .6 7 2 ")
+  key_in(tab, "/631 .6 /67 2 /6")
   expect tab.texts(css(".tub-list div")).first() == "Tub 7 2.00 kg"
   key_in(tab, "-31 3 1 7 3 3 *3  6  ")
   expect lines(tab)[3] == "3 31 Textiles 2.35 0.45 1.90"
@@ -41,7 +41,7 @@ test "a reweighed tub counts for new lines, and not for a correction of an old o
 
 test "a tub that's off the list is refused" {
   tab = open_tab("/")
-  key_in(tab, "/631 0 -31 3 1 ")
+  key_in(tab, "/631 0 31 3 1 ")
   expect message(tab) == "Refused. There's no tub 31." and boxes(tab) == ["31", "3", "1"]
 }
 
@@ -65,7 +65,7 @@ test "she is told when new limits call a parked truck's load" {
 }
 
 test "her settings outlast each other's changes, in any order, and a reload" {
-  changes: List<Text> = ["/631 .6 -", "/58 16 ", "/7", "/8 ", "/02.5 "]
+  changes: List<Text> = ["/631 .6 ", "/58 16 ", "/7", "/8 ", "/02.5 "]
   first = each(0..changes.size)
   tab = open_tab("/")
   key_in(tab, changes[first..].join("") + changes[..first].join(""))
