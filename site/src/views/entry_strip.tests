@@ -1,7 +1,8 @@
 // Slipped fingers and missed buzzes. The page opens on example No. 8.
 import test_tabs { css, open_tab }
 import ../helpers {
-  SilentSpeaker, balance, boxes, hold, key_in, lines, message, on_ticket_9, range, stamp,
+  SilentSpeaker, balance, boxes, hold, key_in, lines, message, on_ticket_9, particulars, range,
+  stamp,
 }
 import ../sound { Speaker }
 
@@ -164,4 +165,26 @@ test "a refused line that she hasn't added to goes in at a bare Enter, once ther
   key_in(tab, " ")
   expect balance(tab) == "57.90 kg, 3.25 kg, 0.85 kg, 62.00 kg"
   expect range(tab) == "5.3% to 6.7%" and stamp(tab) == "Accept"
+}
+
+test "keys meant for a new truck don't rewrite a line whose correction was left open" {
+  tab = on_ticket_9()
+  key_in(tab, "21 4 3.9 *1 + 4 20 ")
+  expect lines(tab) == ["1 21 Film, bags 3.90 1.40 2.50"] and stamp(tab) == ""
+  expect message(tab).starts_with("Refused.") and boxes(tab) == ["21", "4", "20"]
+  key_in(tab, "--4.9 ")
+  expect lines(tab).last() == "1 21 Film, bags 4.90 1.40 3.50" and range(tab) == "5.9% to 100.0%"
+}
+
+test "a correction that she doesn't add to is still finished by Enter after a refused +" {
+  tab = on_ticket_9()
+  key_in(tab, "21 4 3.9 *1   4.9++ ")
+  expect lines(tab).last() == "1 21 Film, bags 4.90 1.40 3.50"
+}
+
+test "keys that follow a refused + or release change neither the heading nor a line" {
+  tab = on_ticket_9()
+  key_in(tab, "21 4 3.9 " + each("*0 + 14 20 ", "*1 /111 1 12.5 "))
+  expect particulars(tab)[..3] == ["Route 1", "Truck 1", "Sample kg 60.00"]
+  expect lines(tab) == ["1 21 Film, bags 3.90 1.40 2.50"] and message(tab).starts_with("Refused.")
 }
