@@ -10,10 +10,10 @@ import ./keyed
 import ./keys { Key, sign_on }
 import ./modes { Effect, Hint, Mode, Notice, Step, errand }
 import ./promises {
-  closes_or_reopens, finishes_entry, has_fresh_line, has_landed, has_stale_draft, keeps_boxes,
-  keeps_half_typed, keeps_typing, loses_only, needs_mending, picks_command, releases_driver,
-  repeated_sign, returns_to_ticket, spares_allowance, spares_book, spares_tubs, stray_sign,
-  tracks_refusal, works_on_line, writes_right_limits,
+  closes_or_reopens, finishes_entry, guards_correction, has_fresh_line, has_landed, has_stale_draft,
+  keeps_boxes, keeps_half_typed, keeps_typing, loses_only, needs_mending, picks_command,
+  releases_driver, repeated_sign, returns_to_ticket, spares_allowance, spares_book, spares_tubs,
+  stray_sign, tracks_refusal, works_on_line, writes_right_limits,
 }
 import ./settings { allowance_form, limits_form }
 import ./submit { submit }
@@ -93,6 +93,7 @@ pub fn Desk.press(edit self, key: Key, book: Book, now: Moment) -> Outcome {
   // No Enter accepts a sign, or what she has typed on top of a refused entry without erasing.
   claim if key is :enter and needs_mending(old @form) { result is not :done(_) }
   claim tracks_refusal(old self, key, result, self)
+  claim guards_correction(old self, result, self)
 
   // A half-typed line outlasts every key that isn't meant for it, and comes back as she left it.
   claim every number: Int? {
@@ -274,6 +275,7 @@ pub fn Desk.run(edit self, command: Command, book: Book, now: Moment) -> Outcome
   claim spares_allowance(old self, book, result)
   claim writes_right_limits(book, result)
   claim returns_to_ticket(old self, result, self)
+  claim guards_correction(old self, result, self)
   claim every number: Int? { keeps_half_typed(old self, self, number) }
   claim if not has_stale_draft(old self) { not has_stale_draft(self) }
 
@@ -304,6 +306,7 @@ pub fn Desk.turn_to(edit self, number: Int?) -> Outcome {
     result is :done(none) and @current == number
   }
 
+  claim guards_correction(old self, result, self)
   claim every other: Int? { keeps_half_typed(old self, self, other) }
   claim if not has_stale_draft(old self) { not has_stale_draft(self) }
 

@@ -210,13 +210,13 @@ test "the page's text comes back from under her signs, with another tab's change
   expect bench.boxes() == ["22", "4", "9.00"]
 }
 
-// Each kind of entry that saves something, as far as the Enter that's refused.
+// Each kind of entry that saves something, as far as the key that's refused.
 const refused_entries: List<Text> = [
   "21 4 0 ", "2 4 3 ", "+ 1 1 0 ", "+ 0 1 6 ", "*1   0 ", "*0   1 ", "/525  ", "/5 1 ", "/60 2 ",
-  "/67 . ", "/05.1 ", "/0. ",
+  "/67 . ", "/05.1 ", "/0. ", "*1 +", "*0 +", "*1   4++", "*1 /1", "*0 /4",
 ]
 
-type Move = add_digit | erase | enter | step_back | open_menu | turn_away | reload
+type Move = add_digit | erase | enter | step_back | open_menu | turn_away | command | click | reload
 
 test "what's typed on top of a refused entry is saved only once she has erased" (
   moves: List<Move>,
@@ -230,7 +230,14 @@ test "what's typed on top of a refused entry is saved only once she has erased" 
       :erase => bench.key_in("-")
       :step_back => bench.press(:previous)
       :open_menu => if bench.desk.shows_typing() { bench.key_in("//-") }
-      :turn_away => if bench.desk.mode.is_main_work() { bench.key_in("++-") }
+      :turn_away if bench.desk.mode.is_main_work() => bench.key_in("++-")
+      :turn_away | :command | :click => if bench.desk.mode.is_correction() {
+        presses = if bench.desk.shows_typing() { 2 } else { 1 }
+        if move is :turn_away { bench.key_in("+".repeat(presses)) }
+        if move is :command { bench.key_in("{"/".repeat(presses)}9") }
+        if move is :click { _ = bench.desk.turn_to(none) }
+        (has_added, has_erased) = (has_added and not has_erased, false)
+      }
       :reload => bench.desk = json.decode<Desk>(json.encode(bench.desk))
       :enter => {
         for _ in before.fields { bench.press(:next) }

@@ -68,7 +68,18 @@ pub spec fn needs_mending(form: Form) -> Bool {
   }
 }
 
-// While an entry stays out, only a refused Enter, a digit or a real erasure changes its standing.
+// Whatever is refused during a correction, she may not have heard it. So the entry is marked, and
+// anything that she has already added to it still has to be erased.
+pub spec fn guards_correction(before: Desk, outcome: Outcome, after: Desk) -> Bool {
+  if outcome is not :refused or before.mode is not :correcting_line(_) | :correcting_heading {
+    return true
+  }
+
+  after.form.standing == if before.form.standing is :added_to { :added_to } else { :refused }
+}
+
+// While an entry stays out, only a refusal, a digit or a real erasure changes its standing. Outside
+// a correction, only Enter's refusal does.
 pub spec fn tracks_refusal(before: Desk, key: Key, outcome: Outcome, after: Desk) -> Bool {
   (was, now) = (standing_at_cursor(before), after.form.standing)
   if key is :character(_) and outcome is :typed {
@@ -80,7 +91,9 @@ pub spec fn tracks_refusal(before: Desk, key: Key, outcome: Outcome, after: Desk
   if has_left or not before.mode.has_boxes() { return true }
 
   only_picks = before.mode is :picking_line | :parking | :comparing(_) | :browsing(_)
+  is_correcting = before.mode is :correcting_line(_) | :correcting_heading
   match key {
+    _ if outcome is :refused and is_correcting => guards_correction(before, outcome, after)
     :enter if outcome is :refused and was is :untried and not only_picks => now is :refused
     :erase if not before.is_menu_open and not before.form.fields[before.form.at].text.is_empty() =>
       now is :untried
