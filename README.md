@@ -46,6 +46,8 @@ the presses that work just then.
 refuses that entry until she has erased something since the last refusal, and Escape clears it. This
 goes for every entry that saves something, and outlasts parking and a reload. An entry that she
 hasn't added to can be tried again with a bare Enter. A sign pressed twice neither adds nor erases.
+During a correction, a refused `+` or menu command counts as a refused Enter does, and so does a refused
+click on a stub or the menu. A `+` that only lands in a box is a stray sign, and counts at its second press.
 
 **The allowance.** Tubs rarely add up to the sample exactly, so a ticket allows a share of its sample
 either way: from 0 to 5.0%, with one decimal at most. It shows that in kilograms, rounded down, which
@@ -114,7 +116,8 @@ Of each key:
   box ends in that sign. It saves nothing, opens no menu, and turns to no other ticket or line.
 - No Enter accepts an entry that has a sign in any box.
 - Once Enter has refused an entry that saves something, and she has added a digit or a point, no Enter
-  accepts it until she has erased something or dropped it. Parking the line doesn't lift that.
+  accepts it until she has erased something or dropped it. Parking the line doesn't lift that. During a
+  correction, the same goes after a refused `+`, command or click.
 - The last Enter adds one line to the ticket that's out: the tub, material and reading in the boxes,
   less that tub's empty weight. It's refused exactly when a box is wrong, the net weight doesn't fit,
   she has to erase first, or the ticket is closed, void or no longer on file. Once the line is

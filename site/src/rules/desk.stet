@@ -319,11 +319,7 @@ fn Desk.leave_for(edit self, step: Step) -> Outcome {
     @drafts.get(old @current) == old @form or (@current == old @current and @form == old @form)
   }
 
-  if @mode.is_correction() {
-    @notice = Notice { tone: :refused, text: "", hint: :finish_correction }
-    return :refused
-  }
-
+  if @mode.is_correction() { return @decline("", hint: :finish_correction) }
   if @mode.is_main_work() and not @form.is_blank() { @drafts[@current] = @form }
   @follow(step)
 }
@@ -335,6 +331,8 @@ fn Desk.refuse(edit self, found: Mistake) -> Outcome {
 }
 
 fn Desk.decline(edit self, reason: Str, hint: Hint? = none) -> Outcome {
+  // If she thinks that she has left a correction, her next keys will land in its boxes.
+  if @mode.is_correction() and @form.standing is :untried { @form.standing = :refused }
   @notice = Notice { tone: :refused, text: reason, hint }
   :refused
 }

@@ -173,7 +173,9 @@ test "in any set of boxes, a sign pressed twice does what one press does with no
   once.desk.form = Form.blank(before.desk.form.fields.size)
   once.key_in(sign)
   expect Desk { ..twice.desk, form: once.desk.form, drafts: once.desk.drafts } == once.desk
-  if twice.desk.mode == before.desk.mode { expect twice.desk.form == before.desk.form }
+  if twice.desk.mode == before.desk.mode {
+    expect twice.desk.form == Form { ..before.desk.form, standing: once.desk.form.standing }
+  }
 }
 
 test "text that the page filled in isn't her typing, and nor is a line that's put aside" {

@@ -19,7 +19,8 @@ pub fn Field.sign(self) -> Char? {
 }
 
 // Whether Enter has refused the entry since she last erased, and if so, whether she has typed on.
-// She may have missed the buzz, and then what she added was meant for her next entry.
+// She may have missed the buzz, and then what she added was meant for her next entry. During a
+// correction, a refused + or command counts too.
 pub type Standing = untried | refused | added_to
 
 pub data Form { fields: List<Field>, at: Size = 0, standing: Standing = :untried }
