@@ -100,6 +100,25 @@ test "limits and tubs that can't be read are reported" {
   expect tab.has_text(role(:alert), "The saved limits and tubs can't be read")
 }
 
+const ticket_3_warning = "These saved tickets can't be read, and are left out: 3."
+
+const settings_warning =
+  "The saved limits and tubs can't be read, so check the ones that are shown, and the allowance."
+
+fn cut_short(saved: Text?) -> Text { (saved else panic("it has been saved")).first_bytes(50) }
+
+test "a damaged ticket doesn't hide the warning about damaged settings" {
+  tab = open_tab("/")
+  key_in(tab, "/621 2.4 ")
+  tab.store(:unsent, "setup", cut_short(tab.stored(:unsent, "setup")))
+  tab.store_file("tickets/3", cut_short(tab.stored_file("tickets/3")?.text()).bytes)
+  tab.reload()
+  for keys in ["", "+ 1 1 60 "] {
+    key_in(tab, keys)
+    expect tab.texts(css("main [role=alert]")) == [ticket_3_warning, settings_warning]
+  }
+}
+
 test "a line that can't be saved stays on the ticket, and she is told" {
   tab = open_tab("/")
   tab.set_storage_full(true)
