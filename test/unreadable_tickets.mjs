@@ -98,6 +98,13 @@ async function settingsWorkUntilTheReload() {
   await expectSoon(textsOf("main .balance dd"), "10.00 kg,0.00 kg,50.00 kg,60.00 kg");
 }
 
+async function damagedSettingsAreReportedToo() {
+  await openFreshPage();
+  await evaluate(`localStorage["stet-account/:unsent/setup"] = "damaged"`);
+  await reloadFailing("open");
+  assert.match(await evaluate(warnings), /nothing is being saved.*The saved limits and tubs can't be read/);
+}
+
 // Between them, these make every kind of save.
 const jobs = [
   "+ 3 333 50 ", "+ 4 444 9 21 4 9 /1", "31 4 .9 ", "*1 0 ", "*0 0 ", "++", "/55 15 ", "/02 ", "/631 .6 ", "/7",
@@ -144,6 +151,7 @@ async function aFailedReadSavesNothing(calls, failsAsItOpens, readsAgain) {
 
 try {
   await settingsWorkUntilTheReload();
+  await damagedSettingsAreReportedToo();
   for (const calls of ["open", "get getAll"]) {
     await newTicketsLeaveOldOnesAlone(calls);
     await examplesAreNotReset(calls);

@@ -119,6 +119,21 @@ test "a damaged ticket doesn't hide the warning about damaged settings" {
   }
 }
 
+test "each fault in storage has its own warning, whatever else is wrong" {
+  (has_bad_ticket, has_bad_setup, is_full) =
+    (each(false, true), each(false, true), each(false, true))
+  tab = open_tab("/")
+  if has_bad_ticket { tab.store_file("tickets/3", "damaged".bytes) }
+  if has_bad_setup { tab.store(:unsent, "setup", "damaged") }
+  tab.reload()
+  tab.set_storage_full(is_full)
+  key_in(tab, "31 3 1 ")
+  warnings = tab.texts(role(:alert))
+  expect warnings.has(ticket_3_warning) == has_bad_ticket
+  expect warnings.has(settings_warning) == has_bad_setup
+  expect warnings.any(it => it.contains("couldn't be saved")) == is_full
+}
+
 test "a line that can't be saved stays on the ticket, and she is told" {
   tab = open_tab("/")
   tab.set_storage_full(true)
