@@ -164,7 +164,7 @@ The compiler checks that no handler files a ticket or changes the settings, exce
 These are checked as the page runs:
 
 - A saved ticket that doesn't add up is reported and left out. Damaged settings are reported, and
-  give way to the defaults.
+  give way to the defaults. Each of these has a warning of its own, whatever else is wrong.
 - An index or a range that isn't proved is guarded. A failure ends just that key, or blanks that view.
 
 These are only tested:
@@ -233,7 +233,7 @@ These are only tested:
 - Tickets are kept in this browser only, with no export. A half-typed line outlasts a reload, but is
   lost when its tab is closed.
 - A ticket opened while nothing is being saved may repeat an old number.
-- The warning about damaged settings goes when she next changes any setting, even the sound.
+- The warning about damaged settings goes when she next saves any setting, even the sound.
 
 ## The code
 

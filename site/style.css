@@ -42,6 +42,9 @@
 
 main { display: flex; flex-direction: column; min-width: 0; min-height: 0; }
 
+/* There may be several, and the pad can't scroll to what they push out of view. */
+main > .alert { margin-bottom: 0.25rem; padding-block: 0.1rem; }
+
 .paper {
   --paper: var(--yellow);
   --margin: 1.5rem;

@@ -49,7 +49,7 @@ view Page() {
   <div class="bench light" on.keydown={hear(event)}>
     if station.is_ready {
       <main>
-        if cabinet.trouble is some(trouble) { <p class="alert warning" role="alert">{trouble}</p> }
+        for warning in cabinet.warnings { <p class="alert warning" role="alert">{warning}</p> }
         <Stubs/>
         <div class="paper">
           <Sheet/>

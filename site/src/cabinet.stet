@@ -28,15 +28,20 @@ pub live book = Book {
   unreadable: @tickets.unreadable.filter_map(key => key.to_int()),
 }
 
-pub live trouble: Text? = if not @is_saving {
-  "The saved tickets can't be read, so nothing is being saved. Try reloading the page."
-} else if not @tickets.unreadable.is_empty() {
-  "These saved tickets can't be read, and are left out: {@tickets.unreadable.join(", ")}."
-} else if @setup.is_unreadable {
-  "The saved limits and tubs can't be read, so check the ones that are shown, and the allowance."
-} else {
-  none
-}
+pub live warnings: List<Text> = [
+  (
+    not @is_saving,
+    "The saved tickets can't be read, so nothing is being saved. Try reloading the page.",
+  ),
+  (
+    not @tickets.unreadable.is_empty(),
+    "These saved tickets can't be read, and are left out: {@tickets.unreadable.join(", ")}.",
+  ),
+  (
+    @setup.is_unreadable,
+    "The saved limits and tubs can't be read, so check the ones that are shown, and the allowance.",
+  ),
+].filter_map(((applies, text)) => if applies { text } else { none })
 
 pub fn add_examples_if_new() {
   if @book.next_number() > 1 or not @book.setup.wants_examples { return }
