@@ -1,5 +1,5 @@
-import test_tabs { css, open_tab }
-import ../helpers { SilentSpeaker, boxes, key_in, stamp }
+import test_tabs { BrowserTab, css, open_tab }
+import ../helpers { SilentSpeaker, boxes, key_in, on_ticket_9, stamp }
 import ../sound { Speaker }
 
 with test_tabs, Speaker = SilentSpeaker {}
@@ -67,4 +67,30 @@ test "the comparison's bars are as tall as their figures" {
   film_before = tab.bounding_box(css(".comparison li:first-child .before div"))
   film_now = tab.bounding_box(css(".comparison li:first-child .now div"))
   expect (film_now.height / film_before.height - 3.2 / 6.0).abs() < 0.01
+}
+
+// What the average is of, and then its figure for film.
+fn film_average(tab: BrowserTab) -> List<Text> {
+  tab.texts(css(".comparison h2 .before")) + tab.texts(css(".comparison li:first-child .before"))
+}
+
+test "a parked load with no stamp is listed and counted, but isn't in the average" {
+  tab = on_ticket_9()
+  key_in(tab, "21 4 19.4 + 1 2 60 + 1 3 60 /3")
+  expect film_average(tab) == ["Average of 1 stamped load", "30.0"]
+  expect tab.is_visible("2 earlier loads: 1 rejected, 1 not called.")
+  expect tab.texts(css(".loads td:first-child")) == ["11", "10", "9"]
+}
+
+test "with no stamped earlier load there's no average, but this load's figures still show" {
+  tab = on_ticket_9()
+  key_in(tab, each("21 4 3.9 + 1 2 60 ", "") + "31 5 1.65 /3")
+  expect film_average(tab) == ["No average yet"]
+  expect tab.texts(css(".comparison .bar.now")) == ["0.0", "2.0", "0.0", "0.0", "0.0", "0.0"]
+}
+
+test "the average is a share of the samples added together, rounded up once" {
+  tab = open_tab("/")
+  key_in(tab, "+ 1 1 100 21 4 2.41 11 1 98.2 + 1 2 50 21 4 3.36 11 1 49.2 + 1 3 60 /3")
+  expect film_average(tab) == ["Average of 2 stamped loads", "2.0"]
 }
