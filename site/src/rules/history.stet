@@ -2,7 +2,7 @@
 import fields
 import ./amounts { Share, percent }
 import ./book { Book }
-import ./findings { contaminants, share_found }
+import ./findings { contaminants, share_found, weight_found }
 import ./grading { Grade }
 import ./materials { Material }
 import ./ticket { Ticket }
@@ -50,8 +50,21 @@ pub fn track_record(loads: [Ticket]) -> Text {
 
 pub fn average_share(loads: [Ticket], material: Material) -> Share {
   require loads.size > 0
+  spec stamped = loads.filter(load => load.stamp() is not none)
+  spec all_found = stamped.sum(load => Int(weight_found(load, material)))
+  spec all_sampled = stamped.sum(load => Int(load.heading.sample))
+  claim if all_sampled > 0 {
+    (result - 1) * all_sampled < all_found * 1000 <= result * all_sampled
+  }
 
   loads.sum(load => Int(share_found(load, material))).ceil_div(loads.size)
+}
+
+// However many loads with no stamp a route has, and whatever is on them, its average is the same.
+pub proof fn only_stamps_move_average(loads: [Ticket], others: [Ticket], material: Material) {
+  require loads.size > 0 and others.size > 0
+  require loads.filter(it => it.stamp() is not none) == others.filter(it => it.stamp() is not none)
+  claim average_share(loads, material) == average_share(others, material)
 }
 
 pub data LoadRow {
