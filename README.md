@@ -107,6 +107,9 @@ These are proved of the code in site/src/rules, for every input. Of a ticket:
 - The list of contaminants has each one that counts, once, with all that it counts for, heaviest first.
 - A real load is compared with all of its route's earlier ones, sorted or not, apart from examples
   and void tickets.
+- The route's average goes only by those of them that have a stamp: all that they count of a material, as
+  a share of their samples added together, rounded up once. A load with no stamp never moves it, and
+  there's no average exactly when none has one.
 
 Of each key:
 
@@ -219,6 +222,9 @@ These are only tested:
   the driver was released on it, and it goes back among the waiting trucks.
 - A released ticket can still be sorted further. The slip and the comparison count what was found, as
   a share of the whole sample, so a load that was called early may hold more.
+- The comparison says how many loads its average is of. With none, even on a route's first load, it says
+  that there's no average yet, and shows this load's figures alone. Its table and its count of earlier
+  loads include those with no stamp.
 
 ## Limits
 

@@ -1,8 +1,8 @@
 // Lists of loads, and how a route's earlier ones went.
 import fields
-import ./amounts { Share, percent }
+import ./amounts { Share, percent, whole_share }
 import ./book { Book }
-import ./findings { contaminants, share_found, weight_found }
+import ./findings { contaminants, weight_found }
 import ./grading { Grade }
 import ./materials { Material }
 import ./ticket { Ticket }
@@ -48,21 +48,32 @@ pub fn track_record(loads: [Ticket]) -> Text {
   "{loads.size.with_noun("earlier load", "earlier loads")}: {parts.join(", ")}."
 }
 
-pub fn average_share(loads: [Ticket], material: Material) -> Share {
-  require loads.size > 0
+// A load with no stamp may hardly have been sorted, so it says nothing of its route yet.
+fn stamped_loads(loads: [Ticket]) -> List<Ticket> { loads.filter(it => it.stamp() is not none) }
+
+pub fn average_caption(loads: [Ticket]) -> Text {
+  count = stamped_loads(loads).size
+  if count == 0 { return "No average yet" }
+  "Average of {count.with_noun("stamped load", "stamped loads")}"
+}
+
+pub fn average_share(loads: [Ticket], material: Material) -> Share? {
   spec stamped = loads.filter(load => load.stamp() is not none)
   spec all_found = stamped.sum(load => Int(weight_found(load, material)))
   spec all_sampled = stamped.sum(load => Int(load.heading.sample))
-  claim if all_sampled > 0 {
-    (result - 1) * all_sampled < all_found * 1000 <= result * all_sampled
+  claim (result is none) == stamped.is_empty()
+  claim if result is some(share) {
+    (share - 1) * all_sampled < all_found * 1000 <= share * all_sampled
   }
 
-  loads.sum(load => Int(share_found(load, material))).ceil_div(loads.size)
+  counted = stamped_loads(loads)
+  if counted.is_empty() { return none }
+  found = counted.sum(load => Int(weight_found(load, material)))
+  (found * whole_share).ceil_div(counted.sum(load => Int(load.heading.sample)))
 }
 
 // However many loads with no stamp a route has, and whatever is on them, its average is the same.
 pub proof fn only_stamps_move_average(loads: [Ticket], others: [Ticket], material: Material) {
-  require loads.size > 0 and others.size > 0
   require loads.filter(it => it.stamp() is not none) == others.filter(it => it.stamp() is not none)
   claim average_share(loads, material) == average_share(others, material)
 }

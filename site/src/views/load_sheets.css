@@ -22,4 +22,5 @@ p { margin: 0; }
 .comparison ul { display: grid; grid-template-columns: repeat(auto-fit, minmax(5.5rem, 1fr)); gap: 0.5rem 1.6rem; margin: 0; padding: 0; }
 .comparison li { display: grid; grid-template: 1fr auto / 1fr 1fr; column-gap: 3px; align-items: end; margin: 0; text-align: center; }
 .comparison li .printed { grid-area: 2 / span 2; padding-top: 0.2rem; border-top: 1px solid; }
+.bar.now { grid-column: 2; }
 .bar div { background: var(--bar); }

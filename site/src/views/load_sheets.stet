@@ -5,7 +5,9 @@ import ../rules/amounts { Share, percent }
 import ../rules/book { Book }
 import ../rules/findings { share_found }
 import ../rules/grading { Limits }
-import ../rules/history { LoadPage, LoadRow, average_share, earlier_loads, page_of, track_record }
+import ../rules/history {
+  LoadPage, LoadRow, average_caption, average_share, earlier_loads, page_of, track_record,
+}
 import ../rules/materials { Material }
 import ../rules/ticket { Ticket }
 import ../station
@@ -29,7 +31,7 @@ pub view RouteSheet(ticket: Ticket, book: Book, turns: Size) {
       current={ticket.number}
       limits={ticket.limits}
     />
-    if not @earlier.is_empty() { <Comparison ticket={ticket} earlier={@earlier}/> }
+    <Comparison ticket={ticket} earlier={@earlier}/>
   </article>
 }
 
@@ -113,19 +115,19 @@ view Comparison(ticket: Ticket, earlier: [Ticket]) {
   live pairs = Material.all
     .filter(it => it.is_contaminant)
     .map(it => (it, average_share(earlier, it), share_found(ticket, it)))
-  live tallest = max(1, @pairs.map(((_, before, now)) => max(before, now)).max() else 0)
+  live tallest = max(1, @pairs.map(((_, before, now)) => max(before else 0, now)).max() else 0)
 
   <section class="comparison">
     <h2 class="printed">
       "Contaminants found, % of the sample"
-      <span class="before">"Earlier loads' average"</span>
+      <span class="before">{average_caption(earlier)}</span>
       <span class="now">"This load"</span>
     </h2>
     <ul>
       for (material, before, now) in @pairs key material {
         <li>
           <span class="printed">{material.label}</span>
-          <Bar share={before} tallest={@tallest} class="before"/>
+          if before is some(average) { <Bar share={average} tallest={@tallest} class="before"/> }
           <Bar share={now} tallest={@tallest} class="now"/>
         </li>
       }

@@ -16,7 +16,7 @@ test "a route's sheet has this load and its earlier ones, and no other route's" 
     "1 Feb 1 14 207 Accept Film, bags 2.2–8.2%",
   ]
   expect tab.name_of(css(".loads .marked .span")) == "From 5.5% to 25.2%"
-  expect tab.texts(css(".comparison .bar.before")) == ["6.0", "3.3", "0.0", "1.8", "0.0", "0.0"]
+  expect tab.texts(css(".comparison .bar.before")) == ["5.9", "3.3", "0.0", "1.7", "0.0", "0.0"]
   expect tab.texts(css(".comparison .bar.now")) == ["3.2", "2.3", "0.0", "0.0", "0.0", "0.0"]
 }
 
@@ -66,7 +66,7 @@ test "the comparison's bars are as tall as their figures" {
   key_in(tab, "/3")
   film_before = tab.bounding_box(css(".comparison li:first-child .before div"))
   film_now = tab.bounding_box(css(".comparison li:first-child .now div"))
-  expect (film_now.height / film_before.height - 3.2 / 6.0).abs() < 0.01
+  expect (film_now.height / film_before.height - 3.2 / 5.9).abs() < 0.01
 }
 
 // What the average is of, and then its figure for film.
