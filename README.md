@@ -63,6 +63,7 @@ that load's percentage, even if a correction reopens it.
 **One exception.** No ticket may be over, or written off as lost, by more than its allowance. So one
 that's already over or closed out by more than a lower allowance would permit keeps the percentage that
 it has, and the message names it. So does such a void ticket, if it's brought back with the same sample.
+Such a ticket may use all of the percentage that it kept.
 
 **A little over.** A line or a correction fits unless the standing lines would weigh more than the
 sample plus its allowance. Lines count in the order of their numbers until the sample is used up, so
@@ -189,8 +190,8 @@ These are only tested:
   again.
 - Whole sessions: generated key sequences are compared with a plain model of two tickets.
 - All that's drawn or printed, the strike-through included, the order of the rows, what a row says that
-  it counts for, the comparison's figures, the wording and figures of messages and hints, and which
-  sound is asked for.
+  it counts for, the comparison's figures other than the average, the wording and figures of messages,
+  warnings and hints, and which sound is asked for.
 
 ## Smaller rules
 
@@ -230,14 +231,20 @@ These are only tested:
 
 - With nothing typed, a slip onto `/`, `*` or `+` can't be told from a command, so one press runs it.
   The same goes for a slip that hits one sign twice.
+- A slip onto `-` erases with no buzz.
 - Erasing anything counts as having looked. The page can't tell whether she erased the right keys.
 - Within the allowance, the order of the last tubs can decide a borderline load.
+- A line that's struck out and keyed again counts last.
+- A released load that's voided and brought back is waiting again.
+- A half-typed heading waits for the next new truck.
+- A window smaller than 1366 by 650 may hide part of the sheet.
 - The page can't tell whether her table is really bare. Whatever she closes out counts as no contaminant.
 - The page is for one person. Tabs share the tickets, but if two change one ticket or open a new one
   at almost the same moment, one save is lost with no warning. That happened at 50 ms apart, and not
   at 200 ms.
 - Tickets are kept in this browser only, with no export. A half-typed line outlasts a reload, but is
   lost when its tab is closed.
+- Once the notice of a failed save is dismissed, further failures are silent.
 - A ticket opened while nothing is being saved may repeat an old number.
 - The warning about damaged settings goes when she next saves any setting, even the sound.
 
