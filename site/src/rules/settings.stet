@@ -37,6 +37,7 @@ spec fn get_only_limits(waiting: [Ticket], changed: [Ticket], limits: Limits) ->
 }
 
 pub fn change_limits(form: Form, current: Int?, book: Book) -> Step {
+  claim if succeeds { result.to == :ticket(current) }
   claim if succeeds {
     result.effect is some(:set_up(setup, tickets)) and applies_limits(setup.limits, book, tickets)
   }
@@ -96,6 +97,7 @@ spec fn get_only_allowance(due: [Ticket], changed: [Ticket], allowance: Allowanc
 }
 
 pub fn change_allowance(form: Form, current: Int?, book: Book) -> Step {
+  claim if succeeds { result.to == :ticket(current) }
   claim if succeeds {
     result.effect is some(:set_up(setup, tickets))
       and applies_allowance(setup.allowance, book, tickets)
