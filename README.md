@@ -108,9 +108,10 @@ These are proved of the code in site/src/rules, for every input. Of a ticket:
 - The list of contaminants has each one that counts, once, with all that it counts for, heaviest first.
 - A real load is compared with all of its route's earlier ones, sorted or not, apart from examples
   and void tickets.
-- The route's average goes only by those of them that have a stamp: all that they count of a material, as
-  a share of their samples added together, rounded up once. A load with no stamp never moves it, and
-  there's no average exactly when none has one.
+- An average of loads goes only by those that have a stamp: all that they count of a material, as a share
+  of their samples added together, rounded up once. A load with no stamp never moves it, and there's no
+  average exactly when none has one. That the sheet averages the route's earlier loads, and says how
+  many, is only tested.
 
 Of each key:
 
@@ -151,8 +152,8 @@ Of each key:
   its lines, loss and heading alone. A void one gets them if it's brought back. Once a driver has
   been released, no key changes that load's limits, even if a correction reopens it.
 - No key adds, drops or reweighs a tub, other than the one whose code she has keyed on their list.
-- Any key that saves something, a tub included, brings her back to the boxes for a line or a new ticket.
-  After a setting, the same ticket is out.
+- Any key that writes a ticket or a setting, a tub included, brings her back to the boxes for a line or a
+  new ticket. After a setting, the same ticket is out.
 
 For the limits, the allowance and the tubs, what's proved is how far a change reaches once it's
 accepted. That a valid entry is accepted, and sets the figure that she keyed, is only tested.
@@ -190,7 +191,7 @@ These are only tested:
   again.
 - Whole sessions: generated key sequences are compared with a plain model of two tickets.
 - All that's drawn or printed, the strike-through included, the order of the rows, what a row says that
-  it counts for, the comparison's figures other than the average, the wording and figures of messages,
+  it counts for, the comparison's figures, the wording and figures of messages,
   warnings and hints, and which sound is asked for.
 
 ## Smaller rules
