@@ -48,6 +48,7 @@ goes for every entry that saves something, and outlasts parking and a reload. An
 hasn't added to can be tried again with a bare Enter. A sign pressed twice neither adds nor erases.
 During a correction, a refused `+` or menu command counts as a refused Enter does, and so does a refused
 click on a stub or the menu. A `+` that only lands in a box is a stray sign, and counts at its second press.
+So what she types between the two presses isn't counted as added to a refused entry.
 
 **The allowance.** Tubs rarely add up to the sample exactly, so a ticket allows a share of its sample
 either way: from 0 to 5.0%, with one decimal at most. It shows that in kilograms, rounded down, which
@@ -82,6 +83,7 @@ voiding leave it closed. Reopening withdraws the stamp only if the result then d
 **When the tickets can't be read.** If that happens as the page opens, nothing is saved until it's
 reloaded, not even a setting or a half-typed line. She can still weigh, stamp and print, under a warning
 that says so. The same goes if an open page later fails to read them, as after another tab's save.
+While nothing is being saved, the examples show afresh, unless she had removed them.
 
 ## The rules that it keeps
 
