@@ -8,10 +8,14 @@ pub SilentSpeaker is Speaker {
   fn play(self, _tone: Tone) {}
 }
 
-// Presses each key in turn. A space stands for Enter.
+// Presses each key in turn. A space stands for Enter, and an x for Escape.
 pub fn key_in(tab: BrowserTab, keys: Str) {
   for key in keys.chars {
-    tab.press(if key == ' ' { "enter" } else { "{key}" })
+    tab.press(match key {
+      ' ' => "enter"
+      'x' => "escape"
+      else => "{key}"
+    })
   }
 }
 
@@ -43,3 +47,10 @@ pub fn balance(tab: BrowserTab) -> Text { tab.texts(css("main .balance dd")).joi
 
 // Each of the heading's figures, after its label.
 pub fn particulars(tab: BrowserTab) -> List<Text> { tab.texts(css("main .particulars div")) }
+
+// Each amendment, with the part that's struck through in brackets, as in "[Accept] withdrawn".
+pub fn amendments(tab: BrowserTab) -> List<Text> {
+  (items, struck) = (tab.texts(css("main .amendments li")), tab.texts(css("main .amendments del")))
+  expect struck.size == items.size and tab.is_visible(css(".amendments")) != items.is_empty()
+  List.filled_by(items.size, at => items[at].replace(struck[at], "[{struck[at]}]"))
+}

@@ -26,8 +26,7 @@ test "a stray / doesn't set the limits, and a stray + doesn't turn to another tr
   expect boxes(tab) == ["21", "4", "1/5.521"]
   expect tab.texts(css(".bands span:first-child"))
     == ["Accept 0 to 10.0%", "Downgrade to 20.0%", "Reject to 100%"]
-  tab.press("escape")
-  key_in(tab, "21 4 2.+7 21 4 3 ")
+  key_in(tab, "x21 4 2.+7 21 4 3 ")
   expect boxes(tab) == ["21", "4", "2.+72143"]
   expect tab.is_visible("No. 0009") and tab.is_visible("No tubs have been weighed yet.")
   tab.click(css(".stubs button", showing: "No. 7"))
@@ -38,8 +37,7 @@ test "a stray * doesn't overwrite an earlier line, and nor does a correction wit
   tab = on_ticket_9()
   key_in(tab, "21 4 3.9 21 4 2.*1 11 1 13.2 ")
   expect message(tab).starts_with("Refused.")
-  tab.press("escape")
-  key_in(tab, "*1 21 4 2/7.5 ")
+  key_in(tab, "x*1 21 4 2/7.5 ")
   expect message(tab).starts_with("Refused.")
   key_in(tab, "**")
   expect boxes(tab) == ["", "", ""] and lines(tab) == ["1 21 Film, bags 3.90 1.40 2.50"]
@@ -122,7 +120,7 @@ test "a sheet offers Esc as the way back once − would erase" {
   tab = open_tab("/")
   key_in(tab, each("/31", "/41", "/63", "/631 .6"))
   expect message(tab).contains(" Esc ") and not message(tab).contains("−")
-  tab.press("escape")
+  key_in(tab, "x")
   expect tab.is_visible("Line 6")
 }
 

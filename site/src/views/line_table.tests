@@ -1,6 +1,8 @@
 // Corrections, on example ticket 8.
 import test_tabs { css, open_tab }
-import ../helpers { SilentSpeaker, balance, boxes, key_in, lines, message, range, stamp }
+import ../helpers {
+  SilentSpeaker, amendments, balance, boxes, key_in, lines, message, range, stamp,
+}
 import ../sound { Speaker }
 
 with test_tabs, Speaker = SilentSpeaker {}
@@ -21,7 +23,7 @@ test "striking a line out withdraws the stamp, and writing it again brings that 
   key_in(tab, "11 1 12.5 * 0 ")
   expect message(tab) == "Line 6 is struck out. The accept stamp is withdrawn."
   expect stamp(tab) == "" and range(tab) == "5.5% to 25.2%"
-  expect tab.texts(css(".amendments li")) == ["Accept withdrawn"]
+  expect amendments(tab) == ["[Accept] withdrawn"]
   key_in(tab, "*    ")
   expect stamp(tab) == "Accept" and lines(tab).size == 7
 }
@@ -60,7 +62,7 @@ test "a void ticket that's brought back still shows that it was void, and so doe
   tab.reload()
   for keys in ["", "/2"] {
     key_in(tab, keys)
-    expect tab.texts(css("main .amendments del")) == ["Void"]
+    expect amendments(tab) == ["[Void] lifted"]
   }
 }
 
@@ -74,15 +76,15 @@ test "corrections stay struck through after whatever is done next, and after a r
   tab = open_tab("/")
   key_in(tab, "11 1 12.5 * 0 *0  208  /5 25 *3   2.4 11 1 12.5 ")
   (next, stamps) = each(
-    ("/1", "Accept"),
-    ("31 3 .5 ", "Accept"),
-    ("*0 0 ", "Accept, Accept"),
-    ("*0 0 *0    ", "Accept, Accept, Void"),
+    ("/1", "[Accept] withdrawn"),
+    ("31 3 .5 ", "[Accept] withdrawn"),
+    ("*0 0 ", "[Accept] withdrawn, [Accept] withdrawn"),
+    ("*0 0 *0    ", "[Accept] withdrawn, [Accept] withdrawn, [Void] lifted"),
   )
   key_in(tab, next)
   tab.reload()
   expect tab.texts(css("main .particulars del")) == ["207"]
-  expect tab.texts(css("main .amendments del")).join(", ") == "{stamps}, Limits 10.0% and 20.0%"
+  expect amendments(tab).join(", ") == "{stamps}, [Limits 10.0% and 20.0%]"
   expect tab.texts(css(".lines del")).join(" ")
     == "3 31 Film, bags 2.35 0.45 1.90 6 11 Paper, card 12.50 3.20 9.30"
 }
@@ -95,7 +97,11 @@ test "a second correction leaves the first showing, on the ticket and on its sli
   for keys in ["", "/2"] {
     key_in(tab, keys)
     expect tab.texts(css("main .particulars del")) == ["14", "15", "207"]
-    expect tab.texts(css("main .amendments del"))
-      == ["Accept", "Accept", "Limits 10.0% and 20.0%", "Limits 10.0% and 25.0%"]
+    expect amendments(tab) == [
+      "[Accept] withdrawn",
+      "[Accept] withdrawn",
+      "[Limits 10.0% and 20.0%]",
+      "[Limits 10.0% and 25.0%]",
+    ]
   }
 }

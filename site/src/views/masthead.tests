@@ -1,6 +1,8 @@
 // The allowance, which each ticket shows in its heading. The page opens on example No. 8.
 import test_tabs { css, open_tab }
-import ../helpers { SilentSpeaker, balance, boxes, hold, key_in, message, particulars, stamp }
+import ../helpers {
+  SilentSpeaker, amendments, balance, boxes, hold, key_in, message, particulars, stamp,
+}
 import ../sound { Speaker }
 
 with test_tabs, Speaker = SilentSpeaker {}
@@ -73,8 +75,8 @@ test "a waiting ticket that was saved under an older allowance keeps it until /0
   tab.store_file("tickets/9", ticket.bytes)
   tab.reload()
   key_in(tab, "+9 ")
-  expect particulars(tab).has("Allowance 1.5% 0.75 kg") and tab.count(css(".amendments")) == 0
+  expect particulars(tab).has("Allowance 1.5% 0.75 kg") and amendments(tab).is_empty()
   key_in(tab, "/0 ")
   expect message(tab) == "The allowance is 1.0%, and 1 ticket changed."
-  expect tab.texts(css("main .amendments del")) == ["Allowance 1.5%"]
+  expect amendments(tab) == ["[Allowance 1.5%]"]
 }

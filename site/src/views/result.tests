@@ -1,7 +1,8 @@
 // Closing out a sample that ends a little short, and reopening it.
 import test_tabs { BrowserTab, css, open_tab }
 import ../helpers {
-  SilentSpeaker, balance, boxes, hold, key_in, lines, message, on_ticket_9, range, stamp,
+  SilentSpeaker, amendments, balance, boxes, hold, key_in, lines, message, on_ticket_9, range,
+  stamp,
 }
 import ../sound { Speaker }
 
@@ -22,8 +23,6 @@ fn closed_out() -> BrowserTab {
 
 const open_balance = "53.60 kg, 5.80 kg, 0.60 kg, 60.00 kg"
 const closed_balance = "53.60 kg, 5.80 kg, 0.60 kg, 0.00 kg, 60.00 kg"
-
-fn amendments(tab: BrowserTab) -> List<Text> { tab.texts(css("main .amendments li")) }
 
 fn struck_losses(tab: BrowserTab) -> Text { tab.texts(css("[id^=line-lost] del")).join(" ") }
 
@@ -66,7 +65,7 @@ test "a closed ticket refuses a line until it's reopened, and each loss stays wh
   expect message(tab) == "Refused. This sample is closed out. Press / twice then 9 to reopen it."
   key_in(tab, "//9")
   expect struck_losses(tab) == "Lost in sorting 0.60" and balance(tab) == open_balance
-  expect amendments(tab) == ["Accept withdrawn (driver released 9:00 AM)"]
+  expect amendments(tab) == ["[Accept] withdrawn (driver released 9:00 AM)"]
   expect range(tab) == "9.7% to 10.7%" and boxes(tab) == ["31", "5", ".75"]
   key_in(tab, " ")
   expect range(tab) == "10.2% to 10.7%" and stamp(tab) == "Downgrade"
@@ -95,7 +94,7 @@ test "new limits and voiding leave a ticket closed" {
   tab = closed_out()
   key_in(tab, "/59 20 ")
   expect stamp(tab) == "Downgrade" and balance(tab) == closed_balance
-  expect amendments(tab).first() == "Accept withdrawn"
+  expect amendments(tab).first() == "[Accept] withdrawn"
   key_in(tab, "*0 0 /9")
   expect stamp(tab) == "Void" and message(tab).starts_with("Refused. This ticket is void.")
   key_in(tab, "*0    ")
@@ -113,8 +112,7 @@ test "/9 is refused during a correction, on a void ticket and with no ticket out
   tab = a_little_short()
   key_in(tab, "{start}{keys}/9")
   expect message(tab).starts_with("Refused. {reason}")
-  tab.press("escape")
-  key_in(tab, "+9 ")
+  key_in(tab, "x+9 ")
   expect balance(tab) == figures
 }
 

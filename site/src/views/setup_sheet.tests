@@ -1,6 +1,7 @@
 import test_tabs { BrowserTab, css, open_tab }
 import ../helpers {
-  SilentSpeaker, balance, boxes, key_in, lines, message, on_ticket_9, particulars, range, stamp,
+  SilentSpeaker, amendments, balance, boxes, key_in, lines, message, on_ticket_9, particulars,
+  range, stamp,
 }
 import ../sound { Speaker }
 
@@ -11,7 +12,7 @@ test "tighter limits withdraw a waiting truck's stamp, and leave a released load
   key_in(tab, "11 1 12.5 /57.5 15 ")
   expect message(tab) == "The limits are 7.5% and 15.0%. Ticket 8's stamp is withdrawn."
   expect stamp(tab) == ""
-  expect tab.texts(css(".amendments li")) == ["Accept withdrawn", "Limits 10.0% and 20.0%"]
+  expect amendments(tab) == ["[Accept] withdrawn", "[Limits 10.0% and 20.0%]"]
   expect tab.texts(css(".bands span:first-child"))
     == ["Accept 0 to 7.5%", "Downgrade to 15.0%", "Reject to 100%"]
   key_in(tab, "+2 ")
@@ -79,8 +80,6 @@ test "her settings outlast each other's changes, in any order, and a reload" {
 
 fn allowance_on(tab: BrowserTab) -> Text { particulars(tab)[3] }
 
-fn struck(tab: BrowserTab) -> List<Text> { tab.texts(css("main .amendments del")) }
-
 test "a new allowance goes to the waiting trucks, and a released load keeps its own" {
   tab = open_tab("/")
   key_in(tab, "/02 ")
@@ -88,7 +87,7 @@ test "a new allowance goes to the waiting trucks, and a released load keeps its 
   if each(false, true) { tab.reload() }
   for sheet in ["", "/2"] {
     key_in(tab, sheet)
-    expect allowance_on(tab) == "Allowance 2.0% 1.20 kg" and struck(tab) == ["Allowance 1.0%"]
+    expect allowance_on(tab) == "Allowance 2.0% 1.20 kg" and amendments(tab) == ["[Allowance 1.0%]"]
     expect range(tab) == "5.5% to 25.2%"
   }
 
@@ -96,7 +95,7 @@ test "a new allowance goes to the waiting trucks, and a released load keeps its 
   key_in(tab, "+7 ")
   expect allowance_on(tab) == "Allowance 2.0% 1.23 kg"
   key_in(tab, "+1 ")
-  expect allowance_on(tab) == "Allowance 1.0% 0.60 kg" and struck(tab).is_empty()
+  expect allowance_on(tab) == "Allowance 1.0% 0.60 kg" and amendments(tab).is_empty()
 }
 
 test "a refused line can be tried again under a new allowance" {
@@ -128,7 +127,7 @@ test "a sample can be closed out once the allowance is raised far enough" {
   key_in(tab, "/9")
   expect lines(tab).last() == "Lost in sorting 0.90"
   expect range(tab) == "9.7% to 9.7%" and stamp(tab) == "Accept"
-  expect struck(tab) == ["Allowance 1.0%", "Allowance 1.4%"]
+  expect amendments(tab) == ["[Allowance 1.0%]", "[Allowance 1.4%]"]
 }
 
 test "a waiting truck's lines go by a lower allowance too" {
@@ -146,14 +145,15 @@ test "a load whose driver has gone keeps its allowance while a correction has it
   tab = on_ticket_9()
   key_in(tab, "11 1 57.2 /1*1   50 /03 ")
   expect message(tab) == "The allowance is 3.0%, and 2 tickets changed."
-  expect allowance_on(tab) == "Allowance 1.0% 0.60 kg" and struck(tab) == ["Accept"]
+  expect allowance_on(tab) == "Allowance 1.0% 0.60 kg"
+  expect amendments(tab) == ["[Accept] withdrawn (driver released 9:00 AM)"]
 }
 
 test "a new allowance leaves a closed ticket closed" {
   tab = on_ticket_9()
   key_in(tab, "21 4 7.2 11 1 56.8 /9/02 ")
   expect message(tab) == "The allowance is 2.0%, and 3 tickets changed."
-  expect allowance_on(tab) == "Allowance 2.0% 1.20 kg" and struck(tab) == ["Allowance 1.0%"]
+  expect allowance_on(tab) == "Allowance 2.0% 1.20 kg" and amendments(tab) == ["[Allowance 1.0%]"]
   expect balance(tab) == "53.60 kg, 5.80 kg, 0.60 kg, 0.00 kg, 60.00 kg" and stamp(tab) == "Accept"
 }
 
@@ -164,8 +164,8 @@ test "an allowance that's kept or refused changes no ticket" {
   expect message(tab) == "The allowance is 1.0%, and 0 tickets changed."
   key_in(tab, "/05.1 ")
   expect message(tab).starts_with("Refused.")
-  tab.press("escape")
-  expect allowance_on(tab) == "Allowance 1.0% 0.60 kg" and struck(tab).is_empty()
+  key_in(tab, "x")
+  expect allowance_on(tab) == "Allowance 1.0% 0.60 kg" and amendments(tab).is_empty()
   expect saved.all(text => text is not none)
   expect saved == [7, 8].map(number => tab.stored_file("tickets/{number}")?.text())
 }
@@ -186,7 +186,7 @@ test "a ticket that has used more than a lower allowance keeps its own, and she 
     == "The allowance is 0.4%, and 2 tickets changed. "
       + "Ticket 9 keeps 1.0%, since it's already {used}."
   tab.reload()
-  expect allowance_on(tab) == "Allowance 1.0% 0.60 kg" and struck(tab).is_empty()
+  expect allowance_on(tab) == "Allowance 1.0% 0.60 kg" and amendments(tab).is_empty()
   key_in(tab, "/0.5 ")
   expect message(tab) == "The allowance is 0.5%, and 3 tickets changed."
   expect allowance_on(tab) == "Allowance 0.5% 0.30 kg"
@@ -207,17 +207,19 @@ test "a void ticket gets the plant's allowance only as it's brought back" {
   key_in(tab, "*0 0 /02.5 ")
   expect message(tab).starts_with("The allowance is 2.5%, and 2 tickets changed.")
   key_in(tab, each("", "*0 0 ", "*0   0 **"))
-  expect allowance_on(tab) == "Allowance 1.0% 0.60 kg" and struck(tab).is_empty()
+  expect allowance_on(tab) == "Allowance 1.0% 0.60 kg" and amendments(tab).is_empty()
   key_in(tab, "*0    ")
   expect message(tab) == "The heading is corrected."
-  expect allowance_on(tab) == "Allowance 2.5% 1.50 kg" and struck(tab) == ["Void", "Allowance 1.0%"]
+  expect allowance_on(tab) == "Allowance 2.5% 1.50 kg"
+  expect amendments(tab) == ["[Void] lifted", "[Allowance 1.0%]"]
 }
 
 test "a void ticket whose driver was released comes back with its own allowance" {
   tab = on_ticket_9()
   key_in(tab, "11 1 57.2 /1*0 0 /02.5 *0    ")
   expect message(tab).starts_with("The heading is corrected. The load is accepted.")
-  expect allowance_on(tab) == "Allowance 1.0% 0.60 kg" and struck(tab) == ["Accept", "Void"]
+  expect allowance_on(tab) == "Allowance 1.0% 0.60 kg"
+  expect amendments(tab) == ["[Accept] withdrawn (driver released 9:00 AM)", "[Void] lifted"]
 }
 
 test "the sample that brings a void ticket back is judged by the plant's allowance" {
@@ -252,13 +254,14 @@ test "but with a new sample it has to fit the plant's allowance, and gets it" {
   key_in(tab, "{keys}*0 0 /00 *0   59.69 ")
   expect message(tab).ends_with("the allowance is 0.00 kg.") and stamp(tab) == "Void"
   key_in(tab, "-----60.3 ")
-  expect allowance_on(tab) == "Allowance 0.0% 0.00 kg" and struck(tab).last() == "Allowance 1.0%"
+  expect allowance_on(tab) == "Allowance 0.0% 0.00 kg"
+    and amendments(tab).last() == "[Allowance 1.0%]"
 }
 
 test "correcting a heading that isn't void leaves its allowance alone" {
   tab = open_tab("/")
   key_in(tab, "11 1 15.65 /00 *0   61 ")
-  expect allowance_on(tab) == "Allowance 1.0% 0.61 kg" and struck(tab).is_empty()
+  expect allowance_on(tab) == "Allowance 1.0% 0.61 kg" and amendments(tab).is_empty()
 }
 
 test "the box's hint and the blue card say which tickets get a new allowance" {

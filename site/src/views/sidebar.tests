@@ -1,5 +1,5 @@
 import test_tabs { css, open_tab, role }
-import ../helpers { SilentSpeaker, boxes, key_in, lines, message, stamp }
+import ../helpers { SilentSpeaker, amendments, boxes, key_in, lines, message, stamp }
 import ../sound { Speaker }
 
 with test_tabs, Speaker = SilentSpeaker {}
@@ -20,7 +20,7 @@ test "reopening a released ticket says that its driver has gone, and puts it bac
   tab = open_tab("/")
   key_in(tab, "11 1 12.5 /1*   10 ")
   expect message(tab).ends_with("The driver was already released on it.") and stamp(tab) == ""
-  expect tab.texts(css(".amendments li")) == ["Accept withdrawn (driver released 9:00 AM)"]
+  expect amendments(tab) == ["[Accept] withdrawn (driver released 9:00 AM)"]
   key_in(tab, "++")
   expect tab.count(css(".stubs button")) == 3
 }
@@ -66,7 +66,7 @@ test "Tab and a click move among the boxes, and Escape clears them" {
   tab.click(css("#box-2"))
   key_in(tab, "3")
   expect boxes(tab) == ["21", "5", "3"]
-  tab.press("escape")
+  key_in(tab, "x")
   expect boxes(tab) == ["", "", ""]
 }
 

@@ -1,7 +1,8 @@
 // Tubs that come to a little more than their sample. The page opens on example No. 8.
 import test_tabs { css, open_tab }
 import ../helpers {
-  SilentSpeaker, balance, boxes, key_in, lines, message, on_ticket_9, particulars, range, stamp,
+  SilentSpeaker, amendments, balance, boxes, key_in, lines, message, on_ticket_9, particulars,
+  range, stamp,
 }
 import ../sound { Speaker }
 
@@ -49,7 +50,7 @@ test "tubs past the end of the sample don't move its stamp, until a correction m
   expect lines(tab)[2..] == ["2 21 Film, bags 7.70 1.40 6.30", "3 31 Food waste 0.65 0.45 0.20"]
   expect not tab.is_visible("Over") and balance(tab) == "53.00 kg, 6.50 kg, 0.50 kg, 60.00 kg"
   expect range(tab) == "10.9% to 11.7%" and stamp(tab) == "Downgrade"
-  expect tab.texts(css(".amendments li")) == ["Accept withdrawn (driver released 9:00 AM)"]
+  expect amendments(tab) == ["[Accept] withdrawn (driver released 9:00 AM)"]
 }
 
 test "a corrected sample is judged by its own allowance" {
