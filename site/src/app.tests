@@ -1,7 +1,9 @@
 // The page opens on example ticket 8, which has 11.85 kg of its 60 kg left to sort.
 import json
 import test_tabs { css, open_tab }
-import ./helpers { SilentSpeaker, balance, boxes, hold, key_in, lines, message, range, stamp }
+import ./page_tests/helpers {
+  SilentSpeaker, balance, boxes, hold, key_in, lines, message, range, stamp,
+}
 import ./rules/examples { example_tickets }
 import ./rules/lines as ticket_lines { Weighing }
 import ./sound { Speaker }

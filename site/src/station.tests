@@ -1,5 +1,5 @@
 import test_tabs { css, open_tab, role }
-import ./helpers { SilentSpeaker, balance, boxes, key_in, lines, message, stamp }
+import ./page_tests/helpers { SilentSpeaker, balance, boxes, key_in, lines, message, stamp }
 import ./sound { Speaker }
 
 with test_tabs, Speaker = SilentSpeaker {}

@@ -1,6 +1,6 @@
 // Slipped fingers and missed buzzes. The page opens on example No. 8.
 import test_tabs { css, open_tab }
-import ../helpers {
+import ../page_tests/helpers {
   SilentSpeaker, balance, boxes, hold, key_in, lines, message, on_ticket_9, particulars, range,
   stamp,
 }

@@ -1,5 +1,6 @@
+// The slip that the driver takes away.
 import test_tabs { css, open_tab }
-import ../helpers { SilentSpeaker, balance, boxes, key_in }
+import ./helpers { SilentSpeaker, balance, boxes, key_in }
 import ../sound { Speaker }
 
 with test_tabs, Speaker = SilentSpeaker {}

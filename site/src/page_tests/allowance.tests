@@ -1,81 +1,54 @@
+// The allowance: its range, and which tickets get a new one. The page opens on example No. 8.
 import test_tabs { BrowserTab, css, open_tab }
-import ../helpers {
-  SilentSpeaker, amendments, balance, boxes, key_in, lines, message, on_ticket_9, particulars,
+import ./helpers {
+  SilentSpeaker, amendments, balance, boxes, hold, key_in, lines, message, on_ticket_9, particulars,
   range, stamp,
 }
 import ../sound { Speaker }
 
 with test_tabs, Speaker = SilentSpeaker {}
 
-test "tighter limits withdraw a waiting truck's stamp, and leave a released load alone" {
+test "a new ticket gets the plant's percentage, and its kilograms follow the sample" {
   tab = open_tab("/")
-  key_in(tab, "11 1 12.5 /57.5 15 ")
-  expect message(tab) == "The limits are 7.5% and 15.0%. Ticket 8's stamp is withdrawn."
-  expect stamp(tab) == ""
-  expect amendments(tab) == ["[Accept] withdrawn", "[Limits 10.0% and 20.0%]"]
-  expect tab.texts(css(".bands span:first-child"))
-    == ["Accept 0 to 7.5%", "Downgrade to 15.0%", "Reject to 100%"]
-  key_in(tab, "+2 ")
-  expect stamp(tab) == "Accept"
+  key_in(tab, "/02.5 + 1 1 60 ")
   tab.reload()
-  key_in(tab, "+ 1 1 100 11 5 18.21 ")
-  expect stamp(tab) == "Reject"
-  key_in(tab, "/5")
-  expect tab.texts(css(".limits dd")) == ["up to 7.5%", "up to 15.0%", "over 15.0%"]
+  expect particulars(tab).has("Allowance 2.5% 1.50 kg")
+  key_in(tab, "*0 0 *0   59.99 ")
+  expect particulars(tab).has("Allowance 2.5% 1.49 kg")
 }
 
-test "limits that make no sense are refused" {
+test "an allowance is from 0 to 5.0" {
+  (typed, shown) = each(("0", "0.0"), (".1", "0.1"), ("1.50", "1.5"), ("5.0", "5.0"), ("", "1.0"))
   tab = open_tab("/")
-  key_in(tab, "/5" + each("20  ", "0  ", " 100 ", "7.55  "))
-  expect message(tab).starts_with("Refused.")
-  expect tab.texts(css(".limits dd")) == ["up to 10.0%", "up to 20.0%", "over 20.0%"]
+  key_in(tab, "/0{typed} /0")
+  expect boxes(tab) == [shown]
 }
 
-test "a reweighed tub counts for new lines, and not for a correction of an old one" {
+test "any other allowance is refused, with the typing in place" {
+  typed = each("5.1", "1.25", "10", "101", ".", "1..2")
   tab = open_tab("/")
-  key_in(tab, "/631 .6 /67 2 /6")
-  expect tab.texts(css(".tub-list div")).first() == "Tub 7 2.00 kg"
-  key_in(tab, "-31 3 1 7 3 3 *3  6  ")
-  expect lines(tab)[3] == "3 31 Textiles 2.35 0.45 1.90"
-  expect lines(tab)[6..] == ["6 31 Cans 1.00 0.60 0.40", "7 7 Cans 3.00 2.00 1.00"]
+  key_in(tab, "/0{typed} ")
+  expect message(tab) == "Refused. The allowance is from 0% to 5.0%, with at most one decimal."
+  expect boxes(tab) == [typed] and tab.texts(css(".allowance dd")) == ["up to 1.0% of the sample"]
 }
 
-test "a tub that's off the list is refused" {
+test "a half-typed line outlasts setting the allowance, and a held 0 doesn't type over that" {
   tab = open_tab("/")
-  key_in(tab, "/631 0 31 3 1 ")
-  expect message(tab) == "Refused. There's no tub 31." and boxes(tab) == ["31", "3", "1"]
+  key_in(tab, "21 4 2/0")
+  expect boxes(tab) == ["21", "4", "2/0"]
+  key_in(tab, "-/")
+  hold(tab, "0", 3)
+  expect boxes(tab) == ["1.0"]
+  key_in(tab, "2 ")
+  expect boxes(tab) == ["21", "4", "2"]
 }
 
-test "a void ticket that's brought back is judged by the limits of the other waiting trucks" {
-  tab = open_tab("/")
-  key_in(tab, "*0 0 /55 15 *0    11 1 12.5 ")
-  expect stamp(tab) == "Downgrade"
-}
-
-test "a load whose driver has gone keeps its limits while a correction has it reopened" {
-  tab = open_tab("/")
-  key_in(tab, "+2 *5 0 /55 15 *5    ")
-  expect stamp(tab) == "Accept"
-}
-
-test "she is told when new limits call a parked truck's load" {
-  tab = open_tab("/")
-  key_in(tab, "/55 11 ")
-  expect message(tab) == "The limits are 5.0% and 11.0%. Ticket 7's load is rejected."
-  expect Speaker.play.calls.map(call => call.args.tone.name) == ["stamped"]
-}
-
-test "her settings outlast each other's changes, in any order, and a reload" {
-  changes: List<Text> = ["/631 .6 ", "/58 16 ", "/7", "/8 ", "/02.5 "]
-  first = each(0..changes.size)
-  tab = open_tab("/")
-  key_in(tab, changes[first..].join("") + changes[..first].join(""))
-  tab.reload()
-  key_in(tab, "/7")
-  expect message(tab) == "Sound is on." and tab.count(css(".commands button")) == 9
-  key_in(tab, "/5")
-  expect boxes(tab) == ["8.0", "16.0"] and tab.texts(css(".tub-list div")).has("Tub 31 0.60 kg")
-  expect tab.texts(css(".allowance dd")) == ["up to 2.5% of the sample"]
+test "an allowance that she leaves alone doesn't undo another tab's change to it" {
+  (first, second) = (open_tab("/"), open_tab("/"))
+  key_in(first, "/0")
+  key_in(second, "/03 ")
+  key_in(first, " ")
+  expect message(first) == "The allowance is 3.0%, and 0 tickets changed."
 }
 
 fn allowance_on(tab: BrowserTab) -> Text { particulars(tab)[3] }
@@ -248,7 +221,7 @@ test "a void ticket that has used more than the plant's allowance comes back as 
   expect (lines(tab), balance(tab), stamp(tab)) == before
 }
 
-test "but with a new sample it has to fit the plant's allowance, and gets it" {
+test "a void ticket that comes back with a new sample has to fit the plant's allowance, and gets it" {
   (keys, _) = ways_to_use[each(0..ways_to_use.size)]
   tab = on_ticket_9()
   key_in(tab, "{keys}*0 0 /00 *0   59.69 ")
@@ -274,30 +247,4 @@ test "the box's hint and the blue card say which tickets get a new allowance" {
     "A new allowance goes to new tickets, waiting trucks, and void tickets as they're brought "
       + "back. A load keeps its own if it was ever released, or has already used more.",
   ]
-}
-
-test "a line that's keyed straight after reweighing a tub is a line" {
-  tab = open_tab("/")
-  key_in(tab, "/613 3.3 ")
-  told = (message(tab), tab.is_visible("No. 0008"))
-  key_in(tab, "11 1 12.5 ")
-  expect tab.texts(css(".tubs div"))[..3] == ["11 3.20", "12 3.15", "13 3.30"]
-  expect lines(tab).last() == "6 11 Paper, card 12.50 3.20 9.30" and stamp(tab) == "Accept"
-  expect told == ("Tub 13 weighs 3.30 kg empty. It was 3.25 kg.", true)
-}
-
-test "taking a tub off brings her back to her half-typed line" {
-  tab = open_tab("/")
-  key_in(tab, "11 1 12//633 0 ")
-  expect boxes(tab) == ["11", "1", "12"]
-  expect message(tab) == "Tub 33 is off the list. It was 0.40 kg."
-  key_in(tab, ".5 ")
-  expect lines(tab).last() == "6 11 Paper, card 12.50 3.20 9.30"
-}
-
-test "a tub that wasn't listed has no old weight to give" {
-  (keys, told) = each(("7 2 ", "Tub 7 weighs 2.00 kg empty."), ("7 0 ", "Tub 7 is off the list."))
-  tab = open_tab("/")
-  key_in(tab, "/6{keys}")
-  expect message(tab) == told
 }

@@ -1,6 +1,6 @@
 import test_tabs { BrowserTab, css, open_tab }
-import ./rules/modes { Tone }
-import ./sound { Speaker }
+import ../rules/modes { Tone }
+import ../sound { Speaker }
 
 pub data SilentSpeaker {}
 

@@ -1,5 +1,6 @@
+// A route's earlier loads and their average, and the list of all tickets.
 import test_tabs { BrowserTab, css, open_tab }
-import ../helpers { SilentSpeaker, boxes, key_in, on_ticket_9, stamp }
+import ./helpers { SilentSpeaker, boxes, key_in, on_ticket_9, stamp }
 import ../sound { Speaker }
 
 with test_tabs, Speaker = SilentSpeaker {}

@@ -1,5 +1,6 @@
-import test_tabs { css, open_tab, role }
-import ../helpers { SilentSpeaker, balance, boxes, key_in, message, range }
+// Parking a ticket, and turning to another truck's.
+import test_tabs { css, open_tab }
+import ./helpers { SilentSpeaker, balance, boxes, key_in, message, range }
 import ../sound { Speaker }
 
 with test_tabs, Speaker = SilentSpeaker {}

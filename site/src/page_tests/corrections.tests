@@ -1,8 +1,6 @@
-// Corrections, on example ticket 8.
+// Correcting a line or the heading, and voiding a ticket. The page opens on example No. 8.
 import test_tabs { css, open_tab }
-import ../helpers {
-  SilentSpeaker, amendments, balance, boxes, key_in, lines, message, range, stamp,
-}
+import ./helpers { SilentSpeaker, amendments, balance, boxes, key_in, lines, message, range, stamp }
 import ../sound { Speaker }
 
 with test_tabs, Speaker = SilentSpeaker {}

@@ -1,6 +1,6 @@
 // Closing out a sample that ends a little short, and reopening it.
 import test_tabs { BrowserTab, css, open_tab }
-import ../helpers {
+import ./helpers {
   SilentSpeaker, amendments, balance, boxes, hold, key_in, lines, message, on_ticket_9, range,
   stamp,
 }

@@ -1,6 +1,6 @@
 // Tubs that come to a little more than their sample. The page opens on example No. 8.
 import test_tabs { css, open_tab }
-import ../helpers {
+import ./helpers {
   SilentSpeaker, amendments, balance, boxes, key_in, lines, message, on_ticket_9, particulars,
   range, stamp,
 }
