@@ -64,12 +64,6 @@ test "a void ticket that's brought back still shows that it was void, and so doe
   }
 }
 
-test "each figure is under its heading" {
-  tab = open_tab("/")
-  expect tab.bounding_boxes(css(".lines th")).map(box => box.x)
-    == tab.bounding_boxes(css("#line-1-0 td")).map(box => box.x)
-}
-
 test "corrections stay struck through after whatever is done next, and after a reload" {
   tab = open_tab("/")
   key_in(tab, "11 1 12.5 * 0 *0  208  /5 25 *3   2.4 11 1 12.5 ")

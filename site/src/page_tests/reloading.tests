@@ -1,9 +1,28 @@
 // What outlasts a reload, including what earlier versions of the page saved.
 import test_tabs { css, open_tab }
-import ./helpers { SilentSpeaker, amendments, balance, boxes, key_in, message, particulars, stamp }
+import ./helpers {
+  SilentSpeaker, amendments, balance, boxes, key_in, lines, message, particulars, stamp,
+}
 import ../sound { Speaker }
 
 with test_tabs, Speaker = SilentSpeaker {}
+
+test "a reload keeps the tickets, and what was half typed on each" {
+  tab = open_tab("/")
+  key_in(tab, "11 1 12.5 22 6+++*2   5.")
+  tab.reload()
+  expect tab.is_visible("No. 0007") and boxes(tab) == ["23", "6", "5."]
+  key_in(tab, "**++")
+  expect stamp(tab) == "Accept" and boxes(tab) == ["22", "6", ""]
+}
+
+test "new limits are saved on a parked ticket too" {
+  tab = open_tab("/")
+  key_in(tab, "/55 11 ")
+  tab.reload()
+  key_in(tab, "+7 ")
+  expect stamp(tab) == "Reject"
+}
 
 test "her settings outlast each other's changes, in any order, and a reload" {
   changes: List<Text> = ["/631 .6 ", "/58 16 ", "/7", "/8 ", "/02.5 "]
@@ -47,4 +66,17 @@ test "a waiting ticket that was saved under an older allowance keeps it until /0
   key_in(tab, "/0 ")
   expect message(tab) == "The allowance is 1.0%, and 1 ticket changed."
   expect amendments(tab) == ["[Allowance 1.5%]"]
+}
+
+test "a half-typed line that an earlier version of the page saved can be finished" {
+  tab = open_tab("/")
+  fields = ["21", "4", "2"].map(text => `{"text":"` + text + `","is_prefilled":false}`).join(",")
+  tab.store(
+    :tab,
+    "desk",
+    `{"current":7,"mode":"weighing","form":{"at":2,"fields":[` + fields + `]}}`,
+  )
+  tab.reload()
+  key_in(tab, ".5 ")
+  expect lines(tab).last() == "4 21 Film, bags 2.50 1.40 1.10"
 }
