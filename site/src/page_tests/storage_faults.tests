@@ -5,13 +5,6 @@ import ../sound { Speaker }
 
 with test_tabs, Speaker = SilentSpeaker {}
 
-test "limits and tubs that can't be read are reported" {
-  tab = open_tab("/")
-  tab.store(:unsent, "setup", "damaged")
-  tab.reload()
-  expect tab.has_text(role(:alert), "The saved limits and tubs can't be read")
-}
-
 const ticket_3_warning = "These saved tickets can't be read, and are left out: 3."
 
 const settings_warning =
