@@ -59,6 +59,7 @@ async function newTicketsLeaveOldOnesAlone(calls) {
   const before = await evaluate("savedTickets()");
 
   await reloadFailing(calls);
+  await expectSoon(textsOf(".stubs button"), "New truck"); // The examples that she removed don't come back.
   await burst("7 777 50 11 1 49.2 ");
   await expectSoon(call, "0.0%,8.0%,Accept");
   const warned = await evaluate(warnings);
@@ -83,10 +84,24 @@ async function examplesAreNotReset(calls) {
   await openFreshPage();
   await burst("11 1 12.5 ");
   await expectSoon(savedLines, exampleLines.replace("8:5", "8:6"));
+
+  // They show afresh, and can be worked on and removed, but only until the reload.
   await reloadFailing(calls);
+  await expectSoon(call, "5.5%,25.2%");
+  await burst("/55 11 ");
+  await expectSoon(textsOf(".message"), "The limits are 5.0% and 11.0%. Ticket 7's load is rejected.");
+  await burst("+7 ");
+  await expectSoon(call, "11.3%,65.6%,Reject");
+  await burst("/8 /4");
+  await expectSoon(textsOf("main .serial"), "0 on file");
+
   await reload();
   await expectSoon(call, "5.5%,9.7%,Accept");
   await expectSoon(savedLines, exampleLines.replace("8:5", "8:6"));
+  await burst("+7 ");
+  await expectSoon(call, "11.3%,65.6%");
+  await burst("/5");
+  await expectSoon(textsOf("[role=textbox]"), "10.0,20.0");
 }
 
 async function settingsWorkUntilTheReload() {

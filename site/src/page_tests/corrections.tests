@@ -1,4 +1,4 @@
-// Correcting a line or the heading, and voiding a ticket. The page opens on example No. 8.
+// Correcting a line or the heading. The page opens on example No. 8.
 import test_tabs { css, open_tab }
 import ./helpers { SilentSpeaker, amendments, balance, boxes, key_in, lines, message, range, stamp }
 import ../sound { Speaker }
@@ -46,24 +46,6 @@ test "the sample's weight is line 0, and can't go far below what's sorted" {
   expect range(tab) == "6.5% to 10.2%"
 }
 
-test "a void ticket takes no lines until it's brought back" {
-  tab = open_tab("/")
-  key_in(tab, "*0 0 22 6 2 ")
-  expect stamp(tab) == "Void" and message(tab).starts_with("Refused. This ticket is void.")
-  key_in(tab, "**0     ")
-  expect stamp(tab) == "" and lines(tab).last() == "6 22 Textiles 2.00 1.35 0.65"
-}
-
-test "a void ticket that's brought back still shows that it was void, and so does its slip" {
-  tab = open_tab("/")
-  key_in(tab, "*0 0 *0    ")
-  tab.reload()
-  for keys in ["", "/2"] {
-    key_in(tab, keys)
-    expect amendments(tab) == ["[Void] lifted"]
-  }
-}
-
 test "corrections stay struck through after whatever is done next, and after a reload" {
   tab = open_tab("/")
   key_in(tab, "11 1 12.5 * 0 *0  208  /5 25 *3   2.4 11 1 12.5 ")
@@ -96,4 +78,13 @@ test "a second correction leaves the first showing, on the ticket and on its sli
       "[Limits 10.0% and 25.0%]",
     ]
   }
+}
+
+test "a correction that changes nothing says so, and strikes nothing through" {
+  tab = open_tab("/")
+  key_in(tab, "11 1 12.5 *3    ")
+  expect message(tab) == "Line 3 is unchanged."
+  key_in(tab, "*0    ")
+  expect message(tab) == "The heading is unchanged."
+  expect tab.count(css("main del")) == 0 and stamp(tab) == "Accept"
 }

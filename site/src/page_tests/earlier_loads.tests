@@ -1,6 +1,6 @@
 // A route's earlier loads and their average, and the list of all tickets.
 import test_tabs { BrowserTab, css, open_tab }
-import ./helpers { SilentSpeaker, boxes, key_in, on_ticket_9, stamp }
+import ./helpers { SilentSpeaker, balance, boxes, key_in, lines, message, on_ticket_9, stamp }
 import ../sound { Speaker }
 
 with test_tabs, Speaker = SilentSpeaker {}
@@ -94,4 +94,16 @@ test "the average is a share of the samples added together, rounded up once" {
   tab = open_tab("/")
   key_in(tab, "+ 1 1 100 21 4 2.41 11 1 98.2 + 1 2 50 21 4 3.36 11 1 49.2 + 1 3 60 /3")
   expect film_average(tab) == ["Average of 2 stamped loads", "2.0"]
+}
+
+test "the average goes by what lines count for, and by the whole of a sample that's closed out" {
+  tab = on_ticket_9()
+  key_in(tab, "11 1 57.2 21 4 7.7 31 5 .65 ")
+  expect message(tab) == "Line 3: Food waste, 0.20 kg net, which counts for 0.00 kg."
+  expect lines(tab)[1] == "2 21 Film, bags 7.70 1.40 6.30 6.00"
+  key_in(tab, "+ 1 2 40 21 5 3.4 11 1 40.8 /9")
+  expect balance(tab) == "37.60 kg, 2.00 kg, 0.40 kg, 0.00 kg, 40.00 kg"
+  key_in(tab, "+ 1 3 60 /3")
+  expect film_average(tab) == ["Average of 2 stamped loads", "6.0"]
+  expect tab.texts(css(".comparison .bar.before"))[1] == "2.0"
 }

@@ -34,6 +34,9 @@ pub fn hold(tab: BrowserTab, key: Str, repeats: Int) {
 
 pub fn boxes(tab: BrowserTab) -> List<Text> { tab.texts(css("[role=textbox]")) }
 
+// The label of the box that has the cursor.
+pub fn cursor(tab: BrowserTab) -> Text { tab.name_of(css(".has-cursor [role=textbox]")) }
+
 pub fn message(tab: BrowserTab) -> Text { tab.texts(css(".message")).join("") }
 
 pub fn lines(tab: BrowserTab) -> List<Text> { tab.texts(css(".lines tbody tr")) }
@@ -41,6 +44,9 @@ pub fn lines(tab: BrowserTab) -> List<Text> { tab.texts(css(".lines tbody tr")) 
 pub fn range(tab: BrowserTab) -> Text { tab.texts(css("main .range b")).join(" to ") }
 
 pub fn stamp(tab: BrowserTab) -> Text { tab.texts(css("main .stamp strong")).join("") }
+
+// The gauge's three grades, with the ticket's limits.
+pub fn bands(tab: BrowserTab) -> List<Text> { tab.texts(css(".bands span:first-child")) }
 
 // Clean, contaminants, any loss, unsorted and the sample.
 pub fn balance(tab: BrowserTab) -> Text { tab.texts(css("main .balance dd")).join(", ") }

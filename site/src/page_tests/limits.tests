@@ -1,6 +1,6 @@
 // New limits, and which tickets get them. The page opens on example No. 8.
 import test_tabs { css, open_tab }
-import ./helpers { SilentSpeaker, amendments, key_in, message, stamp }
+import ./helpers { SilentSpeaker, amendments, bands, key_in, message, stamp }
 import ../sound { Speaker }
 
 with test_tabs, Speaker = SilentSpeaker {}
@@ -11,8 +11,7 @@ test "tighter limits withdraw a waiting truck's stamp, and leave a released load
   expect message(tab) == "The limits are 7.5% and 15.0%. Ticket 8's stamp is withdrawn."
   expect stamp(tab) == ""
   expect amendments(tab) == ["[Accept] withdrawn", "[Limits 10.0% and 20.0%]"]
-  expect tab.texts(css(".bands span:first-child"))
-    == ["Accept 0 to 7.5%", "Downgrade to 15.0%", "Reject to 100%"]
+  expect bands(tab) == ["Accept 0 to 7.5%", "Downgrade to 15.0%", "Reject to 100%"]
   key_in(tab, "+2 ")
   expect stamp(tab) == "Accept"
   tab.reload()

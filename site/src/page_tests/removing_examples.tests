@@ -25,3 +25,19 @@ test "the examples stay gone, in every tab, along with what was half typed on th
   key_in(second, "1 100 50 ")
   expect second.is_visible("No. 0009") and boxes(second) == ["", "", ""]
 }
+
+test "removing the examples keeps a setting that this tab hasn't heard of, or couldn't save" {
+  tab = open_tab("/")
+  if each(true, false) {
+    tab.store(:unsent, "setup", `{"allowance":20}`, is_heard: false)
+  } else {
+    tab.set_storage_full(true)
+    key_in(tab, "/02 ")
+    tab.set_storage_full(false)
+  }
+
+  key_in(tab, "/8 ")
+  tab.reload()
+  key_in(tab, "/0")
+  expect boxes(tab) == ["2.0"] and tab.count(css(".stubs button")) == 1
+}

@@ -1,6 +1,8 @@
 // A /, * or + in the middle of her typing. The page opens on example No. 8.
 import test_tabs { css, open_tab }
-import ./helpers { SilentSpeaker, boxes, key_in, lines, message, on_ticket_9, range, stamp }
+import ./helpers {
+  SilentSpeaker, bands, boxes, cursor, key_in, lines, message, on_ticket_9, range, stamp,
+}
 import ../sound { Speaker }
 
 with test_tabs, Speaker = SilentSpeaker {}
@@ -21,8 +23,7 @@ test "a stray / doesn't set the limits, and a stray + doesn't turn to another tr
   tab = on_ticket_9()
   key_in(tab, "21 4 1/5.5 21 ")
   expect boxes(tab) == ["21", "4", "1/5.521"]
-  expect tab.texts(css(".bands span:first-child"))
-    == ["Accept 0 to 10.0%", "Downgrade to 20.0%", "Reject to 100%"]
+  expect bands(tab) == ["Accept 0 to 10.0%", "Downgrade to 20.0%", "Reject to 100%"]
   key_in(tab, "x21 4 2.+7 21 4 3 ")
   expect boxes(tab) == ["21", "4", "2.+72143"]
   expect tab.is_visible("No. 0009") and tab.is_visible("No tubs have been weighed yet.")
@@ -61,4 +62,12 @@ test "/ twice releases the driver with a line half typed, and so does one click 
   }
 
   expect tab.is_visible("Driver released 9:00 AM") and boxes(tab) == ["31", "4", ""]
+}
+
+test "of two signs in a box, she is told to erase the / first" {
+  tab = open_tab("/")
+  key_in(tab, "2+/1 4 3 ")
+  expect boxes(tab) == ["2+/1", "4", "3"] and cursor(tab) == "Tub"
+  expect message(tab)
+    == "Refused. A sign can't be part of an entry. Erase the /, or press Esc to drop the entry."
 }

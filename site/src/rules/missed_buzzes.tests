@@ -72,3 +72,9 @@ test "Escape clears a refused entry, and the next one owes nothing to it" {
 test "a refused number that only picks a ticket can be added to" {
   expect after("+ 2 2 60 +0 1 ").desk.current == 1
 }
+
+test "in a correction, what she types between the two presses of a + isn't counted as added" {
+  var bench = after("21 4 3 *1 22+ 5")
+  for key in [Key.previous, :park, :next, :enter, :enter] { bench.press(key) }
+  expect bench == after("21 4 3 *1 22 5  ")
+}
