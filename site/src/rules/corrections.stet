@@ -67,14 +67,16 @@ pub fn correct_heading(form: Form, before: Ticket, setup: Setup) -> Step {
     return written(before, ticket, "Ticket {ticket.number} is void.")
   }
 
-  // A void ticket has missed any change of limits or allowance.
-  rejoins_yard = before.is_void and not before.has_driver_gone()
-  if rejoins_yard { ticket.change_limits(setup.limits) }
-  ticket.correct_heading(read_heading(form), setup.allowance)
-  var report = "The heading is {outcome(before, ticket)}."
-  if rejoins_yard and ticket.allowance != setup.allowance {
-    report.add(" {why_allowance_stays(ticket)}")
-  }
+  heading = read_heading(form)
+  if before.is_void { return bring_back(before, heading, setup) }
+  ticket.correct_heading(heading)
+  written(before, ticket, "The heading is {outcome(before, ticket)}.")
+}
+
+fn bring_back(before: Ticket, heading: Heading, setup: Setup) -> Step {
+  var ticket = before, report = "The heading is corrected."
+  ticket.bring_back(heading, setup.limits, setup.allowance)
+  if ticket.uptake(setup.allowance) is :only_limits { report.add(" {why_allowance_stays(ticket)}") }
 
   written(before, ticket, report)
 }

@@ -1,4 +1,4 @@
-// The tickets that the page starts with: some weeks of finished loads, and two trucks in the yard.
+// The tickets that the page starts with: some weeks of finished loads, and two trucks waiting.
 import ./amounts { Weight }
 import ./book { Setup }
 import ./grading { Grade }

@@ -6,8 +6,8 @@ import ./form { Form, Standing }
 import ./keyed
 import ./keys { Key }
 import ./lines { net_weight }
-import ./settings { applies_allowance, applies_limits, is_in_yard }
-import ./ticket { Ticket, has_same_losses, is_reopened, keeps_record }
+import ./settings { applies_allowance, applies_limits }
+import ./ticket { Ticket, follows_plant, has_same_losses, is_reopened, keeps_record }
 
 pub spec fn picks_command(desk: Desk, key: Key, book: Book) -> Bool {
   desk.is_menu_open
@@ -181,12 +181,12 @@ pub spec fn spares_book(desk: Desk, book: Book, outcome: Outcome) -> Bool {
   }
 }
 
-// A truck that joins those in the yard gets the plant's limits. Any other keeps the ones it has.
+// A ticket that starts to follow the plant gets its limits. Any other keeps the ones that it has.
 pub spec fn writes_right_limits(book: Book, outcome: Outcome) -> Bool {
   :done(some(:write(after))) = outcome else return true
   before = book.ticket(after.number) else return after.limits == book.setup.limits
-  has_joined = is_in_yard(after) and not is_in_yard(before)
-  after.limits == if has_joined { book.setup.limits } else { before.limits }
+  has_started = follows_plant(after) and not follows_plant(before)
+  after.limits == if has_started { book.setup.limits } else { before.limits }
 }
 
 // No tub is added, dropped or reweighed, except the one whose code she has keyed on the list of
@@ -200,7 +200,7 @@ pub spec fn spares_tubs(desk: Desk, book: Book, outcome: Outcome) -> Bool {
   }
 }
 
-// The plant's allowance changes only in its own box, and never without reaching the yard.
+// The plant's allowance changes only in its own box, and then reaches the tickets that follow it.
 pub spec fn spares_allowance(desk: Desk, book: Book, outcome: Outcome) -> Bool {
   :done(some(:set_up(setup, changed))) = outcome else return true
   setup.allowance == book.setup.allowance or sets_allowance(desk, book, setup, changed)

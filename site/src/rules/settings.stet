@@ -7,32 +7,27 @@ import ./form { Form }
 import ./grading { Limits }
 import ./lines { TubCode }
 import ./modes { Notice, Step }
-import ./ticket { Ticket, gets_only_allowance, has_same_losses, has_used_more, keeps_record }
+import ./ticket {
+  Ticket, follows_plant, gets_only_allowance, has_same_losses, has_used_more, keeps_record,
+}
 
 pub fn limits_form(limits: Limits) -> Form {
   Form.prefilled([percent(limits.accept), percent(limits.downgrade)])
 }
 
-// The ticket stands, and its driver has never been released, even on a stamp that's now withdrawn.
-pub spec fn is_in_yard(ticket: Ticket) -> Bool {
-  not ticket.is_void
-    and ticket.release is none
-    and every withdrawal in ticket.withdrawn { withdrawal.released_at is none }
-}
-
-// Trucks that are still waiting get the new limits. One that has gone keeps those it was judged by.
+// Tickets that follow the plant get the new limits. Any other keeps those that it was judged by.
 pub spec fn applies_limits(limits: Limits, book: Book, changed: [Ticket]) -> Bool {
-  get_only_limits(book.tickets.filter(it => is_in_yard(it)), changed, limits)
+  get_only_limits(book.tickets.filter(it => follows_plant(it)), changed, limits)
 }
 
-spec fn get_only_limits(waiting: [Ticket], changed: [Ticket], limits: Limits) -> Bool {
-  changed.size == waiting.size and every at, after in changed {
-    keeps_record(waiting[at], after)
+spec fn get_only_limits(due: [Ticket], changed: [Ticket], limits: Limits) -> Bool {
+  changed.size == due.size and every at, after in changed {
+    keeps_record(due[at], after)
       and after.limits == limits
-      and after.allowance == waiting[at].allowance
-      and after.lines == waiting[at].lines
-      and after.heading == waiting[at].heading
-      and has_same_losses(waiting[at], after)
+      and after.allowance == due[at].allowance
+      and after.lines == due[at].lines
+      and after.heading == due[at].heading
+      and has_same_losses(due[at], after)
   }
 }
 
@@ -56,7 +51,7 @@ pub fn change_limits(form: Form, current: Int?, book: Book) -> Step {
 
   var changed = List<Ticket>()
   for before in book.tickets {
-    if before.is_void or before.has_driver_gone() { continue }
+    if before.uptake(book.setup.allowance) is :neither { continue }
     var ticket = before
     ticket.change_limits(limits)
     if ticket.withdrawn != before.withdrawn {
@@ -82,13 +77,13 @@ fn limit_in(form: Form, box: Size) -> Share {
 
 pub fn allowance_form(allowance: Allowance) -> Form { Form.prefilled([percent(allowance)]) }
 
-// Trucks in the yard get the new allowance, unless they have it or have already used more.
+// Tickets that follow the plant get the new allowance, unless they have it or have used more.
 pub spec fn applies_allowance(allowance: Allowance, book: Book, changed: [Ticket]) -> Bool {
   get_only_allowance(book.tickets.filter(it => is_due(it, allowance)), changed, allowance)
 }
 
 spec fn is_due(ticket: Ticket, allowance: Allowance) -> Bool {
-  is_in_yard(ticket) and ticket.allowance != allowance and not has_used_more(ticket, allowance)
+  follows_plant(ticket) and ticket.allowance != allowance and not has_used_more(ticket, allowance)
 }
 
 spec fn get_only_allowance(due: [Ticket], changed: [Ticket], allowance: Allowance) -> Bool {
@@ -109,13 +104,14 @@ pub fn change_allowance(form: Form, current: Int?, book: Book) -> Step {
 
   var changed = List<Ticket>(), exceptions = ""
   for before in book.tickets {
-    if before.is_void or before.has_driver_gone() or before.allowance == allowance { continue }
-    if before.is_within(allowance) {
-      var ticket = before
-      ticket.change_allowance(allowance)
-      changed.push(ticket)
-    } else {
-      exceptions.add(" {why_allowance_stays(before)}")
+    match before.uptake(allowance) {
+      :neither => {}
+      :only_limits => exceptions.add(" {why_allowance_stays(before)}")
+      :both => if before.allowance != allowance {
+        var ticket = before
+        ticket.change_allowance(allowance)
+        changed.push(ticket)
+      }
     }
   }
 

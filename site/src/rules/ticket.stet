@@ -143,7 +143,7 @@ pub fn Ticket.is_closed(self) -> Bool { @loss is not none }
 pub fn Ticket.is_waiting(self) -> Bool { @release is none and not @is_void }
 
 // This stays true if a correction withdraws the stamp that the driver left on.
-pub fn Ticket.has_driver_gone(self) -> Bool {
+fn Ticket.has_driver_gone(self) -> Bool {
   @release is not none or @withdrawn.any(withdrawal => withdrawal.released_at is not none)
 }
 
@@ -241,31 +241,58 @@ pub fn Ticket.correct(edit self, index: Size, replacement: Weighing?) {
   @lines = lines
 }
 
-// This also brings a void ticket back, with the plant's allowance if it can take that.
-pub fn Ticket.correct_heading(edit self, heading: Heading, plant_allowance: Allowance) {
-  spec due = allowance_due(old self, heading, plant_allowance)
-  claim succeeds == (net_weight(@lines) <= heading.sample + allowed_weight(heading.sample, due))
-  claim if succeeds { gets_allowance(old self, self, due) }
-  claim if fails { identical(self, old self) } else { @heading == heading and not @is_void }
-  claim if @heading != old @heading { @struck_headings == old @struck_headings + [old @heading] }
-  claim @lines == old @lines and @limits == old @limits
-  claim reopens_if(@heading.sample != old @heading.sample, old self, self)
+pub fn Ticket.correct_heading(edit self, heading: Heading) {
+  spec most = heading.sample + allowed_weight(heading.sample, old @allowance)
+  claim succeeds == (not @is_void and net_weight(@lines) <= most)
+  claim if fails { identical(self, old self) } else { gets_heading(old self, self, heading) }
+  claim gets_allowance(old self, self, old @allowance)
+  claim @limits == old @limits and @is_void == old @is_void
 
-  // With a new sample, what was over or lost is worked out afresh, so it can't stand in the way.
-  takes_plants = @is_void
-    and not @has_driver_gone()
-    and (heading.sample != @heading.sample or @is_within(plant_allowance))
-  allowance = if takes_plants { plant_allowance } else { @allowance }
+  if @is_void { fail Refusal.void }
+  @write_heading(heading, @allowance)
+}
+
+// A void ticket has missed any change of the plant's `limits` or `allowance`, so it catches up.
+pub fn Ticket.bring_back(edit self, heading: Heading, limits: Limits, allowance: Allowance) {
+  require @is_void
+  spec due = allowance_due(old self, heading, allowance)
+  claim succeeds == (net_weight(@lines) <= heading.sample + allowed_weight(heading.sample, due))
+  claim if fails { identical(self, old self) } else { gets_heading(old self, self, heading) }
+  claim if succeeds { not @is_void and gets_allowance(old self, self, due) }
+  claim @limits == if follows_plant(self) { limits } else { old @limits }
+
+  // The void is lifted last, so that no stamp lands on figures that are about to change.
+  uptake = @uptake(allowance, returning: heading)
+  @write_heading(heading, if uptake is :both { allowance } else { @allowance })
+  if uptake is not :neither { @change_limits(limits) }
+  @struck_voids += 1
+  @is_void = false
+}
+
+// The sample and the allowance change at once, since the lines might not fit halfway through.
+fn Ticket.write_heading(edit self, heading: Heading, allowance: Allowance) {
+  proved require allowance == @allowance or @uptake(allowance, returning: heading) is :both
+
   check_fit(@total_net(), heading.sample, allowance)
   is_closed = @is_closed() and heading.sample == @heading.sample
   @withdraw_unless(tally_of(heading.sample, @lines, is_closed).verdict(@limits))
   if not is_closed { strike(edit @loss, edit @struck_losses) }
   if heading != @heading { @struck_headings.push(@heading) }
   if allowance != @allowance { @struck_allowances.push(@allowance) }
-  if @is_void { @struck_voids += 1 }
   @heading = heading
   @allowance = allowance
-  @is_void = false
+}
+
+// Which of the plant's limits and allowance a ticket gets.
+pub type Uptake = neither | only_limits | both
+
+// Only this decides it, for /5, for /0, and for a void ticket that's `returning` with a heading.
+pub fn Ticket.uptake(self, allowance: Allowance, returning: Heading? = none) -> Uptake {
+  if @has_driver_gone() or (@is_void and returning is none) { return :neither }
+
+  // With a new sample, what was over or lost is worked out afresh, so it can't stand in the way.
+  has_new_sample = returning is some(heading) and heading.sample != @heading.sample
+  if has_new_sample or @is_within(allowance) { :both } else { :only_limits }
 }
 
 pub fn Ticket.change_limits(edit self, limits: Limits) {
@@ -279,7 +306,7 @@ pub fn Ticket.change_limits(edit self, limits: Limits) {
 }
 
 // Whether what's over or lost is no more than `allowance` would permit.
-pub fn Ticket.is_within(self, allowance: Allowance) -> Bool {
+fn Ticket.is_within(self, allowance: Allowance) -> Bool {
   claim result == not has_used_more(self, allowance)
 
   max(@over(), @loss?.weight else 0) <= allowed_weight(@heading.sample, allowance)
@@ -352,6 +379,22 @@ pub spec fn is_reopened(before: Ticket, after: Ticket) -> Bool {
 
 pub spec fn reopens_if(is_reweighed: Bool, before: Ticket, after: Ticket) -> Bool {
   if is_reweighed { is_reopened(before, after) } else { has_same_losses(before, after) }
+}
+
+// The ticket has this heading, with the old one struck through. A new sample reopens it.
+spec fn gets_heading(before: Ticket, after: Ticket, heading: Heading) -> Bool {
+  after.heading == heading
+    and (heading == before.heading
+      or after.struck_headings == before.struck_headings + [before.heading])
+    and after.lines == before.lines
+    and reopens_if(heading.sample != before.heading.sample, before, after)
+}
+
+// The ticket stands, and its driver has never been released, even on a stamp that's now withdrawn.
+pub spec fn follows_plant(ticket: Ticket) -> Bool {
+  not ticket.is_void
+    and ticket.release is none
+    and every withdrawal in ticket.withdrawn { withdrawal.released_at is none }
 }
 
 // The tubs are over the sample, or were closed out short of it, by more than this share of it.

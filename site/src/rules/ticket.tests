@@ -51,7 +51,7 @@ test "a correction may use the weight that its line gives back" {
 test "a correction that changes nothing strikes nothing" {
   var ticket = ticket_with([tub_of(:paper, 2000)])
   ticket.correct(0, tub_of(:paper, 2000))
-  ticket.correct_heading(heading, 10)
+  ticket.correct_heading(heading)
   ticket.change_limits(limits)
   ticket.change_allowance(10)
   expect ticket == ticket_with([tub_of(:paper, 2000)])
@@ -75,22 +75,22 @@ test "a correction can swap one stamp for another" {
 
 test "a heavier sample reopens the result, and one too light for its tubs is refused" {
   var ticket = ticket_with([tub_of(:paper, 5500)])
-  expect ticket.correct_heading(Heading { ..heading, sample: 5445 }, 10) fails Refusal.too_far_over(
+  expect ticket.correct_heading(Heading { ..heading, sample: 5445 }) fails Refusal.too_far_over(
     55,
     54,
   )
-
-  ticket.correct_heading(Heading { ..heading, sample: 7000 }, 10)
+  ticket.correct_heading(Heading { ..heading, sample: 7000 })
   expect ticket.stamp() is none and ticket.struck_headings == [heading]
 }
 
-test "a void ticket takes nothing until its heading is written again" {
+test "a void ticket takes nothing until it's brought back" {
   var ticket = ticket_with([tub_of(:paper, 5500)])
   ticket.make_void()
   expect ticket.add(tub_of(:cans, 1)) fails Refusal.void
   expect ticket.correct(0, none) fails Refusal.void
   expect ticket.release_driver(Clock.now()) fails Refusal.void
-  ticket.correct_heading(heading, 10)
+  expect ticket.correct_heading(heading) fails Refusal.void
+  ticket.bring_back(heading, limits, 10)
   expect ticket.stamp() == :accept
 }
 
@@ -123,7 +123,7 @@ test "a void ticket is neither reopened nor closed out" {
   var ticket = closed_ticket()
   ticket.make_void()
   expect ticket.reopen() fails Refusal.void
-  ticket.correct_heading(Heading { ..heading, sample: 5999 }, 10)
+  ticket.bring_back(Heading { ..heading, sample: 5999 }, limits, 10)
   expect ticket.loss is none and ticket.struck_losses == [first_loss]
   ticket.make_void()
   expect ticket.close_out() fails Refusal.void

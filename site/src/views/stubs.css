@@ -15,7 +15,7 @@
 
 .stubs [aria-current="true"] { background: var(--yellow); box-shadow: none; }
 
-/* In a busy yard, the stubs shrink to their numbers. */
+/* With many trucks waiting, the stubs shrink to their numbers. */
 .stubs:has(> :global(:nth-child(6))) .standing { display: none; }
 
 @media (max-width: 44rem) {
