@@ -1,7 +1,7 @@
 // The range, drawn across the three grades.
 import ../rules/amounts { Share, kilos, percent }
+import ../rules/gauge_layout { position_of }
 import ../rules/grading { Grade, Limits, Tally }
-import ../rules/scale { position_of }
 
 pub view Gauge(tally: Tally, limits: Limits) {
   <div class="gauge">

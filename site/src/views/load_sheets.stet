@@ -5,10 +5,9 @@ import ../rules/amounts { Share, percent }
 import ../rules/book { Book }
 import ../rules/findings { share_found }
 import ../rules/grading { Limits }
-import ../rules/history {
-  LoadPage, LoadRow, average_caption, average_share, earlier_loads, page_of, track_record,
-}
+import ../rules/load_pages { LoadPage, LoadRow, page_of }
 import ../rules/materials { Material }
+import ../rules/route_loads { average_caption, average_share, earlier_loads, track_record }
 import ../rules/ticket { Ticket }
 import ../station
 import ./gauge { RowGauge }

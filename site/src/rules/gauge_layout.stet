@@ -1,5 +1,5 @@
-// Where a share is drawn. On an even scale the two bands that matter most would be slivers, so
-// each grade gets a third of the width, whatever the limits are.
+// Where a share is drawn on the gauge. Drawn evenly, the two bands that matter most would be
+// slivers, so each grade gets a third of the width, whatever the limits are.
 import ./amounts { Share, whole_share }
 import ./grading { Limits }
 

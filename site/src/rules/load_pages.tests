@@ -8,8 +8,3 @@ test "turning pages shows every load once, and then starts again" {
   expect pages[..3].flat_map(page => page.rows.map(row => row.number)) == loads.map(it => it.number)
   expect page_of([], 5, 10) == LoadPage { rows: [], number: 1, count: 1 }
 }
-
-test "a route's record counts a load that hasn't been called" {
-  expect track_record(example_tickets(Clock.now())[5..7])
-    == "2 earlier loads: 1 rejected, 1 not called."
-}

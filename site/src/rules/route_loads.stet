@@ -1,8 +1,7 @@
-// Lists of loads, and how a route's earlier ones went.
-import fields
-import ./amounts { Share, percent, whole_share }
+// A route's earlier loads: which they are, how they were stamped, and their average.
+import ./amounts { Share, whole_share }
 import ./book { Book }
-import ./findings { contaminants, weight_found }
+import ./findings { weight_found }
 import ./grading { Grade }
 import ./materials { Material }
 import ./ticket { Ticket }
@@ -76,48 +75,4 @@ pub fn average_share(loads: [Ticket], material: Material) -> Share? {
 pub proof fn only_stamps_move_average(loads: [Ticket], others: [Ticket], material: Material) {
   require loads.filter(it => it.stamp() is not none) == others.filter(it => it.stamp() is not none)
   claim average_share(loads, material) == average_share(others, material)
-}
-
-pub data LoadRow {
-  number: Int,
-  opened: Moment,
-  route: Int,
-  truck: Int,
-  best: Share,
-  worst: Share,
-  range: Text,
-  stamp: Grade?,
-  is_void: Bool,
-  main_contaminant: Text,
-}
-
-pub LoadRow is fields.Fields
-
-pub data LoadPage { rows: List<LoadRow>, number: Int, count: Int }
-
-// After the last page, turning goes round to the first.
-pub fn page_of(loads: [Ticket], turns: Size, loads_per_page: Size) -> LoadPage {
-  require loads_per_page > 0
-
-  count = max(1, loads.size.ceil_div(loads_per_page))
-  index = turns % count
-  start = index * loads_per_page
-  rows = loads[start..min(start + loads_per_page, loads.size)].map(row_for)
-  LoadPage { rows, number: index + 1, count }
-}
-
-fn row_for(ticket: Ticket) -> LoadRow {
-  (best, worst) = (ticket.tally().best(), ticket.tally().worst())
-  LoadRow {
-    number: ticket.number,
-    opened: ticket.opened,
-    route: ticket.heading.route,
-    truck: ticket.heading.truck,
-    best,
-    worst,
-    range: "{percent(best)}–{percent(worst)}%",
-    stamp: ticket.stamp(),
-    is_void: ticket.is_void,
-    main_contaminant: contaminants(ticket).first()?.material.label else "None",
-  }
 }
