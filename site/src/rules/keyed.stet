@@ -7,8 +7,9 @@ import ./desk { Desk, Outcome }
 import ./form { Form }
 import ./lines { Line, Weighing, net_weight }
 import ./materials { Material }
+import ./terms/plant { allowance_due }
 import ./ticket {
-  Code, Heading, Ticket, allowance_due, gets_allowance, has_same_losses, reopens_if,
+  Code, Heading, Ticket, has_same_losses, is_judged_alike, records_allowance, reopens_if,
 }
 
 // The cursor is in the last box, and that has something in it.
@@ -68,7 +69,7 @@ pub spec fn gains_line(form: Form, book: Book, before: Ticket, written: Ticket?)
   after.number == before.number
     and after.lines == before.lines + [Line { current: keyed }]
     and net_weight(after.lines) == total
-    and has_same_terms(before, after)
+    and is_judged_alike(before, after)
     and has_same_losses(before, after)
     and after.release == before.release
 }
@@ -116,7 +117,7 @@ pub spec fn gains_correction(
   after.number == before.number
     and after.lines.size == before.lines.size
     and after.lines[index].current == keyed
-    and has_same_terms(before, after)
+    and is_judged_alike(before, after)
     and reopens_if(net_keyed(keyed) != net_keyed(line.current), before, after)
     and every other, kept in before.lines { other == index or after.lines[other] == kept }
 }
@@ -137,7 +138,7 @@ pub spec fn corrects_heading(desk: Desk, book: Book, outcome: Outcome) -> Bool {
   :done(some(:write(after))) = outcome else return false
   after.number == desk.current
     and after.heading == keyed
-    and gets_allowance(before, after, allowance)
+    and records_allowance(before, after, allowance)
     and after.is_void == strikes(desk.form)
     and after.lines == before.lines
     and reopens_if(keyed.sample != before.heading.sample, before, after)
@@ -168,11 +169,4 @@ spec fn last_version(line: Line) -> Weighing? {
 
 spec fn net_keyed(weighing: Weighing?) -> Int {
   if weighing is some(weighed) { weighed.gross - weighed.tare } else { 0 }
-}
-
-pub spec fn has_same_terms(before: Ticket, after: Ticket) -> Bool {
-  after.heading == before.heading
-    and after.limits == before.limits
-    and after.allowance == before.allowance
-    and after.is_void == before.is_void
 }

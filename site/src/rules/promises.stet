@@ -6,8 +6,8 @@ import ./form { Form, Standing }
 import ./keyed
 import ./keys { Key }
 import ./lines { net_weight }
-import ./settings { applies_allowance, applies_limits }
-import ./ticket { Ticket, follows_plant, has_same_losses, is_reopened, keeps_record }
+import ./terms/plant { applies_allowance, applies_limits, follows_plant }
+import ./ticket { Ticket, has_same_losses, is_judged_alike, is_reopened, keeps_record }
 
 pub spec fn picks_command(desk: Desk, key: Key, book: Book) -> Bool {
   desk.is_menu_open
@@ -239,7 +239,7 @@ pub spec fn releases_driver(desk: Desk, book: Book, outcome: Outcome) -> Bool {
     and after.release?.grade == grade
     and after.lines == before.lines
     and has_same_losses(before, after)
-    and keyed.has_same_terms(before, after)
+    and is_judged_alike(before, after)
 }
 
 // A closed ticket is reopened. An open one loses just what its tubs are short by, if that's
@@ -257,7 +257,7 @@ pub spec fn closes_or_reopens(desk: Desk, book: Book, outcome: Outcome) -> Bool 
   :done(some(:write(after))) = outcome else return false
   after.number == desk.current
     and after.lines == before.lines
-    and keyed.has_same_terms(before, after)
+    and is_judged_alike(before, after)
     and if before.loss is none {
       after.loss is some(loss) and loss.weight == short and after.release == before.release
     } else {

@@ -7,28 +7,11 @@ import ./form { Form }
 import ./grading { Limits }
 import ./lines { TubCode }
 import ./modes { Notice, Step }
-import ./ticket {
-  Ticket, follows_plant, gets_only_allowance, has_same_losses, has_used_more, keeps_record,
-}
+import ./terms/plant { applies_allowance, applies_limits }
+import ./ticket { Ticket }
 
 pub fn limits_form(limits: Limits) -> Form {
   Form.prefilled([percent(limits.accept), percent(limits.downgrade)])
-}
-
-// Tickets that follow the plant get the new limits. Any other keeps those that it was judged by.
-pub spec fn applies_limits(limits: Limits, book: Book, changed: [Ticket]) -> Bool {
-  get_only_limits(book.tickets.filter(it => follows_plant(it)), changed, limits)
-}
-
-spec fn get_only_limits(due: [Ticket], changed: [Ticket], limits: Limits) -> Bool {
-  changed.size == due.size and every at, after in changed {
-    keeps_record(due[at], after)
-      and after.limits == limits
-      and after.allowance == due[at].allowance
-      and after.lines == due[at].lines
-      and after.heading == due[at].heading
-      and has_same_losses(due[at], after)
-  }
 }
 
 pub fn change_limits(form: Form, current: Int?, book: Book) -> Step {
@@ -76,20 +59,6 @@ fn limit_in(form: Form, box: Size) -> Share {
 }
 
 pub fn allowance_form(allowance: Allowance) -> Form { Form.prefilled([percent(allowance)]) }
-
-// Tickets that follow the plant get the new allowance, unless they have it or have used more.
-pub spec fn applies_allowance(allowance: Allowance, book: Book, changed: [Ticket]) -> Bool {
-  get_only_allowance(book.tickets.filter(it => is_due(it, allowance)), changed, allowance)
-}
-
-spec fn is_due(ticket: Ticket, allowance: Allowance) -> Bool {
-  follows_plant(ticket) and ticket.allowance != allowance and not has_used_more(ticket, allowance)
-}
-
-spec fn get_only_allowance(due: [Ticket], changed: [Ticket], allowance: Allowance) -> Bool {
-  changed.size == due.size
-    and every at, after in changed { gets_only_allowance(due[at], after, allowance) }
-}
 
 pub fn change_allowance(form: Form, current: Int?, book: Book) -> Step {
   claim if succeeds { result.to == :ticket(current) }

@@ -4,6 +4,9 @@ import ./allowance { Allowance, allowed_weight, first_allowance }
 import ./amounts { Weight }
 import ./grading { Grade, Limits, Tally }
 import ./lines { Line, Weighing, dirty_weight, net_of, net_weight, tally_of }
+import ./terms/plant { allowance_due, follows_plant, has_used_more }
+
+part terms/record
 
 // The number of a route or a truck.
 pub type Code = Int where 1 <= it <= 999_999
@@ -244,8 +247,8 @@ pub fn Ticket.correct(edit self, index: Size, replacement: Weighing?) {
 pub fn Ticket.correct_heading(edit self, heading: Heading) {
   spec most = heading.sample + allowed_weight(heading.sample, old @allowance)
   claim succeeds == (not @is_void and net_weight(@lines) <= most)
-  claim if fails { identical(self, old self) } else { gets_heading(old self, self, heading) }
-  claim gets_allowance(old self, self, old @allowance)
+  claim if fails { identical(self, old self) } else { records_heading(old self, self, heading) }
+  claim records_allowance(old self, self, old @allowance)
   claim @limits == old @limits and @is_void == old @is_void
 
   if @is_void { fail Refusal.void }
@@ -257,8 +260,8 @@ pub fn Ticket.bring_back(edit self, heading: Heading, limits: Limits, allowance:
   require @is_void
   spec due = allowance_due(old self, heading, allowance)
   claim succeeds == (net_weight(@lines) <= heading.sample + allowed_weight(heading.sample, due))
-  claim if fails { identical(self, old self) } else { gets_heading(old self, self, heading) }
-  claim if succeeds { not @is_void and gets_allowance(old self, self, due) }
+  claim if fails { identical(self, old self) } else { records_heading(old self, self, heading) }
+  claim if succeeds { not @is_void and records_allowance(old self, self, due) }
   claim @limits == if follows_plant(self) { limits } else { old @limits }
 
   // The void is lifted last, so that no stamp lands on figures that are about to change.
@@ -314,7 +317,7 @@ fn Ticket.is_within(self, allowance: Allowance) -> Bool {
 
 pub fn Ticket.change_allowance(edit self, allowance: Allowance) {
   require not @has_driver_gone() and @is_within(allowance)
-  claim gets_only_allowance(old self, self, allowance)
+  claim changes_only_allowance(old self, self, allowance)
 
   if allowance == @allowance { return }
   @struck_allowances.push(@allowance)
@@ -329,125 +332,6 @@ pub fn Ticket.make_void(edit self) {
   @is_void = true
 }
 
-// All that a ticket has ever said is still on it, in order, whether it stands or is struck through.
-pub spec fn keeps_record(before: Ticket, after: Ticket) -> Bool {
-  (after.number, after.opened, after.is_example)
-      == (before.number, before.opened, before.is_example)
-    and before.withdrawn.is_prefix_of(after.withdrawn)
-    and (before.struck_headings + [before.heading]).is_prefix_of(
-      after.struck_headings + [after.heading]
-    )
-    and (before.struck_limits + [before.limits]).is_prefix_of(after.struck_limits + [after.limits])
-    and (before.struck_allowances + [before.allowance]).is_prefix_of(
-      after.struck_allowances + [after.allowance]
-    )
-    and void_marks(before) <= void_marks(after)
-    and keeps_losses(before, after)
-    and before.lines.size <= after.lines.size
-    and every at, line in before.lines { keeps_versions(line, after.lines[at]) }
-}
-
-spec fn void_marks(ticket: Ticket) -> Int {
-  ticket.struck_voids + if ticket.is_void { 1 } else { 0 }
-}
-
-spec fn keeps_versions(before: Line, after: Line) -> Bool {
-  if before.current is some(was) and after != before {
-    (before.struck + [was]).is_prefix_of(after.struck)
-  } else {
-    before.struck.is_prefix_of(after.struck)
-  }
-}
-
-spec fn keeps_losses(before: Ticket, after: Ticket) -> Bool {
-  if before.loss is some(was) and not has_same_losses(before, after) {
-    (before.struck_losses + [was]).is_prefix_of(after.struck_losses)
-  } else {
-    before.struck_losses.is_prefix_of(after.struck_losses)
-  }
-}
-
-pub spec fn has_same_losses(before: Ticket, after: Ticket) -> Bool {
-  after.loss == before.loss and after.struck_losses == before.struck_losses
-}
-
-// The ticket is open, and any loss that it had is struck through.
-pub spec fn is_reopened(before: Ticket, after: Ticket) -> Bool {
-  was = before.loss else return has_same_losses(before, after)
-  after.loss is none and after.struck_losses == before.struck_losses + [was]
-}
-
-pub spec fn reopens_if(is_reweighed: Bool, before: Ticket, after: Ticket) -> Bool {
-  if is_reweighed { is_reopened(before, after) } else { has_same_losses(before, after) }
-}
-
-// The ticket has this heading, with the old one struck through. A new sample reopens it.
-spec fn gets_heading(before: Ticket, after: Ticket, heading: Heading) -> Bool {
-  after.heading == heading
-    and (heading == before.heading
-      or after.struck_headings == before.struck_headings + [before.heading])
-    and after.lines == before.lines
-    and reopens_if(heading.sample != before.heading.sample, before, after)
-}
-
-// The ticket stands, and its driver has never been released, even on a stamp that's now withdrawn.
-pub spec fn follows_plant(ticket: Ticket) -> Bool {
-  not ticket.is_void
-    and ticket.release is none
-    and every withdrawal in ticket.withdrawn { withdrawal.released_at is none }
-}
-
-// The tubs are over the sample, or were closed out short of it, by more than this share of it.
-pub spec fn has_used_more(ticket: Ticket, allowance: Allowance) -> Bool {
-  over = net_weight(ticket.lines) - ticket.heading.sample
-  used = if ticket.loss is none { over } else { -over }
-  used * 1000 > ticket.heading.sample * allowance
-}
-
-// What a corrected heading is judged by. A void ticket gets the plant's allowance, unless its
-// driver has been released, or it comes back with a sample on which it has already used more.
-pub spec fn allowance_due(ticket: Ticket, heading: Heading, plant: Allowance) -> Allowance {
-  was_released = any withdrawal in ticket.withdrawn { withdrawal.released_at is not none }
-  clashes = heading.sample == ticket.heading.sample and has_used_more(ticket, plant)
-  if not ticket.is_void or was_released or clashes { ticket.allowance } else { plant }
-}
-
-// The ticket has this percentage, and the old one is struck through unless it's the same.
-pub spec fn gets_allowance(before: Ticket, after: Ticket, allowance: Allowance) -> Bool {
-  after.allowance == allowance
-    and if allowance == before.allowance {
-      after.struck_allowances == before.struck_allowances
-    } else {
-      after.struck_allowances == before.struck_allowances + [before.allowance]
-    }
-}
-
-// No line, total or stamp changes with it, and nor does anything else.
-pub spec fn gets_only_allowance(before: Ticket, after: Ticket, allowance: Allowance) -> Bool {
-  gets_allowance(before, after, allowance)
-    and identical(after, Ticket { ..before, allowance, struck_allowances: after.struck_allowances })
-    and after.tally() == before.tally()
-    and after.stamp() == before.stamp()
-}
-
-// A stamp either stays, along with its release, or is listed as withdrawn. It never just vanishes.
-spec fn accounts_for_stamp(before: Ticket, after: Ticket) -> Bool {
-  if before.stamp() is some(grade) and after.stamp() != grade {
-    withdrawal = Withdrawal { grade, released_at: before.release?.at }
-    after.release is none and after.withdrawn == before.withdrawn + [withdrawal]
-  } else {
-    after.release == before.release and after.withdrawn == before.withdrawn
-  }
-}
-
-// Call this just before a change, with the stamp that the ticket will have after it.
-fn Ticket.withdraw_unless(edit self, next_stamp: Grade?) {
-  grade = @stamp() else return
-  if next_stamp == grade { return }
-  @withdrawn.push(Withdrawal { grade, released_at: @release?.at })
-  @release = none
-}
-
 pub fn Ticket.release_driver(edit self, now: Moment) {
   claim succeeds == (old @stamp() is not none and old @release is none)
   claim if fails { identical(self, old self) } else { @release?.grade == @stamp() }
@@ -458,4 +342,12 @@ pub fn Ticket.release_driver(edit self, now: Moment) {
   if @release is not none { fail Refusal.already_released }
   grade = @stamp() else fail Refusal.not_stamped
   @release = Release { grade, at: now }
+}
+
+// Call this just before a change, with the stamp that the ticket will have after it.
+fn Ticket.withdraw_unless(edit self, next_stamp: Grade?) {
+  grade = @stamp() else return
+  if next_stamp == grade { return }
+  @withdrawn.push(Withdrawal { grade, released_at: @release?.at })
+  @release = none
 }
