@@ -3,10 +3,10 @@ import ./amounts { kilos }
 import ./book { Setup, Tub }
 import ./entries { mistake, read_heading, read_weighing }
 import ./form { Form }
-import ./keyed
 import ./lines { Line, Weighing }
 import ./modes { Step, errand, written }
 import ./settings { why_allowance_stays }
+import ./terms/writing { gains_correction }
 import ./ticket { Heading, Ticket }
 
 // No tub or route is numbered 0, so a 0 in the first box stands for "nothing".
@@ -44,10 +44,9 @@ fn latest(line: Line) -> Weighing? {
 
 pub fn correct_line(index: Size, form: Form, before: Ticket, setup: Setup) -> Step {
   claim if succeeds {
-    result.effect is some(:write(after))
-      and keyed.gains_correction(index, form, setup, before, after)
+    result.effect is some(:write(after)) and gains_correction(index, form, setup, before, after)
   } else {
-    keyed.gains_correction(index, form, setup, before, none)
+    gains_correction(index, form, setup, before, none)
   }
 
   var ticket = before

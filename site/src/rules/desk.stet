@@ -6,17 +6,22 @@ import ./commands { Command, command_for }
 import ./corrections { asks_to_strike, heading_form, line_form }
 import ./entries { Mistake, explained, mistake, no_ticket }
 import ./form { Form }
-import ./keyed
 import ./keys { Key, sign_on }
 import ./modes { Effect, Hint, Mode, Notice, Step, errand }
-import ./promises {
-  closes_or_reopens, finishes_entry, guards_correction, has_fresh_line, has_landed, has_stale_draft,
-  keeps_boxes, keeps_half_typed, keeps_typing, loses_only, needs_mending, picks_command,
-  releases_driver, repeated_sign, returns_to_ticket, spares_allowance, spares_book, spares_tubs,
-  stray_sign, tracks_refusal, works_on_line, writes_right_limits,
-}
 import ./settings { allowance_form, limits_form }
 import ./submit { submit }
+import ./terms/reach {
+  returns_to_ticket, spares_allowance, spares_book, spares_tubs, writes_right_limits,
+}
+import ./terms/typing {
+  guards_correction, has_fresh_line, has_landed, has_stale_draft, keeps_boxes, keeps_half_typed,
+  keeps_typing, loses_only, needs_mending, picks_command, repeated_sign, stray_sign, tracks_refusal,
+  works_on_line,
+}
+import ./terms/writing {
+  adds_line, closes_or_reopens, corrects_heading, corrects_line, finishes_entry, is_filled_in,
+  is_finished_correction, opens_ticket, picks_line, releases_driver,
+}
 import ./ticket { Refusal }
 
 // `current` is the number of the ticket that's out, or none for a blank one. `drafts` has the
@@ -106,9 +111,7 @@ pub fn Desk.press(edit self, key: Key, book: Book, now: Moment) -> Outcome {
   }
 
   // An earlier Enter only moves to the next box, and not even that from an empty one.
-  claim if key is :enter
-      and old @mode is :opening | :weighing
-      and not keyed.is_filled_in(old @form) {
+  claim if key is :enter and old @mode is :opening | :weighing and not is_filled_in(old @form) {
     @form.fields == old @form.fields
       and @mode == old @mode
       and @current == old @current
@@ -119,25 +122,25 @@ pub fn Desk.press(edit self, key: Key, book: Book, now: Moment) -> Outcome {
   // The last Enter writes what's in the boxes, unless she has to mend that or it's impossible.
   spec may_enter = key is :enter and not needs_mending(old @form)
   claim if needs_mending(old @form) and finishes_entry(old self, key) { result is :refused }
-  claim if may_enter and old @mode is :weighing and keyed.is_filled_in(old @form) {
-    keyed.adds_line(old self, book, result)
+  claim if may_enter and old @mode is :weighing and is_filled_in(old @form) {
+    adds_line(old self, book, result)
   }
 
-  claim if may_enter and old @mode is :opening and keyed.is_filled_in(old @form) {
-    keyed.opens_ticket(old self, book, result)
+  claim if may_enter and old @mode is :opening and is_filled_in(old @form) {
+    opens_ticket(old self, book, result)
   }
 
-  claim if may_enter and keyed.is_finished_correction(old @form) {
+  claim if may_enter and is_finished_correction(old @form) {
     match old @mode {
-      :correcting_line(index) => keyed.corrects_line(index, old self, book, result)
-      :correcting_heading => keyed.corrects_heading(old self, book, result)
+      :correcting_line(index) => corrects_line(index, old self, book, result)
+      :correcting_heading => corrects_heading(old self, book, result)
       else => true
     }
   }
 
   // Any line can be picked for correcting, and it's the one that she numbered.
-  claim if may_enter and old @mode is :picking_line and keyed.is_filled_in(old @form) {
-    keyed.picks_line(old self, book, self)
+  claim if may_enter and old @mode is :picking_line and is_filled_in(old @form) {
+    picks_line(old self, book, self)
   }
 
   // A line that's showing has no copy put aside, so once it's written it can't go in again.
@@ -212,16 +215,14 @@ pub fn Desk.shows_typing(self) -> Bool {
 
 fn Desk.enter(edit self, book: Book, now: Moment) -> Outcome {
   // These repeat the hardest of press's claims, whose proof is too long to find in one piece.
-  claim if not needs_mending(old @form)
-      and old @mode is :weighing
-      and keyed.is_filled_in(old @form) {
-    keyed.adds_line(old self, book, result)
+  claim if not needs_mending(old @form) and old @mode is :weighing and is_filled_in(old @form) {
+    adds_line(old self, book, result)
   }
 
-  claim if not needs_mending(old @form) and keyed.is_finished_correction(old @form) {
+  claim if not needs_mending(old @form) and is_finished_correction(old @form) {
     match old @mode {
-      :correcting_line(index) => keyed.corrects_line(index, old self, book, result)
-      :correcting_heading => keyed.corrects_heading(old self, book, result)
+      :correcting_line(index) => corrects_line(index, old self, book, result)
+      :correcting_heading => corrects_heading(old self, book, result)
       else => true
     }
   }

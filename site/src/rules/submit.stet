@@ -5,11 +5,11 @@ import ./corrections
 import ./desk { Desk }
 import ./entries { mistake, read_heading, read_weighing, ticket_out }
 import ./form { Form }
-import ./keyed
 import ./lines { Weighing }
 import ./modes { Mode, Step, errand, written }
-import ./promises { spares_allowance, spares_book, spares_tubs, writes_right_limits }
 import ./settings
+import ./terms/reach { spares_allowance, spares_book, spares_tubs, writes_right_limits }
+import ./terms/writing { gains_line }
 import ./ticket { Ticket }
 
 pub fn submit(mode: Mode, form: Form, current: Int?, book: Book, now: Moment) -> Step {
@@ -54,9 +54,9 @@ fn open_ticket(form: Form, book: Book, now: Moment) -> Step {
 
 fn add_line(form: Form, before: Ticket, book: Book) -> Step {
   claim if succeeds {
-    result.effect is some(:write(after)) and keyed.gains_line(form, book, before, after)
+    result.effect is some(:write(after)) and gains_line(form, book, before, after)
   } else {
-    keyed.gains_line(form, book, before, none)
+    gains_line(form, book, before, none)
   }
 
   weighing = read_weighing(form, book.setup)

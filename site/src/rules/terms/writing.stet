@@ -1,16 +1,18 @@
-// What the boxes say, and so what an Enter has to write. These are the terms of the desk's claims.
-// They call none of the code that reads the boxes, so a slip there can't change them too.
-import ./allowance { Allowance, allowed_weight }
-import ./amounts { weight_meant }
-import ./book { Book, Setup, Tub }
-import ./desk { Desk, Outcome }
-import ./form { Form }
-import ./lines { Line, Weighing, net_weight }
-import ./materials { Material }
-import ./terms/plant { allowance_due }
-import ./ticket {
-  Code, Heading, Ticket, has_same_losses, is_judged_alike, records_allowance, reopens_if,
+// Terms for what a finished entry, /1 or /9 has to write on the ticket that's out, and when it's
+// refused. They call none of the code that reads the boxes, so a slip there can't change them too.
+import ../allowance { Allowance, allowed_weight }
+import ../amounts { weight_meant }
+import ../book { Book, Setup, Tub }
+import ../desk { Desk, Outcome }
+import ../form { Form }
+import ../keys { Key }
+import ../lines { Line, Weighing, net_weight }
+import ../materials { Material }
+import ../ticket {
+  Code, Heading, Ticket, has_same_losses, is_judged_alike, is_reopened, records_allowance,
+  reopens_if,
 }
+import ./plant { allowance_due }
 
 // The cursor is in the last box, and that has something in it.
 pub spec fn is_filled_in(form: Form) -> Bool {
@@ -19,6 +21,14 @@ pub spec fn is_filled_in(form: Form) -> Bool {
 
 // An Enter would end this correction, as it does at once after a 0 in the first box.
 pub spec fn is_finished_correction(form: Form) -> Bool { is_filled_in(form) or strikes(form) }
+
+pub spec fn finishes_entry(desk: Desk, key: Key) -> Bool {
+  key is :enter and match desk.mode {
+    :opening | :weighing => is_filled_in(desk.form)
+    :correcting_line(_) | :correcting_heading => is_finished_correction(desk.form)
+    else => false
+  }
+}
 
 spec fn strikes(form: Form) -> Bool { form.at == 0 and form.fields[0].text == "0" }
 
@@ -157,6 +167,45 @@ pub spec fn opens_ticket(desk: Desk, book: Book, outcome: Outcome) -> Bool {
     and not (opened.is_void or opened.is_example)
     and not book.unreadable.has(opened.number)
     and every other in book.tickets { other.number < opened.number }
+}
+
+// The driver goes on the stamp that the ticket has, and its figures stay as they are.
+pub spec fn releases_driver(desk: Desk, book: Book, outcome: Outcome) -> Bool {
+  before = book.ticket(desk.current) else return outcome is :refused
+  grade = before.stamp() else return outcome is :refused
+  if before.release is not none or desk.mode is :correcting_line(_) | :correcting_heading {
+    return outcome is :refused
+  }
+
+  :done(some(:write(after))) = outcome else return false
+  after.number == desk.current
+    and after.release?.grade == grade
+    and after.lines == before.lines
+    and has_same_losses(before, after)
+    and is_judged_alike(before, after)
+}
+
+// A closed ticket is reopened. An open one loses just what its tubs are short by, if that's
+// allowed.
+pub spec fn closes_or_reopens(desk: Desk, book: Book, outcome: Outcome) -> Bool {
+  before = book.ticket(desk.current) else return outcome is :refused
+  short = before.heading.sample - net_weight(before.lines)
+  is_allowed = 0 < short and short * 1000 <= before.heading.sample * before.allowance
+  if before.is_void
+      or desk.mode is :correcting_line(_) | :correcting_heading
+      or (before.loss is none and not is_allowed) {
+    return outcome is :refused
+  }
+
+  :done(some(:write(after))) = outcome else return false
+  after.number == desk.current
+    and after.lines == before.lines
+    and is_judged_alike(before, after)
+    and if before.loss is none {
+      after.loss is some(loss) and loss.weight == short and after.release == before.release
+    } else {
+      is_reopened(before, after)
+    }
 }
 
 spec fn is_too_far_over(total: Int, heading: Heading, allowance: Allowance) -> Bool {

@@ -1,13 +1,9 @@
-// The terms of the desk's claims. They're worded from the brief, apart from the code that they
-// judge, and none of this is built into the page.
-import ./book { Book, Setup, Tub }
-import ./desk { Desk, Outcome }
-import ./form { Form, Standing }
-import ./keyed
-import ./keys { Key }
-import ./lines { net_weight }
-import ./terms/plant { applies_allowance, applies_limits, follows_plant }
-import ./ticket { Ticket, has_same_losses, is_judged_alike, is_reopened, keeps_record }
+// Terms for what a key does to her typing: where it lands, when an entry has to be mended, and what
+// becomes of a half-typed line.
+import ../book { Book }
+import ../desk { Desk, Outcome }
+import ../form { Form, Standing }
+import ../keys { Key }
 
 pub spec fn picks_command(desk: Desk, key: Key, book: Book) -> Bool {
   desk.is_menu_open
@@ -161,106 +157,4 @@ pub spec fn works_on_line(desk: Desk, key: Key, book: Book, number: Int?) -> Boo
     :enter | :previous | :next => is_showing
     :correct | :park | :menu => is_showing and sign_amid_typing(desk, key) is not none
   }
-}
-
-// What's saved drops nothing from a ticket's record, and only new limits or a new allowance reach
-// one that isn't out.
-pub spec fn spares_book(desk: Desk, book: Book, outcome: Outcome) -> Bool {
-  :done(some(effect)) = outcome else return true
-  match effect {
-    :write(after) => if book.ticket(after.number) is some(before) {
-      after.number == desk.current and keeps_record(before, after)
-    } else {
-      desk.mode is :opening and not book.unreadable.has(after.number)
-    }
-    :set_up(setup, changed) => applies_limits(setup.limits, book, changed)
-      or (setup.limits == book.setup.limits and changed.is_empty())
-      or (setup.limits == book.setup.limits and sets_allowance(desk, book, setup, changed))
-    :remove_examples => desk.mode is :removing_examples
-    :print => true
-  }
-}
-
-// A ticket that starts to follow the plant gets its limits. Any other keeps the ones that it has.
-pub spec fn writes_right_limits(book: Book, outcome: Outcome) -> Bool {
-  :done(some(:write(after))) = outcome else return true
-  before = book.ticket(after.number) else return after.limits == book.setup.limits
-  has_started = follows_plant(after) and not follows_plant(before)
-  after.limits == if has_started { book.setup.limits } else { before.limits }
-}
-
-// No tub is added, dropped or reweighed, except the one whose code she has keyed on the list of
-// tubs.
-pub spec fn spares_tubs(desk: Desk, book: Book, outcome: Outcome) -> Bool {
-  :done(some(:set_up(setup, _))) = outcome else return true
-  if setup.tubs == book.setup.tubs { return true }
-  desk.mode is :setting_tubs and every tub: Tub {
-    desk.form.fields[0].text.parse_digits(10) == Int(tub.code)
-      or setup.tubs.has(tub) == book.setup.tubs.has(tub)
-  }
-}
-
-// The plant's allowance changes only in its own box, and then reaches the tickets that follow it.
-pub spec fn spares_allowance(desk: Desk, book: Book, outcome: Outcome) -> Bool {
-  :done(some(:set_up(setup, changed))) = outcome else return true
-  setup.allowance == book.setup.allowance or sets_allowance(desk, book, setup, changed)
-}
-
-spec fn sets_allowance(desk: Desk, book: Book, setup: Setup, changed: [Ticket]) -> Bool {
-  desk.mode is :setting_allowance and applies_allowance(setup.allowance, book, changed)
-}
-
-// After a save, her next keys go to a line or a new ticket, so they can't be taken for more of the
-// same. A setting leaves her on the ticket that she had out.
-pub spec fn returns_to_ticket(before: Desk, outcome: Outcome, after: Desk) -> Bool {
-  :done(some(effect)) = outcome else return true
-  after.mode is :opening | :weighing
-    and after.current == if effect is :write(ticket) { some(ticket.number) } else { before.current }
-}
-
-pub spec fn finishes_entry(desk: Desk, key: Key) -> Bool {
-  key is :enter and match desk.mode {
-    :opening | :weighing => keyed.is_filled_in(desk.form)
-    :correcting_line(_) | :correcting_heading => keyed.is_finished_correction(desk.form)
-    else => false
-  }
-}
-
-// The driver goes on the stamp that the ticket has, and its figures stay as they are.
-pub spec fn releases_driver(desk: Desk, book: Book, outcome: Outcome) -> Bool {
-  before = book.ticket(desk.current) else return outcome is :refused
-  grade = before.stamp() else return outcome is :refused
-  if before.release is not none or desk.mode is :correcting_line(_) | :correcting_heading {
-    return outcome is :refused
-  }
-
-  :done(some(:write(after))) = outcome else return false
-  after.number == desk.current
-    and after.release?.grade == grade
-    and after.lines == before.lines
-    and has_same_losses(before, after)
-    and is_judged_alike(before, after)
-}
-
-// A closed ticket is reopened. An open one loses just what its tubs are short by, if that's
-// allowed.
-pub spec fn closes_or_reopens(desk: Desk, book: Book, outcome: Outcome) -> Bool {
-  before = book.ticket(desk.current) else return outcome is :refused
-  short = before.heading.sample - net_weight(before.lines)
-  is_allowed = 0 < short and short * 1000 <= before.heading.sample * before.allowance
-  if before.is_void
-      or desk.mode is :correcting_line(_) | :correcting_heading
-      or (before.loss is none and not is_allowed) {
-    return outcome is :refused
-  }
-
-  :done(some(:write(after))) = outcome else return false
-  after.number == desk.current
-    and after.lines == before.lines
-    and is_judged_alike(before, after)
-    and if before.loss is none {
-      after.loss is some(loss) and loss.weight == short and after.release == before.release
-    } else {
-      is_reopened(before, after)
-    }
 }
