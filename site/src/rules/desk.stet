@@ -4,7 +4,7 @@ import json { Json }
 import ./book { Book }
 import ./commands { Command, command_for }
 import ./corrections { asks_to_strike, heading_form, line_form }
-import ./entries { Mistake, explained, mistake, no_ticket }
+import ./entries { Mistake, explained, no_ticket }
 import ./form { Form }
 import ./keys { Key, sign_on }
 import ./modes { Effect, Hint, Mode, Notice, Step, errand }
@@ -249,16 +249,18 @@ fn Desk.enter(edit self, book: Book, now: Moment) -> Outcome {
     return :typed
   }
 
-  if @form.standing is :added_to { return @decline("You've typed on top of a refused entry.") }
+  if @form.standing is :added_to { return @refuse("You've typed on top of a refused entry.") }
   if @form.fields.find_where(field => field.sign() is not none) is some(box) {
-    return @refuse(mistake(box, no_signs))
+    return @refuse(no_signs, wrong_box: box)
   }
 
   step = submit(@mode, @form, @current, book, now) catch problem {
-    return @refuse(match problem {
-      Mistake(found) => found
+    found = match problem {
+      Mistake(it) => it
       Refusal(refusal) => explained(refusal)
-    })
+    }
+
+    return @refuse(found.reason, hint: found.hint, wrong_box: found.box)
   }
 
   @follow(step)
@@ -282,7 +284,7 @@ pub fn Desk.run(edit self, command: Command, book: Book, now: Moment) -> Outcome
 
   @is_menu_open = false
   step = command.step(@current, book, now) catch problem {
-    return @decline(match problem {
+    return @refuse(match problem {
       Mistake(found) => found.reason
       Refusal(refusal) => explained(refusal).reason
     })
@@ -296,7 +298,7 @@ fn Desk.toggle_correction(edit self, book: Book) -> Outcome {
     return @follow(Step { to: :ticket(@current) })
   }
 
-  ticket = book.ticket(@current) else return @decline(no_ticket.reason)
+  ticket = book.ticket(@current) else return @refuse(no_ticket.reason)
   @leave_for(errand(:picking_line, form: Form.prefilled(["{ticket.lines.size}"])))
 }
 
@@ -320,20 +322,24 @@ fn Desk.leave_for(edit self, step: Step) -> Outcome {
     @drafts.get(old @current) == old @form or (@current == old @current and @form == old @form)
   }
 
-  if @mode.is_correction() { return @decline("", hint: :finish_correction) }
+  if @mode.is_correction() { return @refuse(hint: :finish_correction) }
   if @mode.is_main_work() and not @form.is_blank() { @drafts[@current] = @form }
   @follow(step)
 }
 
-fn Desk.refuse(edit self, found: Mistake) -> Outcome {
-  @form.go_to(found.box)
-  if @mode.saves_boxes() { @form.standing = :refused }
-  @decline(found.reason, hint: found.hint)
-}
+// Only an Enter that finds fault with the entry has a `wrong_box`, which gets the cursor.
+fn Desk.refuse(
+  edit self,
+  reason: Text? = none,
+  hint: Hint? = none,
+  wrong_box: Size? = none,
+) -> Outcome {
+  if wrong_box is some(box) { @form.go_to(box) }
 
-fn Desk.decline(edit self, reason: Str, hint: Hint? = none) -> Outcome {
-  // If she thinks that she has left a correction, her next keys will land in its boxes.
-  if @mode.is_correction() and @form.standing is :untried { @form.standing = :refused }
+  // If she misses the buzz, she thinks that she has saved this entry, or left this correction, and
+  // her next keys land in its boxes.
+  may_type_on = @mode.is_correction() or (wrong_box is not none and @mode.saves_boxes())
+  if may_type_on and @form.standing is :untried { @form.standing = :refused }
   @notice = Notice { tone: :refused, text: reason, hint }
   :refused
 }

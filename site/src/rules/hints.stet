@@ -33,8 +33,8 @@ pub fn hint_text(hint: Hint, desk: Desk) -> Text {
 pub fn notice_text(notice: Notice, desk: Desk, book: Book) -> Text {
   advice = mending_advice(desk)
     else closing_offer(desk, book)
-    else hint_text(notice.hint else return notice.text, desk)
-  "{notice.text} {advice}".trim()
+    else notice.hint.map(hint => hint_text(hint, desk))
+  [notice.text, advice].filter_map(part => part).join(" ")
 }
 
 // A line that has just been refused may be a real tub, so she isn't invited to write that off.

@@ -43,7 +43,8 @@ pub type Tone = done | stamped | withdrawn | refused
 // What a notice goes on to suggest. hints.stet words it, for the keys that would do it just then.
 pub type Hint = release | next_truck | finish_correction | reopen
 
-pub data Notice { tone: Tone, text: Text, hint: Hint? = none }
+// There's no `text` when the hint says all that she needs.
+pub data Notice { tone: Tone, text: Text?, hint: Hint? = none }
 
 pub Mode is Json
 
@@ -62,20 +63,24 @@ pub fn errand(mode: Mode, form: Form = Form.blank(1)) -> Step { Step { to: :erra
 
 // Saves a changed ticket, and says so if the change has moved its stamp.
 pub fn written(before: Ticket, after: Ticket, report: Str, hint: Hint? = none) -> Step {
-  var notice = Notice { tone: :done, text: report, hint }
+  var tone = Tone.done, text: Text = report, next = hint
   if before.stamp() != after.stamp() {
     if before.stamp() is some(grade) {
-      notice.text.add(" The {grade.name} stamp is withdrawn.")
-      if before.release is not none { notice.text.add(" The driver was already released on it.") }
+      text.add(" The {grade.name} stamp is withdrawn.")
+      if before.release is not none { text.add(" The driver was already released on it.") }
     }
 
     if after.stamp() is some(grade) {
-      notice.text.add(" The load is {grade.past}.")
-      notice.hint = :release
+      text.add(" The load is {grade.past}.")
+      next = :release
     }
 
-    notice.tone = if before.stamp() is none { :stamped } else { :withdrawn }
+    tone = if before.stamp() is none { :stamped } else { :withdrawn }
   }
 
-  Step { to: :ticket(after.number), effect: :write(after), notice }
+  Step {
+    to: :ticket(after.number),
+    effect: :write(after),
+    notice: Notice { tone, text, hint: next },
+  }
 }

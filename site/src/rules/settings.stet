@@ -6,7 +6,7 @@ import ./entries { mistake, weight_in }
 import ./form { Form }
 import ./grading { Limits }
 import ./lines { TubCode }
-import ./modes { Notice, Step }
+import ./modes { Notice, Step, Tone }
 import ./terms/plant { applies_allowance, applies_limits }
 import ./ticket { Ticket }
 
@@ -27,30 +27,30 @@ pub fn change_limits(form: Form, current: Int?, book: Book) -> Step {
 
   limits = Limits { accept, downgrade }
 
-  var notice = Notice {
-    tone: :done,
-    text: "The limits are {percent(accept)}% and {percent(downgrade)}%.",
-  }
-
-  var changed = List<Ticket>()
+  var changed = List<Ticket>(), tone = Tone.done
+  var text = "The limits are {percent(accept)}% and {percent(downgrade)}%."
   for before in book.tickets {
     if before.uptake(book.setup.allowance) is :neither { continue }
     var ticket = before
     ticket.change_limits(limits)
     if ticket.withdrawn != before.withdrawn {
-      notice.tone = :withdrawn
-      notice.text.add(" Ticket {ticket.number}'s stamp is withdrawn.")
+      tone = :withdrawn
+      text.add(" Ticket {ticket.number}'s stamp is withdrawn.")
     }
 
     if ticket.stamp() is some(grade) and before.stamp() != grade {
-      if notice.tone is :done { notice.tone = :stamped }
-      notice.text.add(" Ticket {ticket.number}'s load is {grade.past}.")
+      if tone is :done { tone = :stamped }
+      text.add(" Ticket {ticket.number}'s load is {grade.past}.")
     }
 
     changed.push(ticket)
   }
 
-  Step { to: :ticket(current), effect: :set_up(Setup { ..book.setup, limits }, changed), notice }
+  Step {
+    to: :ticket(current),
+    effect: :set_up(Setup { ..book.setup, limits }, changed),
+    notice: Notice { tone, text },
+  }
 }
 
 fn limit_in(form: Form, box: Size) -> Share {

@@ -74,8 +74,8 @@ pub spec fn guards_correction(before: Desk, outcome: Outcome, after: Desk) -> Bo
   after.form.standing == if before.form.standing is :added_to { :added_to } else { :refused }
 }
 
-// While an entry stays out, only a refusal, a digit or a real erasure changes its standing. Outside
-// a correction, only Enter's refusal does.
+// While an entry stays out, only a digit, a real erasure or Enter's refusal changes its standing. A
+// refusal during a correction is left to guards_correction.
 pub spec fn tracks_refusal(before: Desk, key: Key, outcome: Outcome, after: Desk) -> Bool {
   (was, now) = (standing_at_cursor(before), after.form.standing)
   if key is :character(_) and outcome is :typed {
@@ -85,11 +85,12 @@ pub spec fn tracks_refusal(before: Desk, key: Key, outcome: Outcome, after: Desk
   is_cleared = key is :cancel and not before.is_menu_open
   has_left = is_cleared or outcome is :done(_) or after.mode != before.mode
   if has_left or not before.mode.has_boxes() { return true }
+  if outcome is :refused and before.mode is :correcting_line(_) | :correcting_heading {
+    return true
+  }
 
   only_picks = before.mode is :picking_line | :parking | :comparing(_) | :browsing(_)
-  is_correcting = before.mode is :correcting_line(_) | :correcting_heading
   match key {
-    _ if outcome is :refused and is_correcting => guards_correction(before, outcome, after)
     :enter if outcome is :refused and was is :untried and not only_picks => now is :refused
     :erase if not before.is_menu_open and not before.form.fields[before.form.at].text.is_empty() =>
       now is :untried
