@@ -1,6 +1,7 @@
 // The boxes that she types into. The cursor is a number here, and not the browser's focus, so the
 // next key goes to the right box even if the screen hasn't caught up.
 import json { Json }
+import ./keys { Sign }
 
 // A box is prefilled if the page wrote its text and she hasn't touched it. `covered` keeps that
 // text while only signs have been typed over it, since she may yet take them back.
@@ -13,10 +14,7 @@ pub fn Field.typed(self) -> Str {
 }
 
 // A sign that has landed in this box, if any has.
-pub fn Field.sign(self) -> Char? {
-  signs: [u8; 3] = ['/', '*', '+']
-  Char(try signs.first_where(sign => @text.has(sign)))
-}
+pub fn Field.sign(self) -> Char? { Sign.all.first_where(sign => @text.has(u8(sign.mark)))?.mark }
 
 // Whether Enter has refused the entry since she last erased, and if so, whether she has typed on.
 // She may have missed the buzz, and then what she added was meant for her next entry. During a

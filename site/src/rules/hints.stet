@@ -2,7 +2,7 @@
 // while she types, so these are worked out afresh from the desk after every key.
 import ./book { Book }
 import ./desk { Desk }
-import ./keys { Key, sign_on }
+import ./keys { Key, Sign, sign_on }
 import ./modes { Hint, Notice }
 
 // Whether one press of this key would only land in the box.
@@ -48,10 +48,8 @@ pub fn closing_offer(desk: Desk, book: Book) -> Text? {
 // What she has to do before Enter will take the entry, if anything.
 pub fn mending_advice(desk: Desk) -> Text? {
   if not desk.shows_typing() { return none }
-  for sign in "/*+".chars {
-    if desk.form.ends_in(sign) {
-      return "Erase the {sign}, or press it again if you meant it."
-    }
+  if Sign.all.first_where(it => desk.form.ends_in(it.mark)) is some(last) {
+    return "Erase the {last.mark}, or press it again if you meant it."
   }
 
   if desk.form.standing is :added_to { return "Erase first, or press Esc to drop the entry." }

@@ -12,16 +12,13 @@ pub fn key_for(name: Str, code: Str) -> Key? {
     if text.size == 1 and text[0].is_digit() { return :character(Char(text[0])) }
   }
 
-  named_key(name)
+  Sign.all.first_where(sign => "{sign.mark}" == name)?.key else named_key(name)
 }
 
 table named_key(name: Str) -> Key? {
   "." or ","         => :character('.')
   "Enter"            => :enter
   "-" or "Backspace" => :erase
-  "*"                => :correct
-  "+"                => :park
-  "/"                => :menu
   "ArrowLeft"        => :previous
   "ArrowRight"       => :next
   "Escape"           => :cancel
@@ -29,12 +26,13 @@ table named_key(name: Str) -> Key? {
 }
 
 // The keys that turn away from the boxes, by the signs that they have on them.
-pub table sign_on(key: Key) -> Char? {
-  :menu    => '/'
-  :correct => '*'
-  :park    => '+'
-  else     => none
+pub table Sign | mark: Char | key: Key {
+  slash        | '/'        | :menu
+  star         | '*'        | :correct
+  plus         | '+'        | :park
 }
+
+pub fn sign_on(key: Key) -> Char? { Sign.all.first_where(sign => sign.key == key)?.mark }
 
 test "the pad's digits work with Num Lock on or off" {
   expect key_for("4", "Numpad4") == :character('4')
