@@ -1,14 +1,11 @@
 // Which contaminants a ticket has turned up.
 import ./amounts { Share, Weight, share_of }
-import ./lines { Line, left_after }
+import ./grading { Tally }
+import ./lines { Line, count_line, left_after }
 import ./materials { Material }
 import ./ticket { Ticket }
 
 pub data Finding { key material: Material, weight: Weight }
-
-fn part_in(line: Line, material: Material) -> Weight {
-  if line.current?.material == material { line.net() } else { 0 }
-}
 
 spec fn weighed_as(material: Material, line: Line) -> Int {
   weighing = line.current else return 0
@@ -28,14 +25,14 @@ pub fn weight_found(ticket: Ticket, material: Material) -> Weight {
   claim never panics
 
   sample = ticket.heading.sample
-  var total = 0, left = Int(sample)
+  var total = 0, tally = Tally.untouched(sample)
   for at, line in ticket.lines {
-    invariant left == left_after(sample, ticket.lines[..at])
-    invariant 0 <= total <= sample - left
+    invariant tally.unsorted == left_after(sample, ticket.lines[..at])
+    invariant 0 <= total <= sample - tally.unsorted
       and total == counted_as(material, sample, ticket.lines[..at])
 
-    total += min(part_in(line, material), left)
-    left -= min(line.net(), left)
+    counted = count_line(edit tally, line)
+    if line.current?.material == material { total += counted }
   }
 
   total

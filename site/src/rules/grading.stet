@@ -23,6 +23,10 @@ pub fn Limits.grade(self, share: Share) -> Grade {
 pub data Tally { sample: Weight, clean: Weight, dirty: Weight, lost: Weight = 0, unsorted: Weight }
   where sample > 0 and clean + dirty + lost + unsorted == sample
 
+pub fn Tally.untouched(sample: Weight) -> Tally {
+  Tally { sample, clean: 0, dirty: 0, unsorted: sample }
+}
+
 // The contamination if all that's unsorted proves clean.
 pub fn Tally.best(self) -> Share {
   claim (result - 1) * @sample < @dirty * 1000 <= result * @sample

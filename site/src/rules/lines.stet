@@ -68,6 +68,14 @@ pub spec fn dirty_weight(sample: Weight, lines: [Line]) -> Int {
   dirty_weight(sample, earlier) + min(last.dirt(), left_after(sample, earlier))
 }
 
+// The tally is that of just these lines, with nothing written off as lost.
+pub spec fn is_tally_of(sample: Weight, lines: [Line], tally: Tally) -> Bool {
+  tally.sample == sample
+    and tally.dirty == dirty_weight(sample, lines)
+    and tally.clean + tally.dirty == min(net_weight(lines), sample)
+    and tally.lost == 0
+}
+
 // The lines count in order, until the sample is used up. If it's closed out, what they leave is
 // lost.
 pub fn tally_of(sample: Weight, lines: [Line], is_closed: Bool = false) -> Tally {
@@ -77,15 +85,26 @@ pub fn tally_of(sample: Weight, lines: [Line], is_closed: Bool = false) -> Tally
   claim if is_closed { result.unsorted == 0 } else { result.lost == 0 }
   claim never panics
 
-  var dirty = 0, left = Int(sample)
+  var tally = Tally.untouched(sample)
   for at, line in lines {
-    invariant left == left_after(sample, lines[..at])
-    invariant 0 <= dirty <= sample - left and dirty == dirty_weight(sample, lines[..at])
+    invariant is_tally_of(sample, lines[..at], tally)
 
-    dirty += min(line.dirt(), left)
-    left -= min(line.net(), left)
+    _ = count_line(edit tally, line)
   }
 
-  lost = if is_closed { left } else { 0 }
-  Tally { sample, clean: sample - dirty - left, dirty, lost, unsorted: left - lost }
+  if is_closed { (tally.lost, tally.unsorted) = (tally.unsorted, 0) }
+  tally
+}
+
+// Only this works out what a line counts for, which is its net weight, up to what's still unsorted.
+// It moves that much out of the pile, and returns it.
+pub fn count_line(edit tally: Tally, line: Line) -> Weight {
+  counted = min(line.net(), tally.unsorted)
+  if line.dirt() > 0 {
+    (tally.dirty, tally.unsorted) = (tally.dirty + counted, tally.unsorted - counted)
+  } else {
+    (tally.clean, tally.unsorted) = (tally.clean + counted, tally.unsorted - counted)
+  }
+
+  counted
 }

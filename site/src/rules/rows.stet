@@ -2,8 +2,8 @@
 // one for each loss.
 import fields
 import ./amounts { Share, kilos }
-import ./lines { Line, Weighing, left_after }
-import ./ticket { Loss, Ticket }
+import ./lines { Line, Weighing }
+import ./ticket { Count, Loss, Ticket }
 
 // `best` and `worst` are the range as it stood after this line. A struck row has none.
 // `counted` is what a standing line counts for, if that's less than its net weight. A loss has no
@@ -72,18 +72,18 @@ fn line_rows(ticket: Ticket) -> List<LineRow> {
   claim result.size
     == ticket.lines.sum(line => line.struck.size + if line.current is none { 0 } else { 1 })
 
-  var rows = List<LineRow>(), pile = ticket.heading.sample
+  counts = ticket.counts()
+  var rows = List<LineRow>()
   for at, line in ticket.lines {
     for version, weighing in line.struck {
       rows.push(LineRow { ..row_for(at + 1, version, weighing), is_struck: true })
     }
 
     weighing = line.current else continue
-    so_far = ticket.tally_after(at + 1)
+    Count { part, so_far } = counts[at]
     row = row_for(at + 1, line.struck.size, weighing)
-    counted = if weighing.net() > pile { some(kilos(pile)) } else { none }
+    counted = part.map(weight => kilos(weight))
     rows.push(LineRow { ..row, counted, best: so_far.best(), worst: so_far.worst() })
-    pile = so_far.unsorted
   }
 
   rows

@@ -62,10 +62,10 @@ fn add_line(form: Form, before: Ticket, book: Book) -> Step {
   weighing = read_weighing(form, book.setup)
   var ticket = before
   ticket.add(weighing)
-  written(before, ticket, line_report(ticket.lines.size, weighing, before.tally().unsorted))
+  written(before, ticket, line_report(ticket.lines.size, weighing, ticket.counts().last()?.part))
 }
 
-fn line_report(number: Int, weighing: Weighing, pile: Weight) -> Text {
+fn line_report(number: Int, weighing: Weighing, part: Weight?) -> Text {
   report = "Line {number}: {weighing.material.label}, {kilos(weighing.net())} kg net"
-  if weighing.net() > pile { "{report}, which counts for {kilos(pile)} kg." } else { "{report}." }
+  if part is some(weight) { "{report}, which counts for {kilos(weight)} kg." } else { "{report}." }
 }

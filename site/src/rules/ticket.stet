@@ -3,7 +3,9 @@ import json { Json }
 import ./allowance { Allowance, allowed_weight, first_allowance }
 import ./amounts { Weight }
 import ./grading { Grade, Limits, Tally }
-import ./lines { Line, Weighing, dirty_weight, net_of, net_weight, tally_of }
+import ./lines {
+  Line, Weighing, count_line, dirty_weight, is_tally_of, left_after, net_of, net_weight, tally_of,
+}
 import ./terms/plant { allowance_due, follows_plant, has_used_more }
 
 part terms/record
@@ -103,14 +105,28 @@ pub fn Ticket.tally(self) -> Tally {
   tally_of(@heading.sample, @lines, is_closed: @is_closed())
 }
 
-// The tally of just the first `count` lines.
-pub fn Ticket.tally_after(self, count: Size) -> Tally {
-  require count <= @lines.size
-  claim result.sample == @heading.sample
-    and result.dirty == dirty_weight(@heading.sample, @lines[..count])
-  claim result.clean + result.dirty == min(net_weight(@lines[..count]), @heading.sample)
+// `part` is what a line counts for, if that's less than its net weight. `so_far` is the tally of
+// that line and the ones before it.
+pub data Count { part: Weight?, so_far: Tally }
 
-  tally_of(@heading.sample, @lines[..count])
+// There's one for each line.
+pub fn Ticket.counts(self) -> List<Count> {
+  claim result.size == @lines.size
+  claim every at, count in result {
+    left = left_after(@heading.sample, @lines[..at])
+    is_tally_of(@heading.sample, @lines[..at + 1], count.so_far)
+      and if @lines[at].net() > left { count.part == left } else { count.part is none }
+  }
+
+  var tally = Tally.untouched(@heading.sample), counts = List<Count>()
+  for at, line in @lines {
+    invariant is_tally_of(@heading.sample, @lines[..at], tally)
+
+    counted = count_line(edit tally, line)
+    counts.push(Count { part: if counted < line.net() { counted } else { none }, so_far: tally })
+  }
+
+  counts
 }
 
 // The part of the lines' net weight that counts for nothing.
