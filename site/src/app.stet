@@ -18,6 +18,9 @@ claim never uses cabinet.file except [station.carry_out, cabinet.add_examples_if
 claim never uses cabinet.set_up except [station.carry_out]
 claim never uses cabinet.remove_examples except [station.carry_out]
 
+// Nor does any go round the one function that knows when saving has stopped.
+claim never uses cabinet.save except [cabinet.keep]
+
 // Where her typing goes now, and where it went when the latest key was pushed down.
 live place = (station.current, station.desk.mode, station.desk.is_menu_open)
 var place_of_press: (Int?, Mode, Bool)? = none

@@ -1,5 +1,4 @@
 // This tab's desk. The rules decide what a key does, and this carries it out.
-import storage
 import ./cabinet
 import ./rules/commands { Command }
 import ./rules/desk { Desk, Outcome }
@@ -15,8 +14,6 @@ pub var key_count = 0
 // Keys that came while the tickets were still being read.
 var early_keys: List<Key> = []
 
-live desk_before_reload = storage.slot("desk", Desk {}, area: :tab)
-
 pub live current = @desk.current
 pub live ticket = cabinet.book.ticket(@current)
 
@@ -24,7 +21,7 @@ task sit_down {
   run while not cabinet.is_loading
 
   cabinet.add_examples_if_new()
-  @desk = @desk_before_reload.found else Desk.at_newest(cabinet.book)
+  @desk = cabinet.desk_before_reload else Desk.at_newest(cabinet.book)
   @desk.catch_up(cabinet.book)
   @is_ready = true
   for key in replace(edit @early_keys, []) { replay(key) }
@@ -67,7 +64,7 @@ pub fn go_to_box(at: Int) { @desk.form.go_to(at) }
 
 fn conclude(outcome: Outcome) {
   if outcome is :done(some(effect)) { carry_out(effect) }
-  if cabinet.is_saving { @desk_before_reload.set(@desk) }
+  cabinet.remember(@desk)
   if outcome is not :typed and cabinet.book.setup.has_sound and @desk.notice is some(notice) {
     sound.play(notice.tone)
   }
