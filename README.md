@@ -135,8 +135,8 @@ Tubs rarely add up to the sample exactly, so each ticket allows a share of its s
 - **Proved.** When her table is bare, `/9` *closes out* the sample, and nothing else ever does. That
   writes off all that's unsorted as "Lost in sorting", which counts as sorted and is no contaminant.
   So the range closes on its low end, and there's a stamp. It moves no stamp that has landed, and
-  releases no driver. It's refused exactly when nothing is unsorted or more than the allowance, on a
-  void ticket, and during a correction.
+  releases no driver. It works exactly when something is unsorted, that's within the allowance, the
+  ticket isn't void, and no correction is under way.
 - **Proved.** `/9` reopens a closed ticket and strikes the loss through, except on a void ticket or
   during a correction. A written correction reopens it exactly when it changes a net weight or the
   sample, and new limits and voiding leave it closed.
